@@ -1,0 +1,105 @@
+// The clients, and who can be phoned about each of them.
+import csv
+import error
+import unicode
+import ./language { Language }
+
+// A phone number's digits. Two ways of writing one number give the same value.
+pub type Number = Text where it.size >= 7
+
+pub type Role = own | backup
+
+// Someone who can answer for a client: the client themselves, or their backup contact.
+pub data Contact { number: Number, language: Language }
+
+pub data Client {
+  id: Text,
+  name: Text,
+  address: Text,
+  phone: Text,
+  language: Text,
+  backup_name: Text,
+  backup_phone: Text,
+  backup_language: Text,
+  own: Contact?,
+  backup: Contact?,
+}
+
+data Row {
+  id: Text,
+  name: Text,
+  address: Text,
+  phone: Text = "",
+  language: Text = "",
+  backup_name: Text = "",
+  backup_phone: Text = "",
+  backup_language: Text = "",
+}
+
+Row is csv.Csv
+
+// Returns none for text such as "ask at desk" or "555-0101 x4", which can't safely be dialed.
+pub fn parse_number(text: Str) -> Number? {
+  var digits = ""
+  for char in text.chars {
+    match char {
+      '0'..='9' => digits.push_char(char)
+      ' ' | '\u{a0}' | '+' | '-' | '\u{2010}'..='\u{2013}' | '.' | '(' | ')' => {}
+      else => return none
+    }
+  }
+
+  // In North America, a number is the same with or without its leading 1.
+  Number.of(if digits.size == 11 { digits.trim_prefix("1") } else { digits })
+}
+
+fn contact(phone: Str, language: Str) -> Contact? {
+  Contact {
+    number: try parse_number(phone),
+    language: if language.is_empty() { :english } else { try Language.parse(language) },
+  }
+}
+
+fn Row.client(self) -> Client {
+  Client {
+    id: @id,
+    name: @name,
+    address: @address,
+    phone: @phone,
+    language: @language,
+    backup_name: @backup_name,
+    backup_phone: @backup_phone,
+    backup_language: @backup_language,
+    own: contact(@phone, @language),
+    backup: contact(@backup_phone, @backup_language),
+  }
+}
+
+pub fn Client.contact(self, role: Role) -> read Contact? {
+  match role {
+    :own => @own
+    :backup => @backup
+  }
+}
+
+// A client whom we can't phone is kept, since they need a visit more than anyone.
+pub fn parse(text: Str) -> List<Client> {
+  var reader = csv.named_reader(text, ','), clients = List<Client>(), ids = Set<Text>()
+  reader.rename_columns(name => unicode.trim(name).lower_ascii().replace(" ", "_"))
+  while reader.next() {
+    if reader.row.all(cell => cell.is_blank()) { continue }
+    row = reader.decode<Row>(csv.RecordOptions { trim_cells: true })
+    if row.id.is_empty() or row.name.is_empty() {
+      fail error.other("line {reader.line}: a client needs an id and a name")
+    }
+
+    if not ids.add(row.id) {
+      fail error.other("line {reader.line}: this id is already in use")
+    }
+
+    clients.push(row.client())
+  }
+
+  if clients.is_empty() { fail error.other("there are no clients") }
+  clients
+}

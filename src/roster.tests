@@ -1,0 +1,41 @@
+const header = "id,name,address,phone,language,backup_name,backup_phone,backup_language\n"
+
+fn problem(text: Str) -> Text {
+  _ = parse(text) catch e { return "{e}" }
+  "none"
+}
+
+test "one number written in several ways is the same number" {
+  written = each("2025550101", "(202) 555-0101", "+1 202.555.0101", "1-202\u{2011}555\u{a0}0101")
+  expect parse_number(written) == "2025550101"
+}
+
+test "text that isn't a whole number is never dialed" {
+  expect parse_number(each("", "911", "ask at desk", "202-555-0101 x4")) is none
+}
+
+test "a client and their backup each have a language" {
+  clients = parse(header + "1, Ana ,4 Elm St,202-555-0101,es,Luis,202-555-0102,\n")
+  expect clients[0].name == "Ana"
+  expect clients[0].own == Contact { number: "2025550101", language: :spanish }
+  expect clients[0].backup == Contact { number: "2025550102", language: :english }
+}
+
+test "a client who can't be phoned stays on the roster" {
+  clients = parse(header + "1,Al,4 Elm St,,,,,\n2,Bea,5 Elm St,202-555-0101,Tagalog,,,\n,,,,,,,\n")
+  expect clients.size == 2
+  expect clients.all(client => client.own is none and client.backup is none)
+}
+
+test "headings are read as a person would type them" {
+  text = "\u{feff}ID,Name,Address,Phone,Language,Backup name,Backup phone,Backup language\r\n"
+  expect parse(text + "1,Al,4 Elm St,,,Jo,202-555-0102,\r\n")[0].backup is not none
+}
+
+test "a roster that could lose or confuse a client is refused" {
+  expect problem(header) == "there are no clients"
+  expect problem(header + "1,,4 Elm St,,,,,\n") == "line 2: a client needs an id and a name"
+  expect problem(header + "1,Al,x,,,,,\n1,Bo,y,,,,,\n") == "line 3: this id is already in use"
+  expect problem(header + "1,Al,4 Elm St\n").contains("line 2")
+  expect problem(header.replace("backup_phone", "bakup") + "1,Al,x,,,,,\n").contains("backup_phone")
+}
