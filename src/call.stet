@@ -1,0 +1,119 @@
+// One phone call, from dialing to hanging up.
+import tasks
+import ./language { Language }
+import ./prompts { Phrase }
+import ./roster { Role }
+import ./storm { Days, Storm }
+
+pub type Key = digit(Days) | star | pound
+
+pub port Phone {
+  dial(line: Int, number: Str, ring_for: Duration) within forever
+    -> picked_up | voicemail | no_answer | busy | not_in_service
+
+  // Says the prompt, and then waits for one key.
+  ask(line: Int, prompt: [Phrase], patience: Duration) within forever
+    -> pressed(Key) | silence | hung_up
+
+  hang_up(line: Int)
+}
+
+// A client whom a call asks about. `client` is their place on the roster, and `role` and `language`
+// are those of whoever answers for them.
+pub data Person { client: Size, name: Text, role: Role, language: Language }
+pub data Call { number: Text, people: List<Person> }
+
+pub table Ending | words: Str {
+  finished       | "finished"
+  half_finished  | "half-finished call"
+  voicemail      | "voicemail"
+  no_answer      | "no answer"
+  busy           | "busy"
+  not_in_service | "not in service"
+  line_fault     | "our line failed"
+  interrupted    | "we had to end the call"
+}
+
+pub data Answer { person: Person, days_of_food: Days }
+
+// A call that didn't finish still has the answers that were given before it ended.
+pub data Report { ending: Ending, answers: List<Answer> }
+
+// How long past its own limit a line may take before we give up on it.
+const line_grace = 30s
+
+// Someone who keeps correcting their answers is better served by another call or a visit.
+const max_passes = 3
+
+pub fn make(line: Int, call: Call, storm: Storm) -> Report {
+  // Only a person who picks up, and whose last key is the pound key, finishes a call.
+  claim if result.ending is :finished {
+    Phone.dial returned :picked_up and last Phone.ask returned :pressed(:pound)
+  }
+
+  var answers = List<Answer>(), ending = Ending.finished
+  {
+    connect(line, call.number, storm.ring_seconds * 1s)
+    interview(line, call.people, storm, edit answers)
+  } catch early_ending {
+    ending = early_ending
+  }
+
+  Phone.hang_up(line)
+  Report { ending, answers }
+}
+
+// The ending of a call whose line gave no result.
+fn lost_line() -> Ending {
+  claim result is not :finished
+
+  if tasks.is_canceled() { :interrupted } else { :line_fault }
+}
+
+fn connect(line: Int, number: Str, ring_for: Duration) {
+  match tasks.limit_waits(ring_for + line_grace, () => Phone.dial(line, number, ring_for)) {
+    :picked_up => {}
+    :voicemail => fail Ending.voicemail
+    :no_answer => fail Ending.no_answer
+    :busy => fail Ending.busy
+    :not_in_service => fail Ending.not_in_service
+    :timed_out | :canceled | :malformed => fail lost_line()
+  }
+}
+
+fn interview(line: Int, people: [Person], storm: Storm, edit answers: List<Answer>) {
+  var languages = List<Language>()
+  for person in people { languages.push_unique(person.language) }
+
+  patience = storm.answer_seconds * 1s
+  var prompt = languages.map(language => prompts.greeting(language, storm.closure_days))
+  for _ in 0..max_passes {
+    for person in people {
+      prompt.push(prompts.question(person.language, person.name))
+      key = ask(line, prompt, patience, unwanted: key => key is :pound)
+      prompt.clear()
+      answers.retain(answer => answer.person.client != person.client)
+      if key is :digit(days_of_food) { answers.push(Answer { person, days_of_food }) }
+    }
+
+    closing = answers.map(a => prompts.read_back(a.person.language, a.person.name, a.days_of_food))
+      + languages.map(language => prompts.closing_question(language))
+    if ask(line, closing, patience, unwanted: key => key is :digit(_)) is :pound { return }
+  }
+
+  fail Ending.half_finished
+}
+
+// After silence or a wrong key, asks once more and waits twice as long.
+fn ask(line: Int, prompt: [Phrase], patience: Duration, unwanted: fn(Key) -> Bool) -> Key {
+  for wait in [patience, patience * 2] {
+    match tasks.limit_waits(wait + line_grace, () => Phone.ask(line, prompt, wait)) {
+      :pressed(key) => if not unwanted(key) { return key }
+      :silence => {}
+      :hung_up => fail Ending.half_finished
+      :timed_out | :canceled | :malformed => fail lost_line()
+    }
+  }
+
+  fail Ending.half_finished
+}

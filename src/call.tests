@@ -1,0 +1,71 @@
+const plan = `
+  {"date": "2027-03-01", "calls_start": "09:00", "boxes": 1,
+   "vans": [{"name": "A", "leaves": "15:00", "room": 1}]}
+  `
+
+const couple = Call {
+  number: "2025550101",
+  people: [
+    Person { client: 0, name: "Ana", role: :own, language: :spanish },
+    Person { client: 1, name: "Bob", role: :own, language: :english },
+  ],
+}
+
+// Calls the couple, who press these keys. A dash is silence, and an x hangs up.
+fn pressing(keys: Str) -> (Ending, List<(Int, Int)>) {
+  Phone.dial.answer_next(:picked_up)
+  for key in keys.bytes {
+    Phone.ask.answer_next(match key {
+      '#' => :pressed(:pound)
+      '*' => :pressed(:star)
+      '-' => :silence
+      'x' => :hung_up
+      else => :pressed(:digit(Int(key - '0')))
+    })
+  }
+
+  report = make(1, couple, storm.parse(plan))
+  (report.ending, report.answers.map(a => (Int(a.person.client), Int(a.days_of_food))))
+}
+
+test "each person is asked in their own language, and hears their answer read back" {
+  expect pressing("40#") == (:finished, [(0, 4), (1, 0)])
+  expect Phone.dial.calls.size == 1 and Phone.hang_up.calls.size == 1
+
+  asked = Phone.ask.calls
+  expect asked[0].args.prompt.last() == prompts.question(:spanish, "Ana")
+  expect asked[1].args.prompt == [prompts.question(:english, "Bob")]
+  expect asked[2].args.prompt[0].text == "Días de comida para Ana: 4."
+  expect asked[2].args.prompt[1].text == "Days of food for Bob: 0."
+}
+
+test "a slow person is asked again, and given twice as long" {
+  expect pressing("-40-#") == (:finished, [(0, 4), (1, 0)])
+  expect Phone.ask.calls.map(asked => asked.args.patience) == [45s, 90s, 45s, 45s, 90s]
+}
+
+test "a wrong key is neither an answer nor a confirmation" {
+  expect pressing("#401#") == (:finished, [(0, 4), (1, 0)])
+  expect pressing("4411") == (:half_finished, [(0, 4), (1, 4)])
+}
+
+test "a call that stops early is half finished, and keeps what was said" {
+  expect pressing("x") == (:half_finished, [])
+  expect pressing("0--") == (:half_finished, [(0, 0)])
+  expect pressing("44x") == (:half_finished, [(0, 4), (1, 4)])
+}
+
+test "answers can be corrected, but not forever" {
+  expect pressing("44*1*#") == (:finished, [(0, 1)])
+  expect pressing("44*44*41*") == (:half_finished, [(0, 4), (1, 1)])
+}
+
+test "nothing is asked unless a person picks up" {
+  Phone.dial.answer_next(
+    each(:voicemail, :no_answer, :busy, :not_in_service, :timed_out, :malformed)
+  )
+  report = make(1, couple, storm.parse(plan))
+  expect report.ending is not :finished and report.answers.is_empty()
+  expect Phone.ask never called
+  expect Phone.hang_up.calls.size == 1
+}
