@@ -1,21 +1,48 @@
-// Where each client stands.
+// Where each client stands, and who gets the boxes.
 import ./call { Answer, Ending, Report }
 import ./roster { Role }
-import ./storm { ClosureDays, Days }
+import ./storm { ClosureDays, Days, Storm }
 
 pub type DaysShort = Int where 1 <= it <= 9
 
-pub type Standing = unheard | confirmed(days_of_food: Days, said_by: Role) | short(DaysShort)
+pub type Standing =
+  | unheard
+  | confirmed(days_of_food: Days, said_by: Role)
+  | short(DaysShort)
+  | delivery(days_short: DaysShort, van: Size)
+
+pub fn Standing.is_on_van(self, van: Int) -> Bool {
+  self is :delivery(_, its_van) and its_van == van
+}
 
 pub type Ledger {
   pub readonly closure_days: ClosureDays,
+  pub readonly stock: Size,        // the boxes that the day began with
+  pub readonly rooms: List<Size>,  // how many boxes each van can take, in leaving order
+  pub readonly vans_loaded: Size = 0,
   pub readonly standings: List<Standing>,  // one for each client, in the roster's order
 }
+  // No more boxes are promised than there are, or than a van can carry.
+  claim @standings.count(each => each is :delivery(_, _)) <= @stock
+  claim every van, room in @rooms { @standings.count(each => each.is_on_van(van)) <= room }
 
-pub fn Ledger.new(client_count: Size, closure_days: ClosureDays) -> Ledger {
+  // Every delivery is on a van that has a list.
+  claim @vans_loaded <= @rooms.size
+  claim every each in @standings {
+    if each is :delivery(_, van) { van < @vans_loaded }
+  }
+
+pub fn Ledger.new(client_count: Size, storm: Storm) -> Ledger {
   claim result.standings.size == client_count and result.standings.all(each => each is :unheard)
+  claim result.closure_days == storm.closure_days and result.stock == storm.boxes
+  claim result.rooms == storm.vans.map(van => van.room)
 
-  Ledger { closure_days, standings: List.filled(client_count, Standing.unheard) }
+  Ledger {
+    closure_days: storm.closure_days,
+    stock: storm.boxes,
+    rooms: storm.vans.map(van => van.room),
+    standings: List.filled(client_count, Standing.unheard),
+  }
 }
 
 // A shortage is believed at once, but "I have enough" only counts in a finished call.
@@ -55,6 +82,93 @@ pub fn Ledger.record(edit self, report: Report) {
   for answer in report.answers {
     if @standings[answer.person.client] is :unheard {
       @standings[answer.person.client] = standing_after(answer, report.ending, @closure_days)
+    }
+  }
+}
+
+pub fn Ledger.boxes_left(self) -> Size {
+  @stock - @standings.count(each => each is :delivery(_, _))
+}
+
+// How many boxes can be spared for the next van, while `still_calling` clients may yet turn out to
+// be worse off than those we know of. A box is held back for each of them, as far as the later vans
+// have room, but not from someone who has no food at all.
+pub fn Ledger.boxes_to_spare(self, still_calling: Size) -> Size {
+  require @vans_loaded < @rooms.size
+  claim result <= @boxes_left()
+
+  // Nothing is held back from the last van.
+  claim if @vans_loaded == @rooms.size - 1 { result == @boxes_left() }
+
+  var held_back: Size = 0
+  for room in @rooms[@vans_loaded + 1..] { held_back = min(held_back + room, still_calling) }
+
+  without_food = @standings.count(each => each is :short(days) and days == @closure_days)
+  min(@boxes_left(), max(@boxes_left() - held_back, without_food))
+}
+
+spec fn is_neediest_first(standings: [Standing], van: Int) -> Bool {
+  every served in standings {
+    every waiting in standings {
+      if served is :delivery(served_days, its_van) and waiting is :short(waiting_days) {
+        its_van != van or served_days >= waiting_days
+      }
+    }
+  }
+}
+
+spec fn all_on_van_lack(days: Int, standings: [Standing], van: Int) -> Bool {
+  every each in standings {
+    if each is :delivery(short, its_van) { its_van != van or short >= days }
+  }
+}
+
+// Gives a box on the next van to each of the clients who are most days short, up to `limit` of
+// them. A tie goes to whoever is first on the roster.
+pub fn Ledger.load_next_van(edit self, limit: Size) {
+  require @vans_loaded < @rooms.size
+  claim @vans_loaded == old @vans_loaded + 1 and @standings.size == old @standings.size
+
+  // Boxes only go to clients who are short and have none yet, and nobody else changes.
+  claim every client, standing in @standings {
+    standing == (old @standings)[client]
+      or ((old @standings)[client] is :short(days)
+        and standing == :delivery(days, old @vans_loaded))
+  }
+
+  // Nobody who is left behind is more days short than someone on this van.
+  claim is_neediest_first(@standings, old @vans_loaded)
+
+  // Someone is only left behind if the limit, the van or the stock has been used up.
+  claim if @standings.any(each => each is :short(_)) {
+    @standings.count(each => each.is_on_van(old @vans_loaded))
+      == min(limit, min(@rooms[old @vans_loaded], (old self).boxes_left()))
+  }
+
+  van = @vans_loaded
+  var boxes = min(limit, min(@rooms[van], @boxes_left()))
+  spec allowed = boxes
+  @vans_loaded += 1
+  for days in reverse 1..10 {
+    invariant boxes + @standings.count(each => each.is_on_van(van)) == allowed
+    invariant is_neediest_first(@standings, van) and all_on_van_lack(days, @standings, van)
+    invariant boxes == 0 or every each in @standings {
+      if each is :short(short) { short < days }
+    }
+
+    for client in 0..@standings.size {
+      invariant boxes + @standings.count(each => each.is_on_van(van)) == allowed
+      invariant is_neediest_first(@standings, van) and all_on_van_lack(days, @standings, van)
+      invariant boxes == 0 or every each in @standings {
+        if each is :short(short) { short <= days }
+      }
+
+      invariant boxes == 0 or every earlier in 0..client { @standings[earlier] != :short(days) }
+
+      if boxes > 0 and @standings[client] == :short(days) {
+        @standings[client] = :delivery(days, van)
+        boxes -= 1
+      }
     }
   }
 }
