@@ -1,0 +1,162 @@
+// Whom to call next, and when.
+import ./call { Call, Ending, Person }
+import ./ledger { Standing }
+import ./roster { Client, Role }
+import ./storm { DayTime, Storm }
+
+// The least time between two tries at a number.
+const pause = 10m
+
+// One way to reach a client, and how it has gone so far.
+pub data Lead {
+  person: Person,
+  number: Text,
+  tries: Size = 0,
+  last_ending: Ending? = none,
+  not_before: DayTime = 0s,
+}
+
+pub type Schedule {
+  pub readonly leads: List<List<Lead>>,  // for each client: their own phone, then their backup's
+  clients_at: Map<Text, List<Size>>,     // the clients who can be reached at each number
+  numbers_in_use: Set<Text> = Set(),
+  clients_in_calls: Set<Size> = Set(),
+}
+
+// With `wait_until`, another call's ending may also give a line something to do.
+pub type Step = make(Call) | wait_until(DayTime) | stop
+
+fn leads_for(index: Size, client: Client) -> List<Lead> {
+  var leads = List<Lead>()
+  for role in Role.all {
+    contact = client.contact(role) else continue
+    if leads.any(lead => lead.number == contact.number) { continue }
+    person = Person { client: index, name: client.name, role, language: contact.language }
+    leads.push(Lead { person, number: contact.number })
+  }
+
+  leads
+}
+
+pub fn Schedule.new(clients: [Client]) -> Schedule {
+  Schedule.of_leads(List.filled_by(clients.size, index => leads_for(index, clients[index])))
+}
+
+pub fn Schedule.of_leads(take leads: List<List<Lead>>) -> Schedule {
+  var clients_at = Map<Text, List<Size>>()
+  for client, own_leads in leads {
+    for lead in own_leads { clients_at.get_or_insert(lead.number, []).push(client) }
+  }
+
+  Schedule { leads, clients_at }
+}
+
+fn Lead.is_live(self, storm: Storm) -> Bool {
+  @tries <= storm.retry_minutes.size and @last_ending != :not_in_service
+}
+
+// A first try is due at once. Retries are counted back from the close of calls, and move earlier if
+// the lines would otherwise be too busy to finish the rounds that remain.
+fn Lead.due(self, storm: Storm, round_length: Duration) -> DayTime {
+  if @tries == 0 { return max(storm.calls_open(), @not_before) }
+
+  rounds_left = storm.retry_minutes.size - @tries + 1
+  head_start = max(storm.retry_minutes[@tries - 1] * 1m, round_length * rounds_left)
+  max(storm.calls_close() - head_start, @not_before)
+}
+
+// A client's own phone and their backup's take turns.
+fn next_lead(leads: [Lead], storm: Storm) -> read Lead? {
+  var next: Size? = none
+  for at, lead in leads {
+    if next is some(best) and leads[best].tries <= lead.tries { continue }
+    if lead.is_live(storm) { next = at }
+  }
+
+  leads[try next]
+}
+
+pub fn Schedule.is_calling(self, client: Size, standings: [Standing], storm: Storm) -> Bool {
+  standings[client] is :unheard and @leads[client].any(lead => lead.is_live(storm))
+}
+
+pub fn Schedule.has_call_under_way(self) -> Bool { not @numbers_in_use.is_empty() }
+
+// How long to allow for trying every live lead once more. Each gets time to ring, to answer and to
+// confirm, and there's one call's length to spare, since a backup has to wait for the client's
+// turn.
+fn Schedule.round_length(self, standings: [Standing], storm: Storm) -> Duration {
+  var live = 0
+  for client, leads in @leads {
+    if standings[client] is :unheard { live += leads.count(lead => lead.is_live(storm)) }
+  }
+
+  (storm.ring_seconds + 2 * storm.answer_seconds) * 1s * (live.ceil_div(storm.lines) + 1)
+}
+
+// Chooses what a free line does now. Everyone gets a first try before anyone gets a second, and
+// within a round, clients' own phones come before backups.
+pub fn Schedule.next_step(edit self, now: DayTime, standings: [Standing], storm: Storm) -> Step {
+  claim if result is :make(_) { now < storm.calls_close() }
+
+  if now >= storm.calls_close() { return :stop }
+  round_length = @round_length(standings, storm)
+  var chosen: Call? = none, chosen_rank = (Int.max_value(), 0)
+  var wake_at = storm.calls_close(), has_work = false
+  for client, leads in @leads {
+    if standings[client] is not :unheard { continue }
+    lead = next_lead(leads, storm) else continue
+    has_work = true
+    due = lead.due(storm, round_length)
+    rank = (Int(lead.tries), Int(lead.person.role))
+    if due > now {
+      wake_at = min(wake_at, due)
+    } else if rank < chosen_rank and not @numbers_in_use.has(lead.number) {
+      people = @people_at(lead.number, now, round_length, standings, storm)
+      if people.any(person => @clients_in_calls.has(person.client)) { continue }
+      (chosen, chosen_rank) = (Call { number: lead.number, people }, rank)
+    }
+  }
+
+  if not has_work { return :stop }
+  next = chosen else return :wait_until(wake_at)
+  @numbers_in_use.add(next.number)
+  for person in next.people { @clients_in_calls.add(person.client) }
+  :make(next)
+}
+
+// A call asks about everyone unheard who shares that phone, and about those whom it's a backup for
+// if their turn has come.
+fn Schedule.people_at(
+  self,
+  number: Str,
+  now: DayTime,
+  round_length: Duration,
+  standings: [Standing],
+  storm: Storm,
+) -> List<Person> {
+  var people = List<Person>()
+  for client in @clients_at[number] {
+    if standings[client] is not :unheard { continue }
+    next = next_lead(@leads[client], storm) else continue
+    lead = @leads[client].first_where(each => each.number == number) else panic("it was indexed")
+    is_due = next.number == number and next.due(storm, round_length) <= now
+    if is_due or (lead.person.role is :own and lead.is_live(storm)) { people.push(lead.person) }
+  }
+
+  people
+}
+
+// A call that failed on our side doesn't use up one of a client's tries.
+pub fn Schedule.end_call(edit self, ended: Call, ending: Ending, now: DayTime) {
+  @numbers_in_use.swap_remove(ended.number)
+  for person in ended.people {
+    @clients_in_calls.swap_remove(person.client)
+    for edit lead in @leads[person.client] {
+      if lead.number != ended.number { continue }
+      lead.last_ending = ending
+      if ending is not :interrupted { lead.not_before = now + pause }
+      if ending is not (:interrupted | :line_fault) { lead.tries += 1 }
+    }
+  }
+}

@@ -1,0 +1,88 @@
+// Calls close at 14:40, so the retries are planned for 11:40, 13:10 and 14:10.
+const plan = `
+  {"date": "2027-03-01", "calls_start": "09:00", "boxes": 1, "lines": 1,
+   "vans": [{"name": "A", "leaves": "15:00", "room": 1}]}
+  `
+
+// Each pair is a client's phone and their backup's.
+fn schedule_for(phones: [(Str, Str)]) -> Schedule {
+  var text = "id,name,address,phone,language,backup_name,backup_phone,backup_language\n"
+  for id, (own, backup) in phones { text.add("{id},Name,,{own},,,{backup},\n") }
+  Schedule.new(roster.parse(text))
+}
+
+fn Schedule.step_at(edit self, now: DayTime) -> Step {
+  @next_step(now, List.filled(@leads.size, Standing.unheard), storm.parse(plan))
+}
+
+// Plays a day on one line, in which every call takes a minute and has this ending.
+fn calls_made(
+  take schedule: Schedule,
+  from: DayTime = 9h,
+  ending: Ending = :no_answer,
+) -> List<Text> {
+  var now = from, made = List<Text>()
+  loop {
+    match schedule.step_at(now) {
+      :make(next) => {
+        made.push("{storm.clock_text(now)} {next.number} {next.people.map(each => each.client)}")
+        now += 1m
+        schedule.end_call(next, ending, now)
+      }
+      :wait_until(later) => now = later
+      :stop => return made
+    }
+  }
+}
+
+test "retries are timed back from the last van, and the backup is tried in each round" {
+  expect calls_made(schedule_for([("555-0101", "555-0102")])) == [
+    "09:00 5550101 [0]", "09:01 5550102 [0]",
+    "11:40 5550101 [0]", "11:41 5550102 [0]",
+    "13:10 5550101 [0]", "13:11 5550102 [0]",
+    "14:10 5550101 [0]", "14:11 5550102 [0]",
+  ]
+}
+
+test "after a late start, retries are still spaced out, and stop when calls close" {
+  expect calls_made(schedule_for([("555-0101", "")]), from: 14h + 10m)
+    == ["14:10 5550101 [0]", "14:21 5550101 [0]", "14:32 5550101 [0]"]
+}
+
+test "with many to retry, the rounds start early enough to finish" {
+  phones = List.filled_by(50, index => "555-01{index.zero_pad(2)}")
+  expect calls_made(schedule_for(phones.map(phone => (phone[..], "")))).size == 4 * 50
+}
+
+test "people who share a phone or a backup share a call, and homes come first" {
+  schedule = schedule_for([("555-0101", "555-0109"), ("555-0102", "555-0109"), ("5550101", "")])
+  expect calls_made(schedule)[..4]
+    == ["09:00 5550101 [0, 2]", "09:01 5550102 [1]", "09:02 5550109 [0, 1]", "11:40 5550101 [0, 2]"]
+}
+
+test "a backup on the client's own phone doesn't double the calls" {
+  expect calls_made(schedule_for([("555-0101", "555 0101")])).size == 4
+}
+
+test "a number that's out of service is only tried once" {
+  expect calls_made(schedule_for([("555-0101", "555-0102")]), ending: :not_in_service)
+    == ["09:00 5550101 [0]", "09:01 5550102 [0]"]
+}
+
+test "a fault on our side doesn't use up a try" {
+  expect calls_made(schedule_for([("555-0101", "")]), from: 13h, ending: :line_fault).size == 10
+}
+
+test "two lines never ask about one client at once" {
+  var schedule = schedule_for([("555-0101", "555-0109"), ("555-0101", "555-0108")])
+  :make(home) = schedule.step_at(9h) else panic("the home is due")
+  expect schedule.step_at(9h) is :wait_until(_)
+
+  schedule.end_call(home, :voicemail, 9h + 1m)
+  expect schedule.step_at(9h + 1m) is :make(Call { number: "5550109", .. })
+  :make(second) = schedule.step_at(9h + 1m) else panic("the second backup is due")
+  schedule.end_call(second, :voicemail, 9h + 2m)
+
+  // The home's retry waits for the first backup's call, so that it can cover both people.
+  expect schedule.step_at(12h) is :wait_until(_)
+}
