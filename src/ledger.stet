@@ -128,6 +128,7 @@ spec fn all_on_van_lack(days: Int, standings: [Standing], van: Int) -> Bool {
 pub fn Ledger.load_next_van(edit self, limit: Size) {
   require @vans_loaded < @rooms.size
   claim @vans_loaded == old @vans_loaded + 1 and @standings.size == old @standings.size
+  claim @standings.count(each => each.is_on_van(old @vans_loaded)) <= limit
 
   // Boxes only go to clients who are short and have none yet, and nobody else changes.
   claim every client, standing in @standings {

@@ -1,0 +1,68 @@
+// The whole state of a storm day. Nothing here waits, or reads a clock.
+import ./call { Call, Report }
+import ./ledger { Ledger }
+import ./roster { Client }
+import ./schedule { Schedule, Step }
+import ./storm { DayTime, Storm }
+
+pub type Day {
+  pub readonly storm: Storm,
+  pub readonly clients: List<Client>,
+  pub readonly ledger: Ledger,
+  pub readonly schedule: Schedule,
+}
+
+pub fn Day.new(take plan: Storm, take clients: List<Client>) -> Day {
+  Day {
+    ledger: Ledger.new(clients.size, plan),
+    schedule: Schedule.new(clients),
+    storm: plan,
+    clients,
+  }
+}
+
+pub fn Day.next_step(edit self, now: DayTime) -> Step {
+  @schedule.next_step(now, @ledger.standings, @storm)
+}
+
+pub fn Day.end_call(edit self, ended: Call, report: Report, now: DayTime) {
+  @ledger.record(report)
+  @schedule.end_call(ended, report.ending, now)
+}
+
+// Whether we'll still try to reach this client by phone.
+pub fn Day.is_calling(self, client: Size, now: DayTime) -> Bool {
+  now < @storm.calls_close() and @schedule.is_calling(client, @ledger.standings, @storm)
+}
+
+fn Day.still_calling(self, now: DayTime) -> Size {
+  var count: Size = 0
+  for client in 0..@clients.size {
+    if @is_calling(client, now) { count += 1 }
+  }
+
+  count
+}
+
+pub fn Day.has_van_to_load(self) -> Bool { @ledger.vans_loaded < @storm.vans.size }
+
+// The last van waits for the calls that are being cut off, since they may have found a shortage.
+// If the calls are over early, no van has a reason to wait.
+fn Day.is_next_van_due(self, now: DayTime) -> Bool {
+  loading_time = @storm.loading_time(@storm.vans[@ledger.vans_loaded])
+  if loading_time <= now and loading_time < @storm.calls_close() { return true }
+  not @schedule.has_call_under_way() and @still_calling(now) == 0
+}
+
+// Fixes the next van's list if it's time to, and returns whether it did.
+pub fn Day.load_van_if_due(edit self, now: DayTime) -> Bool {
+  // A van that has left is given no boxes.
+  claim if old @has_van_to_load() and now >= @storm.vans[old @ledger.vans_loaded].departure() {
+    @ledger.standings.count(each => each.is_on_van(old @ledger.vans_loaded)) == 0
+  }
+
+  if not @has_van_to_load() or not @is_next_van_due(now) { return false }
+  has_left = now >= @storm.vans[@ledger.vans_loaded].departure()
+  @ledger.load_next_van(if has_left { 0 } else { @ledger.boxes_to_spare(@still_calling(now)) })
+  true
+}

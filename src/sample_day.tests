@@ -1,0 +1,29 @@
+// A small day for tests: the vans are loaded at 10:40 and 14:40.
+import ./call { Answer, Ending, Report }
+import ./day { Day }
+import ./roster
+import ./storm { DayTime, Days }
+
+pub const plan = `
+  {"date": "2027-03-01", "calls_start": "09:00", "boxes": 2, "lines": 2, "vans": [
+    {"name": "Early", "leaves": "11:00", "room": 2},
+    {"name": "Late", "leaves": "15:00", "room": 2}]}
+  `
+
+pub const header = "id,name,address,phone,language,backup_name,backup_phone,backup_language\n"
+
+// Each of these clients has a phone of their own.
+pub fn of_size(clients: Size) -> Day {
+  rows = List.filled_by(clients, id => "{id},Client {id},{id} Elm St,555-010{id},,,,\n")
+  with_roster(rows.join(""))
+}
+
+pub fn with_roster(rows: Str) -> Day { Day.new(storm.parse(plan), roster.parse(header + rows)) }
+
+// Makes the next call, in which the people give these answers.
+pub fn play_call(edit today: Day, now: DayTime, ending: Ending, food: [Days] = []) {
+  :make(next) = today.next_step(now) else panic("a call is due")
+  answers =
+    List.filled_by(food.size, at => Answer { person: next.people[at], days_of_food: food[at] })
+  today.end_call(next, Report { ending, answers }, now)
+}
