@@ -1,0 +1,171 @@
+// What the coordinator receives.
+import csv
+import ./day { Day }
+import ./ledger { Ledger, Standing }
+import ./roster { Role }
+import ./storm { DayTime }
+
+pub type Sheet = confirmed | van(Size) | follow_ups
+
+pub fn Sheet.file_name(self) -> Text {
+  match self {
+    :confirmed => "confirmed.csv"
+    :van(van) => "deliveries-{van + 1}.csv"
+    :follow_ups => "follow-ups.csv"
+  }
+}
+
+fn sheet_for(standing: Standing) -> Sheet {
+  // Nobody escapes follow-up unless they're confirmed or have a box.
+  claim (result is :confirmed) == (standing is :confirmed(_, _))
+  claim (result is :van(_)) == (standing is :delivery(_, _))
+  claim if result is :van(van) { standing.is_on_van(van) }
+
+  match standing {
+    :confirmed(_, _) => :confirmed
+    :delivery(_, van) => :van(van)
+    :unheard | :short(_) => :follow_ups
+  }
+}
+
+// Clients only ever leave the follow-up list. So if the sheets are saved in this order, everyone is
+// on one of them even after a crash.
+pub fn sheets(book: Ledger) -> List<Sheet> {
+  claim every standing in book.standings { result.has(sheet_for(standing)) }
+  claim result.last() == Sheet.follow_ups
+
+  var all = List.filled_by(book.vans_loaded, van => Sheet.van(van))
+  all.push(:confirmed)
+  all.push(:follow_ups)
+  prove every standing in book.standings {
+    if standing is :delivery(_, van) { all[van] == sheet_for(standing) }
+  }
+
+  all
+}
+
+fn clients_on(sheet: Sheet, book: Ledger) -> List<Size> {
+  claim every client, standing in book.standings {
+    result.has(client) == (sheet_for(standing) == sheet)
+  }
+
+  // Nobody is listed twice.
+  claim every at in 1..result.size { result[at - 1] < result[at] }
+
+  var clients = List<Size>()
+  for client, standing in book.standings {
+    invariant every listed in clients { listed < client }
+    invariant every done in 0..client {
+      clients.has(done) == (sheet_for(book.standings[done]) == sheet)
+    }
+
+    if sheet_for(standing) == sheet { clients.push(client) }
+  }
+
+  clients
+}
+
+// In the order of the follow-up list.
+table Need    | words: Str {
+  visit       | "visit"
+  no_box_yet  | "no box yet"
+  not_reached | "not reached yet"
+}
+
+fn need(today: Day, client: Size, now: DayTime) -> Need {
+  if today.is_calling(client, now) { return :not_reached }
+  may_get_box = today.has_van_to_load() and today.ledger.boxes_left() > 0
+  if today.ledger.standings[client] is :short(_) and may_get_box { :no_box_yet } else { :visit }
+}
+
+// What came of trying the client's own phone, or their backup's.
+fn history(today: Day, index: Size, role: Role) -> Text {
+  client = today.clients[index]
+  if today.schedule.leads[index].first_where(lead => lead.person.role == role) is some(lead) {
+    ending = lead.last_ending else return "not called"
+    words = if ending is :finished { "didn't know" } else { ending.words }
+    return if lead.tries > 1 { "{words}, after {lead.tries} calls" } else { words }
+  }
+
+  (phone, language) = match role {
+    :own => (client.phone, client.language)
+    :backup => (client.backup_phone, client.backup_language)
+  }
+
+  if phone.is_empty() { return "no number" }
+  if roster.parse_number(phone) is none { return "number can't be dialed" }
+  if client.contact(role) is none { "needs an interpreter for {language}" } else { "same number" }
+}
+
+fn follow_up_reason(today: Day, client: Size, its_need: Need) -> Text {
+  if today.ledger.standings[client] is :unheard {
+    return "client: {history(today, client, :own)}; backup: {history(today, client, :backup)}"
+  }
+
+  if its_need is :no_box_yet { return "short of food, and waiting for a van" }
+  if today.ledger.boxes_left() == 0 { return "short of food, and no box is left" }
+  "short of food, and no van could take a box"
+}
+
+fn days_short(standing: Standing) -> Int {
+  match standing {
+    :short(days) | :delivery(days, _) => days
+    :unheard | :confirmed(_, _) => 0
+  }
+}
+
+fn own_columns(sheet: Sheet) -> List<Text> {
+  match sheet {
+    :confirmed => ["days_of_food", "said_by"]
+    :van(_) => ["days_short", "boxes", "van", "leaves"]
+    :follow_ups => ["days_short", "needs", "reason", "backup_name", "backup_phone"]
+  }
+}
+
+fn own_cells(today: Day, index: Size, now: DayTime) -> List<Text> {
+  client = today.clients[index]
+  match today.ledger.standings[index] {
+    :confirmed(days, role) => ["{days}", if role is :own { "household" } else { "backup" }]
+    :delivery(days, number) => {
+      van = today.storm.vans[number]
+      ["{days}", "1", van.name, storm.clock_text(van.departure())]
+    }
+    :unheard | :short(_) => {
+      days = if today.ledger.standings[index] is :short(known) { "{known}" } else { "unknown" }
+      its_need = need(today, index, now)
+      reason = follow_up_reason(today, index, its_need)
+      [days, its_need.words, reason, client.backup_name, client.backup_phone]
+    }
+  }
+}
+
+// The sheet as CSV. Follow-ups have the most urgent first, and other sheets keep the roster's
+// order.
+pub fn text(sheet: Sheet, today: Day, now: DayTime) -> Text {
+  var clients = clients_on(sheet, today.ledger)
+  if sheet is :follow_ups {
+    clients.sort_by(
+      index => (-days_short(today.ledger.standings[index]), Int(need(today, index, now)))
+    )
+  }
+
+  var out = csv.Writer.for_people(',', [:words])
+  columns: List<Text> = ["id", "name", "address", "phone", "language"]
+  out.write_row(columns + own_columns(sheet))
+  for index in clients {
+    client = today.clients[index]
+    cells: List<Text> = [client.id, client.name, client.address, client.phone, client.language]
+    out.write_row(cells + own_cells(today, index, now))
+  }
+
+  "\u{feff}{out.take_text()}"
+}
+
+pub fn summary(book: Ledger) -> Text {
+  confirmed = clients_on(:confirmed, book).size
+  follow_ups = clients_on(:follow_ups, book).size
+  deliveries = book.stock - book.boxes_left()
+  "{book.standings.size.with_noun("client", "clients")}: {confirmed} confirmed, "
+    + "{deliveries} with a delivery, {follow_ups} to follow up. "
+    + "{book.boxes_left().with_noun("box", "boxes")} left."
+}

@@ -1,0 +1,54 @@
+import ./sample_day { play_call }
+
+// The rows after the heading, each with only its id and the sheet's own columns.
+fn rows(sheet: Sheet, today: Day, now: DayTime) -> List<Text> {
+  csv.rows(text(sheet, today, now), ',')[1..].map(row => "{row[0]}|{row[5..].join("|")}")
+}
+
+test "everyone is on the follow-up list until they're confirmed or have a box" {
+  var today = sample_day.of_size(5)
+  expect rows(:follow_ups, today, 9h).size == 5
+
+  play_call(edit today, 9h, :voicemail)
+  for food in [2, 4, 1, 0] { play_call(edit today, 9h, :finished, [food]) }
+  expect rows(:follow_ups, today, 10h) == [
+    "4|3|no box yet|short of food, and waiting for a van||",
+    "3|2|no box yet|short of food, and waiting for a van||",
+    "1|1|no box yet|short of food, and waiting for a van||",
+    "0|unknown|not reached yet|client: voicemail; backup: no number||",
+  ]
+
+  expect today.load_van_if_due(10h + 40m) and today.load_van_if_due(14h + 40m)
+  expect sheets(today.ledger) == [:van(0), :van(1), :confirmed, :follow_ups]
+  expect rows(:confirmed, today, 15h) == ["2|4|household"]
+  expect rows(:van(0), today, 15h) == ["4|3|1|Early|11:00"]
+  expect rows(:van(1), today, 15h) == ["3|2|1|Late|15:00"]
+  expect rows(:follow_ups, today, 15h) == [
+    "1|1|visit|short of food, and no box is left||",
+    "0|unknown|visit|client: voicemail; backup: no number||",
+  ]
+  expect summary(today.ledger)
+    == "5 clients: 1 confirmed, 2 with a delivery, 2 to follow up. 0 boxes left."
+}
+
+test "a client who can't be phoned needs a visit from the start" {
+  today = sample_day.with_roster(
+    "a,Al,,555-0101,,Jo,555-0101,\nb,Bea,,555-0102,Tagalog,,,\nc,Cy,,see desk,,,,\n"
+  )
+  expect rows(:follow_ups, today, 9h) == [
+    "b|unknown|visit|client: needs an interpreter for Tagalog; backup: no number||",
+    "c|unknown|visit|client: number can't be dialed; backup: no number||",
+    "a|unknown|not reached yet|client: not called; backup: same number|Jo|555-0101",
+  ]
+}
+
+test "a shortage that no van could serve is a visit, even with boxes left" {
+  var today = sample_day.of_size(1)
+  play_call(edit today, 9h, :finished, [0])
+  expect today.load_van_if_due(15h) and today.load_van_if_due(15h)
+  expect rows(:follow_ups, today, 15h) == ["0|3|visit|short of food, and no van could take a box||"]
+}
+
+test "a name can't run as a formula" {
+  expect text(:follow_ups, sample_day.with_roster("a,=1+1,,,,,,\n"), 9h).contains("'=1+1")
+}
