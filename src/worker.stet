@@ -1,0 +1,153 @@
+// Runs the day: a task for each phone line, one that loads the vans and saves the lists, and one
+// that prints the news.
+import io
+import tasks
+import ./call { Call, Report }
+import ./day { Day }
+import ./day_clock { DayClock }
+import ./lists { Sheet }
+import ./schedule { Step }
+import ./storm { DayTime, Storm }
+
+// The lists are saved at most this often, unless a van is due.
+const save_interval = 1s
+
+// How long a line that has failed stays out of use, so that it doesn't take every waiting call.
+const rest_after_fault = 1m
+
+const changed = tasks.Notify.new()
+const news_added = tasks.Notify.new()
+
+type Desk { today: Day, is_saved: Bool = false, news: Text, is_closed: Bool = false }
+
+shared port Board = Desk {
+  next_step,
+  end_call,
+  load_due_vans,
+  take_unsaved,
+  has_unsaved,
+  announce,
+  take_news,
+  close,
+}
+
+fn Desk.next_step(edit self, now: DayTime) -> Step { @today.next_step(now) }
+
+fn Desk.end_call(edit self, ended: Call, report: Report, now: DayTime) {
+  @today.end_call(ended, report, now)
+  @is_saved = false
+  changed.wake_all()
+}
+
+// Returns how many vans have been loaded in all.
+fn Desk.load_due_vans(edit self, now: DayTime) -> Size {
+  while @today.load_van_if_due(now) { @is_saved = false }
+  @today.ledger.vans_loaded
+}
+
+fn Desk.has_unsaved(self) -> Bool { not @is_saved }
+
+fn Desk.take_unsaved(edit self) -> Day? {
+  if replace(edit @is_saved, true) { none } else { @today }
+}
+
+fn Desk.announce(edit self, now: DayTime, message: Str) {
+  @news.add("{storm.clock_text(now)} {message}\n")
+  news_added.wake_all()
+}
+
+// Returns none if there's nothing yet, and no text if there won't be any more.
+fn Desk.take_news(edit self) -> Text? {
+  if @news.is_empty() and not @is_closed { none } else { replace(edit @news, "") }
+}
+
+fn Desk.close(edit self) -> Day {
+  @is_closed = true
+  news_added.wake_all()
+  @today
+}
+
+fn work_line(line: Int, plan: Storm, clock: DayClock) {
+  while not tasks.is_canceled() {
+    match Board.next_step(clock.now()) {
+      :make(next) => {
+        report = call.make(line, next, plan)
+        Board.end_call(next, report, clock.now())
+        people = next.people.size.with_noun("client", "clients")
+        Board.announce(clock.now(), "line {line}: {next.number}, {people}: {report.ending.words}")
+        if report.ending is :line_fault { _ = clock.sleep(rest_after_fault) }
+      }
+      :wait_until(due) => _ = changed.wait(clock.next_look(due))
+      :stop => return
+    }
+  }
+}
+
+// Whatever calls are still under way when the calls close are cut off.
+fn make_calls(lines: Int, plan: Storm, clock: DayClock) {
+  tasks.cancel_when(
+    () => tasks.each_index(lines, index => work_line(index + 1, plan, clock)),
+    () => clock.sleep_until(plan.calls_close()),
+  )
+}
+
+// The output folder, and what this run last saved in it.
+type Outbox { folder: Path, saved: Map<Sheet, Text> = Map() }
+
+fn Outbox.save(edit self, clock: DayClock) {
+  today = Board.take_unsaved() else return
+  now = clock.now()
+  for sheet in lists.sheets(today.ledger) {
+    text = lists.text(sheet, today, now)
+    if @saved.get(sheet) == text { continue }
+    as_cleanup(() => io.save("{@folder}/{sheet.file_name()}", text))
+    @saved[sheet] = text
+
+    if sheet is :van(van) {
+      boxes = today.ledger.standings.count(each => each.is_on_van(van)).with_noun("box", "boxes")
+      leaves = storm.clock_text(today.storm.vans[van].departure())
+      Board.announce(now, "the {leaves} van takes {boxes}: see {sheet.file_name()}")
+    }
+  }
+}
+
+// Returns when the last van's list has been saved, or when the task is canceled.
+fn load_vans(edit outbox: Outbox, plan: Storm, clock: DayClock) {
+  while not tasks.is_canceled() {
+    loaded = Board.load_due_vans(clock.now())
+    outbox.save(clock)
+
+    due = plan.loading_time(plan.vans.get(loaded) else return)
+    _ = tasks.sleep(min(save_interval, clock.next_look(due)))
+    _ = changed.wait_until(clock.next_look(due), () => Board.has_unsaved())
+  }
+}
+
+// The calls go on even if nobody is reading the news, or it can't be printed.
+fn print_news() {
+  while news_added.wait_for_item(() => Board.take_news()) is :ok(news) and not news.is_empty() {
+    io.write_stdout(news) catch _ { return }
+  }
+}
+
+// Prints `opening` first, and returns the day as it was last saved.
+pub fn run(take today: Day, clock: DayClock, folder: Path, take opening: Text) -> Day {
+  plan = copy today.storm
+  lines = min(plan.lines, today.clients.size)
+  var outbox = Outbox { folder }
+  with Board = Desk { today, news: opening } {
+    (ended, _) = tasks.all(
+      () => {
+        outbox.save(clock)  // Nobody is phoned unless the lists can be saved.
+        _ = tasks.all(
+          () => load_vans(edit outbox, plan, clock),
+          () => make_calls(lines, plan, clock),
+        )
+        outbox.save(clock)
+        Board.close()
+      },
+      () => print_news(),
+    )
+    ended
+  }
+}
