@@ -2,7 +2,7 @@
 import ./call { Call, Report }
 import ./ledger { Ledger }
 import ./roster { Client }
-import ./schedule { Schedule, Step }
+import ./schedule { Lead, Schedule, Step }
 import ./storm { DayTime, Storm }
 
 pub type Day {
@@ -19,6 +19,14 @@ pub fn Day.new(take plan: Storm, take clients: List<Client>) -> Day {
     storm: plan,
     clients,
   }
+}
+
+// Goes on from an earlier run with the same storm and clients.
+pub fn Day.resume(edit self, take book: Ledger, take leads: List<List<Lead>>) {
+  require book.standings.size == @clients.size and leads.size == @clients.size
+
+  @ledger = book
+  @schedule = Schedule.of_leads(leads)
 }
 
 pub fn Day.next_step(edit self, now: DayTime) -> Step {

@@ -1,4 +1,5 @@
 // Where each client stands, and who gets the boxes.
+import bytes { Bytes }
 import ./call { Answer, Ending, Report }
 import ./roster { Role }
 import ./storm { ClosureDays, Days, Storm }
@@ -24,6 +25,7 @@ pub type Ledger {
 }
   // No more boxes are promised than there are, or than a van can carry.
   claim @standings.count(each => each is :delivery(_, _)) <= @stock
+  // allow(slow-guard): there are only a few vans.
   claim every van, room in @rooms { @standings.count(each => each.is_on_van(van)) <= room }
 
   // Every delivery is on a van that has a list.
@@ -31,6 +33,8 @@ pub type Ledger {
   claim every each in @standings {
     if each is :delivery(_, van) { van < @vans_loaded }
   }
+
+pub Ledger is Bytes
 
 pub fn Ledger.new(client_count: Size, storm: Storm) -> Ledger {
   claim result.standings.size == client_count and result.standings.all(each => each is :unheard)
@@ -172,4 +176,23 @@ pub fn Ledger.load_next_van(edit self, limit: Size) {
       }
     }
   }
+}
+
+// Takes back the boxes on the van that was loaded last, as if it had never been loaded.
+pub fn Ledger.unload_last_van(edit self) {
+  require @vans_loaded > 0
+  claim @vans_loaded == old @vans_loaded - 1 and @standings.size == old @standings.size
+  claim every client, standing in @standings {
+    standing == (old @standings)[client]
+      or (standing is :short(days) and (old @standings)[client] == :delivery(days, @vans_loaded))
+  }
+
+  last = @vans_loaded - 1
+  for client in 0..@standings.size {
+    if @standings[client] is :delivery(days, van) and van == last {
+      @standings[client] = :short(days)
+    }
+  }
+
+  @vans_loaded = last
 }

@@ -7,10 +7,11 @@ import ./call { Phone }
 import ./day { Day }
 import ./day_clock { DayClock, Speed }
 import ./lists
+import ./progress { Origin }
 import ./roster
 import ./stand_in { Households }
-import ./storm
-import ./worker
+import ./storm { DayTime }
+import ./worker { Outbox }
 
 // Phones every client before a storm closure, and lists who needs a box or a visit.
 data Options {
@@ -30,8 +31,8 @@ fn read_input(folder: Path, name: Str) -> Text {
   io.read_text("{folder}/{name}") catch e { fail Refusal { message: "{e.unquoted()}" } }
 }
 
-fn start_clock(today: Day, speed: Speed?) -> DayClock {
-  if speed is some(times) { return DayClock.rehearsing(today.storm.calls_open(), times) }
+fn start_clock(today: Day, speed: Speed?, rehearse_from: DayTime) -> DayClock {
+  if speed is some(times) { return DayClock.rehearsing(rehearse_from, times) }
   local = zone.local(system.time_zone()) catch e { fail Refusal { message: "{e}" } }
   DayClock.on_date(today.storm.date, local)
 }
@@ -40,6 +41,12 @@ fn opening_line(today: Day, clock: DayClock) -> Text {
   close = "{storm.clock_text(today.storm.calls_close())} on {today.storm.date}"
   if clock.now() >= today.storm.calls_close() { return "Calls already closed at {close}.\n" }
   "Calls run from {storm.clock_text(today.storm.calls_open())} to {close}.\n"
+}
+
+fn closing_lines(ended: Day) -> Text {
+  summary = "{lists.summary(ended.ledger)}\n"
+  if not ended.has_van_to_load() { return summary }
+  "Stopped before the last van was loaded. Run the same command to go on.\n{summary}"
 }
 
 fn run(options: Options) {
@@ -52,12 +59,23 @@ fn run(options: Options) {
   script = stand_in.parse(script_text) catch e { fail Refusal { message: "stand-ins.csv: {e}" } }
 
   io.make_folders(output)
-  today = Day.new(plan, clients)
-  clock = start_clock(today, options.rehearse)
+  _lock = io.lock("{output}/", 0s) catch io.Error { reason: :busy, .. } {
+    fail Refusal { message: "another run is using {output.display()}" }
+  }
+
+  origin = Origin.new(storm_text, roster_text, is_rehearsal: options.rehearse is not none)
+  earlier = progress.load(output, origin) catch e {
+    fail Refusal { message: "can't use {output.display()}: {e}" }
+  }
+
+  var today = Day.new(plan, clients)
+  if earlier is some(saved) { today.resume(saved.ledger, saved.leads) }
+  clock = start_clock(today, options.rehearse, earlier?.saved_at else today.storm.calls_open())
+  outbox = Outbox { folder: output, origin, vans_listed: today.ledger.vans_loaded }
   with Households = script {
     with Phone = stand_in.Lines { clock } {
-      ended = worker.run(today, clock, output, opening_line(today, clock))
-      as_cleanup(() => io.write_stdout("{lists.summary(ended.ledger)}\n"))
+      ended = worker.run(today, clock, outbox, opening_line(today, clock))
+      as_cleanup(() => io.write_stdout(closing_lines(ended)))
     }
   }
 }

@@ -1,7 +1,9 @@
 // These tests run the real main on a simulated machine, whose clock starts at 09:00 on the day of
 // the calls.
 import csv
-import server/scenarios { CommandResult, read_file, run_command, start_command, wait, write_file }
+import server/scenarios {
+  CommandResult, main_host, read_file, remove_file, run_command, start_command, wait, write_file,
+}
 import ./sample_day
 
 const script_header = "phone,speaks,seconds_to_answer,calls\n"
@@ -108,7 +110,7 @@ test "bad input is refused before any call" with scenarios {
 
 test "nobody is phoned if the lists can't be saved" with scenarios {
   with_tool(scene: () => {
-    write_file("out/follow-ups.csv/in-the-way", "")
+    write_file("out/confirmed.csv/in-the-way", "")
     ran = run_command("in out")
     expect ran.exit_code == 1 and not ran.stdout.contains("line")
   })
@@ -119,6 +121,67 @@ test "the calls go on if the news can't be printed" with scenarios {
     process = start_command("in out --rehearse 600")
     process.close_output()
     expect process.wait_for_exit(1h) == 1
+    expect_final_lists()
+  })
+}
+
+test "after a kill, the same command goes on without calling anyone again" with scenarios {
+  with_tool(scene: () => {
+    first = start_command("in out")
+    wait(2h)
+    first.signal(:kill)
+    wait(1m)
+
+    second = start_command("in out")
+    expect second.wait_for_exit(4h) == 0
+    expect not second.stdout().contains("5550101") and second.stdout().count("5550103") == 3
+    expect ids_on("deliveries-1") == ["ana"] and ids_on("confirmed") == ["bob", "cy"]
+  })
+}
+
+test "boxes are taken back from a van that left before its list could be saved" with scenarios {
+  with_tool(scene: () => {
+    first = start_command("in out")
+    wait(1h)
+    main_host().edit_disk(disk => disk.folders["out/deliveries-1.csv"] = true)
+    expect first.wait_for_exit(1h) == 1
+    expect run_command("in out").exit_code == 1
+    _ = main_host().edit_disk(disk => disk.folders.swap_remove("out/deliveries-1.csv"))
+    wait(1h)
+
+    expect start_command("in out").wait_for_exit(4h) == 0
+    expect ids_on("deliveries-1").is_empty() and ids_on("deliveries-2") == ["ana", "flo"]
+  })
+}
+
+test "a van's boxes stay promised if the coordinator takes its list away" with scenarios {
+  with_tool(scene: () => {
+    expect run_command("in out --rehearse 600").exit_code == 0
+    remove_file("out/deliveries-2.csv")
+    expect not run_command("in out --rehearse 600").stdout.contains("line")
+    expect_final_lists()
+  })
+}
+
+fn expect_refusal(arguments: Str, reason: Str) {
+  ran = run_command(arguments)
+  expect ran.exit_code == 2 and ran.stdout == "" and ran.stderr.contains(reason)
+}
+
+test "a folder that belongs to another run is left alone" with scenarios {
+  with_tool(scene: () => {
+    first = start_command("in out --rehearse 600")
+    wait(1s)
+    expect_refusal("in out --rehearse 600", "another run is using out")
+    expect first.wait_for_exit(1h) == 0
+
+    expect_refusal("in out", "a rehearsal and a real day can't share a folder")
+    write_file("in/clients.csv", sample_day.header + "zoe,Zoe,,,,,,\n" + clients)
+    expect_refusal("in out --rehearse 600", "made from another storm.json or clients.csv")
+    write_file("out/progress.bin", each("", "damage ".repeat(9)))
+    expect_refusal("in out --rehearse 600", "damaged")
+    remove_file("out/progress.bin")
+    expect_refusal("in out --rehearse 600", "no progress.bin")
     expect_final_lists()
   })
 }

@@ -6,6 +6,7 @@ import ./call { Call, Report }
 import ./day { Day }
 import ./day_clock { DayClock }
 import ./lists { Sheet }
+import ./progress { Origin, Progress }
 import ./schedule { Step }
 import ./storm { DayTime, Storm }
 
@@ -92,11 +93,13 @@ fn make_calls(lines: Int, plan: Storm, clock: DayClock) {
 }
 
 // The output folder, and what this run last saved in it.
-type Outbox { folder: Path, saved: Map<Sheet, Text> = Map() }
+pub data Outbox { folder: Path, origin: Origin, vans_listed: Size, saved: Map<Sheet, Text> = Map() }
 
+// The progress goes first, so that a restart never contradicts a list that someone may have read.
 fn Outbox.save(edit self, clock: DayClock) {
   today = Board.take_unsaved() else return
   now = clock.now()
+  as_cleanup(() => Progress.of(today, @origin, now, @vans_listed).save(@folder))
   for sheet in lists.sheets(today.ledger) {
     text = lists.text(sheet, today, now)
     if @saved.get(sheet) == text { continue }
@@ -108,6 +111,11 @@ fn Outbox.save(edit self, clock: DayClock) {
       leaves = storm.clock_text(today.storm.vans[van].departure())
       Board.announce(now, "the {leaves} van takes {boxes}: see {sheet.file_name()}")
     }
+  }
+
+  if @vans_listed != today.ledger.vans_loaded {
+    @vans_listed = today.ledger.vans_loaded
+    as_cleanup(() => Progress.of(today, @origin, now, @vans_listed).save(@folder))
   }
 }
 
@@ -131,10 +139,9 @@ fn print_news() {
 }
 
 // Prints `opening` first, and returns the day as it was last saved.
-pub fn run(take today: Day, clock: DayClock, folder: Path, take opening: Text) -> Day {
+pub fn run(take today: Day, clock: DayClock, take outbox: Outbox, take opening: Text) -> Day {
   plan = copy today.storm
   lines = min(plan.lines, today.clients.size)
-  var outbox = Outbox { folder }
   with Board = Desk { today, news: opening } {
     (ended, _) = tasks.all(
       () => {

@@ -1,0 +1,80 @@
+// The file that lets a stopped run go on, without calling anyone again or promising a box twice.
+import bytes { Bytes }
+import error
+import io
+import sha256
+import ./day { Day }
+import ./ledger { Ledger }
+import ./lists { Sheet }
+import ./schedule { Lead }
+import ./storm { DayTime }
+
+// Progress refers to clients and vans by position, so it only fits the inputs that it was made
+// from.
+pub data Origin { storm_hash: [u8; 32], roster_hash: [u8; 32], is_rehearsal: Bool }
+
+pub data Progress {
+  origin: Origin,
+  saved_at: DayTime,
+  ledger: Ledger,
+  leads: List<List<Lead>>,
+  vans_listed: Size,  // how many vans' lists are known to have been saved
+}
+
+Progress is Bytes { is_saved = true }
+
+const file_name = "progress.bin"
+const checksum_size = 32
+
+pub fn Origin.new(storm_text: Str, roster_text: Str, is_rehearsal: Bool) -> Origin {
+  Origin {
+    storm_hash: sha256.sha256(storm_text),
+    roster_hash: sha256.sha256(roster_text),
+    is_rehearsal,
+  }
+}
+
+pub fn Progress.of(today: Day, origin: Origin, now: DayTime, vans_listed: Size) -> Progress {
+  Progress { origin, saved_at: now, ledger: today.ledger, leads: today.schedule.leads, vans_listed }
+}
+
+pub fn Progress.save(self, folder: Path) {
+  body = bytes.encode(self)
+  io.save("{folder}/{file_name}", concat([sha256.sha256(body), body]))
+}
+
+fn decode(saved: [u8]) -> Progress? {
+  body = try saved.slice(checksum_size, saved.size)
+  if sha256.sha256(body)[..] != saved[..checksum_size] { return none }
+  bytes.try_decode<Progress>(body)
+}
+
+// Returns none if no run has used the folder.
+pub fn load(folder: Path, origin: Origin) -> Progress? {
+  saved = io.read("{folder}/{file_name}") catch io.Error { reason: :missing, .. } {
+    if has_sheet(folder, :follow_ups) { fail error.other("it has lists, but no progress.bin") }
+    return none
+  }
+
+  var found = decode(saved) else fail error.other("its progress.bin is damaged")
+  if found.origin.is_rehearsal != origin.is_rehearsal {
+    fail error.other("a rehearsal and a real day can't share a folder")
+  }
+
+  if found.origin != origin {
+    fail error.other("it was made from another storm.json or clients.csv")
+  }
+
+  // If the run stopped before a van's list was saved, no driver knows of those boxes, and the van
+  // may have left by now.
+  while found.ledger.vans_loaded > found.vans_listed
+      and not has_sheet(folder, :van(found.ledger.vans_loaded - 1)) {
+    found.ledger.unload_last_van()
+  }
+
+  found
+}
+
+fn has_sheet(folder: Path, sheet: Sheet) -> Bool {
+  io.stat("{folder}/{sheet.file_name()}")?.kind == :file
+}
