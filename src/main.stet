@@ -1,6 +1,7 @@
 // stormcalls INPUT OUTPUT [--rehearse SPEED]
 import cli
 import io
+import sockets
 import system
 import zone
 import ./call { Phone }
@@ -80,8 +81,7 @@ fn run(options: Options) {
   }
 }
 
-fn main() -> u8 {
-  options = cli.read<Options>("stormcalls") catch e { return cli.report(e) }
+fn run_and_report(options: Options) -> u8 {
   run(options) catch failure {
     return match failure {
       Refusal(refusal) => io.report(2, "stormcalls: {system.unquoted_line(refusal.message)}")
@@ -90,4 +90,14 @@ fn main() -> u8 {
   }
 
   0
+}
+
+fn main() -> u8 {
+  options = cli.read<Options>("stormcalls") catch e { return cli.report(e) }
+
+  // A signal ends the calls that are under way, and the lists are then saved once more.
+  (exit_code, received) =
+    sockets.until_signal([:int, :term, :hup], 10s, () => run_and_report(options))
+  if received is some(signal) { Signals.exit_with_signal(signal) }
+  exit_code
 }

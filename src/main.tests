@@ -185,3 +185,36 @@ test "a folder that belongs to another run is left alone" with scenarios {
     expect_final_lists()
   })
 }
+
+test "a signal in the middle of a call keeps a shortage, and confirms nobody" with scenarios {
+  with_tool(scene: () => {
+    process = start_command("in out")
+    wait(5m)  // Ana and Bob have both answered, but haven't yet pressed the pound key.
+    process.signal(each(:int, :term, :hup))
+    expect process.wait_for_exit(10s) is some(129 | 130 | 143)
+    expect process.stdout().contains("Run the same command to go on.")
+    expect ids_on("follow-ups").first() == "ana" and ids_on("follow-ups").has("bob")
+    expect read_file("out/deliveries-1.csv") is none
+  })
+}
+
+fn listed_ids() -> List<Text> {
+  ["confirmed", "deliveries-1", "deliveries-2", "follow-ups"].flat_map(name => ids_on(name))
+}
+
+test "whatever fails, nobody drops off the lists, and a van's list never changes" with scenarios {
+  set_time_limit(120s)
+  rows = "a,Al,,555-0101,,,,\nb,Bo,,555-0102,,,,\nc,Cy,,555-0103,,,,\n"
+  phones = "555-0101,en,5,0 #\n555-0102,en,5,5 #\n555-0103,en,5,voicemail; 1 #\n"
+  with_tool(rows, phones, scene: () => {
+    _ = simulate(() => run_command("in out --rehearse 600"))
+    if read_file("out/follow-ups.csv") is not none { expect Set.of(listed_ids()).size == 3 }
+    lists_before = [1, 2].map(van => read_file("out/deliveries-{van}.csv"))
+
+    expect run_command("in out --rehearse 600").exit_code == 0
+    expect listed_ids().sorted() == ["a", "b", "c"]
+    for at, before in lists_before {
+      if before is not none { expect read_file("out/deliveries-{at + 1}.csv") == before }
+    }
+  })
+}
