@@ -218,3 +218,80 @@ test "whatever fails, nobody drops off the lists, and a van's list never changes
     }
   })
 }
+
+// A model of the spec, for homes without backups and a single van.
+type Food = Int where 0 <= it <= 4
+type Try = voicemail | rings_out | dead | stops_after_one_answer | never_confirms | finishes
+type Few = Int where 0 <= it <= 4
+data Home { first: Food, second: Food?, is_slow: Bool, tries: [Try; 4] }
+
+// Plays one home's four calls. Returns its script, and the days of food that we may rely on for
+// each person.
+fn play_home(home: Home) -> (Text, List<Int?>) {
+  var food: List<Int> = [home.first], entries = List<Text>()
+  if home.second is some(days) { food.push(days) }
+  var known = List<Int?>.filled(food.size, none)
+  for attempt in home.tries {
+    var asked = List.filled_by(food.size, at => at).filter(at => known[at] is none)
+    if attempt is :stops_after_one_answer { asked.truncate(1) }
+    keys = asked.map(at => "{food[at]}").join(" ")
+    entries.push(match attempt {
+      :voicemail => "voicemail"
+      :rings_out => "no answer"
+      :dead => "not in service"
+      :finishes => "{keys} #"
+      :stops_after_one_answer | :never_confirms => "{keys} _ _"
+    })
+
+    if attempt is :dead { break }
+    if attempt is :voicemail | :rings_out { continue }
+    for at in asked {
+      if food[at] < 3 or attempt is :finishes { known[at] = food[at] }
+    }
+  }
+
+  (entries.join(";"), known)
+}
+
+test "the lists match a simple model" (first: Home, others: List<Home>, boxes: Few, room: Few)
+    with scenarios {
+  set_time_limit(120s)
+  var rows = "", phones = "", people = List<(Text, Int?)>()
+  for number, home in [first] + others.first_items(5) {
+    (entries, known) = play_home(home)
+    phones.add("555-010{number},en,{if home.is_slow { 85 } else { 5 }},{entries}\n")
+    for at, days in known {
+      rows.add("p{number}_{at},Name,,555-010{number},,,,\n")
+      people.push(("p{number}_{at}", days))
+    }
+  }
+
+  var served = List<Text>()
+  for food in 0..3 {
+    for (id, days) in people {
+      if days == food and served.size < min(boxes, room) { served.push(id) }
+    }
+  }
+
+  confirmed = people.filter(((_, days)) => days is some(food) and food >= 3).map(((id, _)) => id)
+  rest = people.map(((id, _)) => id).filter(id => not served.has(id) and not confirmed.has(id))
+  plan = `{"date": "2027-03-01", "calls_start": "09:00", "boxes": BOXES, "vans": [VAN]}`
+    .replace("BOXES", "{boxes}")
+    .replace("VAN", `{"name": "Van", "leaves": "15:00", "room": ROOM}`.replace("ROOM", "{room}"))
+  with_tool(rows, phones, plan, () => {
+    expect run_command("in out --rehearse 600").exit_code == 0
+    expect ids_on("confirmed") == confirmed
+    expect ids_on("deliveries-1") == served.sorted()
+    expect ids_on("follow-ups").sorted() == rest
+  })
+}
+
+test "a backup who doesn't know confirms nobody, and a dead number is said to be dead"
+    with scenarios {
+  phones = "555-0101,en,5,not in service\n555-0102,en,5,* #\n"
+  with_tool("a,Al,,555-0101,,Jo,555-0102,\n", phones, scene: () => {
+    expect run_command("in out --rehearse 600").exit_code == 0
+    expect read_file("out/follow-ups.csv") is some(text)
+      and text.contains("client: not in service; backup: didn't know, after 4 calls")
+  })
+}
