@@ -157,6 +157,8 @@ pub fn Ledger.load_next_van(edit self, limit: Size) {
   for days in reverse 1..10 {
     invariant boxes + @standings.count(each => each.is_on_van(van)) == allowed
     invariant is_neediest_first(@standings, van) and all_on_van_lack(days, @standings, van)
+
+    // While there are boxes, everyone who was more days short has already been served.
     invariant boxes == 0 or every each in @standings {
       if each is :short(short) { short < days }
     }

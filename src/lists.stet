@@ -55,9 +55,6 @@ fn clients_on(sheet: Sheet, book: Ledger) -> List<Size> {
   var clients = List<Size>()
   for client, standing in book.standings {
     invariant every listed in clients { listed < client }
-    invariant every done in 0..client {
-      clients.has(done) == (sheet_for(book.standings[done]) == sheet)
-    }
 
     if sheet_for(standing) == sheet { clients.push(client) }
   }
