@@ -33,7 +33,7 @@ test "everyone is on the follow-up list until they're confirmed or have a box" {
 
 test "a client who can't be phoned needs a visit from the start" {
   today = sample_day.with_roster(
-    "a,Al,,555-0101,,Jo,555-0101,\nb,Bea,,555-0102,Tagalog,,,\nc,Cy,,see desk,,,,\n"
+    "a,Al,Elm St,555-0101,,Jo,555-0101,\nb,Bea,Elm St,555-0102,Tagalog,,,\nc,Cy,Elm St,see desk,,,,\n"
   )
   expect rows(:follow_ups, today, 9h) == [
     "b|unknown|visit|client: needs an interpreter for Tagalog; backup: no number||",
@@ -50,5 +50,5 @@ test "a shortage that no van could serve is a visit, even with boxes left" {
 }
 
 test "a name can't run as a formula" {
-  expect text(:follow_ups, sample_day.with_roster("a,=1+1,,,,,,\n"), 9h).contains("'=1+1")
+  expect text(:follow_ups, sample_day.with_roster("a,=1+1,Elm St,,,,,\n"), 9h).contains("'=1+1")
 }

@@ -81,11 +81,16 @@ test "on the day, the lists are ready while the vans are still there" with scena
 test "a call that's still going when the last van is loaded is cut off, and confirms nobody"
     with scenarios {
   plan = sample_day.plan.replace(`"lines"`, `"answer_seconds": 9000, "lines"`)
-  with_tool("a,Al,,555-0101,,,,\nb,Bo,,555-0101,,,,\n", "555-0101,en,8000,9 0 #", plan, () => {
-    ran = run_command("in out --rehearse 600")
-    expect ran.stdout.contains("14:40 line 1: 5550101, 2 clients: we had to end the call")
-    expect ids_on("deliveries-2") == ["b"] and ids_on("follow-ups") == ["a"]
-  })
+  with_tool(
+    "a,Al,Elm St,555-0101,,,,\nb,Bo,Elm St,555-0101,,,,\n",
+    "555-0101,en,8000,9 0 #",
+    plan,
+    () => {
+      ran = run_command("in out --rehearse 600")
+      expect ran.stdout.contains("14:40 line 1: 5550101, 2 clients: we had to end the call")
+      expect ids_on("deliveries-2") == ["b"] and ids_on("follow-ups") == ["a"]
+    },
+  )
 }
 
 test "after the vans have left, nobody is phoned and everyone needs a visit" with scenarios {
@@ -97,7 +102,7 @@ test "after the vans have left, nobody is phoned and everyone needs a visit" wit
 }
 
 test "bad input is refused before any call" with scenarios {
-  with_tool(clients + "\nana,Ann,,,,,,", scene: () => {
+  with_tool(clients + "\nana,Ann,Elm St,,,,,", scene: () => {
     expect run_command("in out") == CommandResult {
       exit_code: 2,
       stderr: "stormcalls: clients.csv: line 9: this id is already in use\n",
@@ -176,7 +181,7 @@ test "a folder that belongs to another run is left alone" with scenarios {
     expect first.wait_for_exit(1h) == 0
 
     expect_refusal("in out", "a rehearsal and a real day can't share a folder")
-    write_file("in/clients.csv", sample_day.header + "zoe,Zoe,,,,,,\n" + clients)
+    write_file("in/clients.csv", sample_day.header + "zoe,Zoe,Elm St,,,,,\n" + clients)
     expect_refusal("in out --rehearse 600", "made from another storm.json or clients.csv")
     write_file("out/progress.bin", each("", "damage ".repeat(9)))
     expect_refusal("in out --rehearse 600", "damaged")
@@ -204,7 +209,7 @@ fn listed_ids() -> List<Text> {
 
 test "whatever fails, nobody drops off the lists, and a van's list never changes" with scenarios {
   set_time_limit(120s)
-  rows = "a,Al,,555-0101,,,,\nb,Bo,,555-0102,,,,\nc,Cy,,555-0103,,,,\n"
+  rows = "a,Al,Elm St,555-0101,,,,\nb,Bo,Elm St,555-0102,,,,\nc,Cy,Elm St,555-0103,,,,\n"
   phones = "555-0101,en,5,0 #\n555-0102,en,5,5 #\n555-0103,en,5,voicemail; 1 #\n"
   with_tool(rows, phones, scene: () => {
     _ = simulate(() => run_command("in out --rehearse 600"))
@@ -261,7 +266,7 @@ test "the lists match a simple model" (first: Home, others: List<Home>, boxes: F
     (entries, known) = play_home(home)
     phones.add("555-010{number},en,{if home.is_slow { 85 } else { 5 }},{entries}\n")
     for at, days in known {
-      rows.add("p{number}_{at},Name,,555-010{number},,,,\n")
+      rows.add("p{number}_{at},Name,Elm St,555-010{number},,,,\n")
       people.push(("p{number}_{at}", days))
     }
   }
@@ -289,7 +294,7 @@ test "the lists match a simple model" (first: Home, others: List<Home>, boxes: F
 test "a backup who doesn't know confirms nobody, and a dead number is said to be dead"
     with scenarios {
   phones = "555-0101,en,5,not in service\n555-0102,en,5,* #\n"
-  with_tool("a,Al,,555-0101,,Jo,555-0102,\n", phones, scene: () => {
+  with_tool("a,Al,Elm St,555-0101,,Jo,555-0102,\n", phones, scene: () => {
     expect run_command("in out --rehearse 600").exit_code == 0
     expect read_file("out/follow-ups.csv") is some(text)
       and text.contains("client: not in service; backup: didn't know, after 4 calls")

@@ -89,8 +89,8 @@ pub fn parse(text: Str) -> List<Client> {
   while reader.next() {
     if reader.row.all(cell => cell.is_blank()) { continue }
     row = reader.decode<Row>(csv.RecordOptions { trim_cells: true })
-    if row.id.is_empty() or row.name.is_empty() {
-      fail error.other("line {reader.line}: a client needs an id and a name")
+    if row.id.is_empty() or row.name.is_empty() or row.address.is_empty() {
+      fail error.other("line {reader.line}: a client needs an id, a name and an address")
     }
 
     if not ids.add(row.id) {

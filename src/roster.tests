@@ -34,7 +34,8 @@ test "headings are read as a person would type them" {
 
 test "a roster that could lose or confuse a client is refused" {
   expect problem(header) == "there are no clients"
-  expect problem(header + "1,,4 Elm St,,,,,\n") == "line 2: a client needs an id and a name"
+  expect problem(header + each(",Al,x,,,,,", "1,,x,,,,,", "1,Al,,,,,,"))
+    == "line 2: a client needs an id, a name and an address"
   expect problem(header + "1,Al,x,,,,,\n1,Bo,y,,,,,\n") == "line 3: this id is already in use"
   expect problem(header + "1,Al,4 Elm St\n").contains("line 2")
   expect problem(header.replace("backup_phone", "bakup") + "1,Al,x,,,,,\n").contains("backup_phone")

@@ -7,7 +7,7 @@ const plan = `
 // Each pair is a client's phone and their backup's.
 fn schedule_for(phones: [(Str, Str)]) -> Schedule {
   var text = "id,name,address,phone,language,backup_name,backup_phone,backup_language\n"
-  for id, (own, backup) in phones { text.add("{id},Name,,{own},,,{backup},\n") }
+  for id, (own, backup) in phones { text.add("{id},Name,Elm St,{own},,,{backup},\n") }
   Schedule.new(roster.parse(text))
 }
 
