@@ -4,6 +4,7 @@
 - **How much is in a box?** The spec doesn't say. Here one box feeds one person for the whole closure, so days of shortfall decide who gets a box, and not how many.
 - **Is a backup contact's word enough?** Here it is, if they finish the call. The list of confirmed clients says who answered.
 - **Should someone who was never reached get a box?** Here they get a visit and no box. The summary says how many boxes are left for the visitors to take.
+- **May the roster or the vans change during the day?** Here they can't. A changed file needs a new output folder, where everyone is called again and boxes that already left aren't known.
 
 ## Rules that must always hold
 1. Nobody is marked as fine because of voicemail, silence or a half-finished call.
@@ -12,4 +13,19 @@
 4. We never promise more boxes than we have or than a van can carry, or a box on a van that has left.
 5. A van never takes a box to one person while leaving behind someone known to be more days short.
 6. Calls end in time for the last van to be loaded.
-7. Someone who has said that they're short of food is never marked as fine afterward.
+7. Someone who has said that they're short of food is never marked as fine afterward, unless they correct it in that same call.
+
+## Other rules
+- A shortage counts even in a half-finished call, and that client isn't asked again.
+- Nobody is phoned in a language that isn't theirs. If we don't have it, or their number can't be dialed, only their backup is tried.
+- Numbers are the same if their digits are, apart from a leading 1 on eleven digits. One with letters, an extension or under seven digits isn't dialed.
+- In each round the client's phone is tried first, and then their backup's. Everyone gets a first try before anyone gets a second.
+- Retries move earlier when the lines would be too busy to finish them. Tries at one number about one client are at least ten minutes apart.
+- A number that's out of service isn't tried again. A call that failed or was stopped on our side doesn't use up a try.
+- A call is half finished after two silences or wrong keys at one question, or if the answers are rejected three times.
+- An early van leaves one box behind for each client who is still being called, as far as later vans have room. It never holds one back from someone with no food at all.
+- Between clients who are equally short, the roster's order decides, even within a household.
+- If the calls are over early, all the remaining vans get their lists at once.
+- A run stops if it can't save its lists. It goes on if it only can't print.
+- A run can only go on with exactly the same storm.json and clients.csv, and a rehearsal can't go on as a real day. The stand-ins' scripts start over.
+- A rehearsal's clock keeps running while the program works, so a huge roster at a high speed makes fewer calls than the real day would.
