@@ -3,6 +3,7 @@
 ## Open questions
 - **How much is in a box?** The spec doesn't say. Here one box feeds one person for the whole closure, so days of shortfall decide who gets a box, and not how many.
 - **Is a backup contact's word enough?** Here it is, if they finish the call. The list of confirmed clients says who answered.
+- **Does "I don't know" correct a shortage?** Here it doesn't. After `0 * *`, the 0 is read back again and stands, since a spare box does less harm than an empty cupboard.
 - **Should someone who was never reached get a box?** Here they get a visit and no box. The summary says how many boxes are left for the visitors to take.
 - **May the roster or the vans change during the day?** Here they can't. A changed file needs a new output folder, where everyone is called again and boxes that already left aren't known.
 
@@ -16,7 +17,7 @@
 7. Someone who has said that they're short of food is never marked as fine afterward, unless they correct it in that same call.
 
 ## Other rules
-- A shortage counts even in a half-finished call, and that client isn't asked again.
+- A shortage counts even in a half-finished call, and that client isn't asked again. Only another number that's confirmed with `#` corrects it. If the call doesn't finish, the latest shortage stands.
 - Nobody is phoned in a language that isn't theirs. If we don't have it, or their number can't be dialed, only their backup is tried.
 - Numbers are the same if their digits are, apart from a leading 1 on eleven digits. One with letters, an extension or under seven digits isn't dialed.
 - In each round the client's phone is tried first, and then their backup's. Everyone gets a first try before anyone gets a second.

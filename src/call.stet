@@ -39,6 +39,24 @@ pub data Answer { person: Person, days_of_food: Days }
 // A call that didn't finish still has the answers that were given before it ended.
 pub data Report { ending: Ending, answers: List<Answer> }
 
+// What has been said about one person so far.
+data Replies {
+  person: Person,
+  latest: Days? = none,    // none if they haven't answered, or the latest reply was "I don't know"
+  shortage: Days? = none,  // the latest number that's too few for the closure
+}
+
+fn Replies.add(edit self, key: Key, closure_days: Days) {
+  @latest = if key is :digit(days) { days } else { none }
+  if key is :digit(days) and days < closure_days { @shortage = days }
+}
+
+// Only another number, in a call that finishes, corrects a shortage.
+fn Replies.answer(self, is_finished: Bool) -> Answer? {
+  days = if is_finished { @latest else @shortage } else { @shortage else @latest }
+  Answer { person: @person, days_of_food: try days }
+}
+
 // How long past its own limit a line may take before we give up on it.
 const line_grace = 30s
 
@@ -51,16 +69,16 @@ pub fn make(line: Int, call: Call, storm: Storm) -> Report {
     Phone.dial returned :picked_up and last Phone.ask returned :pressed(:pound)
   }
 
-  var answers = List<Answer>(), ending = Ending.finished
+  var replies = call.people.map(person => Replies { person }), ending = Ending.finished
   {
     connect(line, call.number, storm.ring_seconds * 1s)
-    interview(line, call.people, storm, edit answers)
+    interview(line, storm, edit replies)
   } catch early_ending {
     ending = early_ending
   }
 
   Phone.hang_up(line)
-  Report { ending, answers }
+  Report { ending, answers: replies.filter_map(each => each.answer(ending is :finished)) }
 }
 
 // The ending of a call whose line gave no result.
@@ -81,27 +99,36 @@ fn connect(line: Int, number: Str, ring_for: Duration) {
   }
 }
 
-fn interview(line: Int, people: [Person], storm: Storm, edit answers: List<Answer>) {
+fn interview(line: Int, storm: Storm, edit replies: List<Replies>) {
   var languages = List<Language>()
-  for person in people { languages.push_unique(person.language) }
+  for each in replies { languages.push_unique(each.person.language) }
 
   patience = storm.answer_seconds * 1s
-  var prompt = languages.map(language => prompts.greeting(language, storm.closure_days))
+  var greeting = languages.map(language => prompts.greeting(language, storm.closure_days))
   for _ in 0..max_passes {
-    for person in people {
-      prompt.push(prompts.question(person.language, person.name))
-      key = ask(line, prompt, patience, unwanted: key => key is :pound)
-      prompt.clear()
-      answers.retain(answer => answer.person.client != person.client)
-      if key is :digit(days_of_food) { answers.push(Answer { person, days_of_food }) }
+    for edit each in replies {
+      each.add(ask_about(line, each.person, greeting, patience), storm.closure_days)
+      greeting.clear()
     }
 
-    closing = answers.map(a => prompts.read_back(a.person.language, a.person.name, a.days_of_food))
-      + languages.map(language => prompts.closing_question(language))
-    if ask(line, closing, patience, unwanted: key => key is :digit(_)) is :pound { return }
+    answers = replies.filter_map(each => each.answer(is_finished: true))
+    if read_back(line, answers, languages, patience) { return }
   }
 
   fail Ending.half_finished
+}
+
+// Returns a digit, or star for "I don't know".
+fn ask_about(line: Int, person: Person, greeting: [Phrase], patience: Duration) -> Key {
+  prompt = greeting + [prompts.question(person.language, person.name)]
+  ask(line, prompt, patience, unwanted: key => key is :pound)
+}
+
+// Returns whether the answers were confirmed.
+fn read_back(line: Int, answers: [Answer], languages: [Language], patience: Duration) -> Bool {
+  prompt = answers.map(a => prompts.read_back(a.person.language, a.person.name, a.days_of_food))
+    + languages.map(language => prompts.closing_question(language))
+  ask(line, prompt, patience, unwanted: key => key is :digit(_)) is :pound
 }
 
 // After silence or a wrong key, asks once more and waits twice as long.

@@ -60,6 +60,20 @@ test "answers can be corrected, but not forever" {
   expect pressing("44*44*41*") == (:half_finished, [(0, 4), (1, 1)])
 }
 
+test "a shortage isn't undone by a correction that's never confirmed" {
+  expect pressing("04**x") == (:half_finished, [(0, 0), (1, 4)])
+  expect pressing("04*5x") == (:half_finished, [(0, 0), (1, 4)])
+  expect pressing("04*54*54*") == (:half_finished, [(0, 0), (1, 4)])
+  expect pressing("04*24*5x") == (:half_finished, [(0, 2), (1, 4)])
+  expect pressing("04*54#") == (:finished, [(0, 5), (1, 4)])
+}
+
+test "not knowing doesn't correct a shortage, which is read back again" {
+  expect pressing(each("04**4#", "04*54**4#")) == (:finished, [(0, 0), (1, 4)])
+  expect Phone.ask.calls.last() is some(closing)
+    and closing.args.prompt[0] == prompts.read_back(:spanish, "Ana", 0)
+}
+
 test "nothing is asked unless a person picks up" {
   Phone.dial.answer_next(
     each(:voicemail, :no_answer, :busy, :not_in_service, :timed_out, :malformed)

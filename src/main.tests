@@ -300,3 +300,14 @@ test "a backup who doesn't know confirms nobody, and a dead number is said to be
       and text.contains("client: not in service; backup: didn't know, after 4 calls")
   })
 }
+
+test "a backup can't confirm a client who said they had no food, and then started again"
+    with scenarios {
+  keys = each("0 * *", "0 * 5", "0 * * #")
+  phones = "555-0101,en,5,{keys}\n555-0102,en,5,7 #\n"
+  with_tool("a,Al,Elm St,555-0101,,Jo,555-0102,\n", phones, scene: () => {
+    ran = run_command("in out --rehearse 600")
+    expect ids_on("confirmed").is_empty() and ids_on("deliveries-1") == ["a"]
+    expect ran.stdout.count("5550101") == 1 and not ran.stdout.contains("5550102")
+  })
+}
