@@ -1,4 +1,6 @@
 // One phone call, from dialing to hanging up.
+part proofs/call
+
 import tasks
 import ./language { Language }
 import ./prompts { Phrase }
@@ -63,11 +65,81 @@ const line_grace = 30s
 // Someone who keeps correcting their answers is better served by another call or a visit.
 const max_passes = 3
 
+pub spec fn has_nobody_twice(people: [Person]) -> Bool {
+  every later in 0..people.size {
+    every earlier in 0..later { people[earlier].client != people[later].client }
+  }
+}
+
+// This digit was pressed at a question about this person.
+spec fn was_pressed(person: Person, days: Int) -> Bool {
+  any ask_about(_, asked, _, _) returned key {
+    asked == person and key is :digit(pressed) and pressed == days
+  }
+}
+
+spec fn has_pressed_shortage(person: Person, closure_days: Int) -> Bool {
+  any ask_about(_, asked, _, _) returned key {
+    asked == person and key is :digit(days) and days < closure_days
+  }
+}
+
 pub fn make(line: Int, call: Call, storm: Storm) -> Report {
   // Only a person who picks up, and whose last key is the pound key, finishes a call.
   claim if result.ending is :finished {
     Phone.dial returned :picked_up and last Phone.ask returned :pressed(:pound)
   }
+
+  // It dials the call's number, once.
+  claim before Phone.dial(dialed_line, number, _) { dialed_line == line and number == call.number }
+  claim Phone.dial.calls.size == 1
+
+  // Only people in the call get an answer, and each is a digit that was pressed for that person.
+  claim every answer in result.answers {
+    call.people.has(answer.person) and was_pressed(answer.person, answer.days_of_food)
+  }
+
+  // Nobody gets two answers.
+  claim if has_nobody_twice(call.people) {
+    has_nobody_twice(result.answers.map(answer => answer.person))
+  }
+
+  // A call finishes once its answers are confirmed, and reports just those that were read back.
+  claim (result.ending is :finished) == read_back returned true
+  claim if result.ending is :finished {
+    last read_back(_, confirmed, _, _) returned true and confirmed == result.answers
+  }
+
+  // A finished call has asked about everyone, and goes by the last key for each. "I don't know"
+  // never counts as enough food.
+  claim if result.ending is :finished and has_nobody_twice(call.people) {
+    every person in call.people {
+      ask_about(person: person) returned _
+        and (if last ask_about(person: person) returned :digit(days) {
+          result.answers.has(Answer { person, days_of_food: days })
+        })
+        and (if last ask_about(person: person) returned :star {
+          every answer in result.answers {
+            answer.person != person or answer.days_of_food < storm.closure_days
+          }
+        })
+    }
+  }
+
+  // Whoever pressed a shortage is reported as short, unless the call confirmed another number.
+  claim if has_nobody_twice(call.people) {
+    every person in call.people {
+      if has_pressed_shortage(person, storm.closure_days) {
+        any answer in result.answers {
+          answer.person == person
+            and (answer.days_of_food < storm.closure_days or result.ending is :finished)
+        }
+      }
+    }
+  }
+
+  // These two have their own claims, which tie what they return to the prompts and the keys.
+  claim never uses Phone.ask except [ask_about, read_back]
 
   var replies = call.people.map(person => Replies { person }), ending = Ending.finished
   {
@@ -100,13 +172,25 @@ fn connect(line: Int, number: Str, ring_for: Duration) {
 }
 
 fn interview(line: Int, storm: Storm, edit replies: List<Replies>) {
+  proved require every each in replies { each.latest is none and each.shortage is none }
+  spec people = (old replies).map(each => each.person)
+  claim is_faithful(replies, people, storm.closure_days)
+  claim if succeeds {
+    every person in people { ask_about(person: person) returned _ }
+  }
+
   var languages = List<Language>()
   for each in replies { languages.push_unique(each.person.language) }
 
   patience = storm.answer_seconds * 1s
   var greeting = languages.map(language => prompts.greeting(language, storm.closure_days))
   for _ in 0..max_passes {
-    for edit each in replies {
+    invariant is_faithful(replies, people, storm.closure_days)
+
+    for at, edit each in replies {
+      invariant is_faithful(replies, people, storm.closure_days)
+      invariant every earlier in 0..at { ask_about(person: people[earlier]) returned _ }
+
       each.add(ask_about(line, each.person, greeting, patience), storm.closure_days)
       greeting.clear()
     }
@@ -120,12 +204,31 @@ fn interview(line: Int, storm: Storm, edit replies: List<Replies>) {
 
 // Returns a digit, or star for "I don't know".
 fn ask_about(line: Int, person: Person, greeting: [Phrase], patience: Duration) -> Key {
+  claim before Phone.ask(asked_line, prompt, _) {
+    asked_line == line and prompt.last() == prompts.question(person.language, person.name)
+  }
+
+  claim if succeeds { last Phone.ask returned :pressed(key) and key == result }
+
+  // No digit is thrown away.
+  claim every Phone.ask returned reply {
+    if reply is :pressed(:digit(days)) { succeeds and result == :digit(days) }
+  }
+
   prompt = greeting + [prompts.question(person.language, person.name)]
   ask(line, prompt, patience, unwanted: key => key is :pound)
 }
 
 // Returns whether the answers were confirmed.
 fn read_back(line: Int, answers: [Answer], languages: [Language], patience: Duration) -> Bool {
+  claim before Phone.ask(asked_line, prompt, _) {
+    asked_line == line and every a in answers {
+      prompt.has(prompts.read_back(a.person.language, a.person.name, a.days_of_food))
+    }
+  }
+
+  claim (succeeds and result) == last Phone.ask returned :pressed(:pound)
+
   prompt = answers.map(a => prompts.read_back(a.person.language, a.person.name, a.days_of_food))
     + languages.map(language => prompts.closing_question(language))
   ask(line, prompt, patience, unwanted: key => key is :digit(_)) is :pound
