@@ -17,9 +17,9 @@ pub data Lead {
 }
 
 pub type Schedule {
-  pub readonly leads: List<List<Lead>>,  // for each client: their own phone, then their backup's
-  clients_at: Map<Text, List<Size>>,     // the clients who can be reached at each number
-  numbers_in_use: Set<Text> = Set(),
+  pub readonly leads: List<List<Lead>>,     // for each client: their own phone, then their backup's
+  clients_at: Map<Text, List<Size>>,        // the clients who can be reached at each number
+  numbers_in_use: Map<Text, Role> = Map(),  // each was dialed as a client's own, or as a backup's
   clients_in_calls: Set<Size> = Set(),
 }
 
@@ -101,7 +101,7 @@ pub fn Schedule.next_step(edit self, now: DayTime, standings: [Standing], storm:
 
   if now >= storm.calls_close() { return :stop }
   round_length = @round_length(standings, storm)
-  var chosen: Call? = none, chosen_rank = (Int.max_value(), 0)
+  var chosen: (Call, Role)? = none, chosen_rank = (Int.max_value(), 0)
   var wake_at = storm.calls_close(), has_work = false
   for client, leads in @leads {
     if standings[client] is not :unheard { continue }
@@ -114,19 +114,20 @@ pub fn Schedule.next_step(edit self, now: DayTime, standings: [Standing], storm:
     } else if rank < chosen_rank and not @numbers_in_use.has(lead.number) {
       people = @people_at(lead.number, now, round_length, standings, storm)
       if people.any(person => @clients_in_calls.has(person.client)) { continue }
-      (chosen, chosen_rank) = (Call { number: lead.number, people }, rank)
+      chosen = (Call { number: lead.number, people }, lead.person.role)
+      chosen_rank = rank
     }
   }
 
   if not has_work { return :stop }
-  next = chosen else return :wait_until(wake_at)
-  @numbers_in_use.add(next.number)
+  (next, dialed_as) = chosen else return :wait_until(wake_at)
+  @numbers_in_use[next.number] = dialed_as
   for person in next.people { @clients_in_calls.add(person.client) }
   :make(next)
 }
 
-// A call asks about everyone unheard who shares that phone, and about those whom it's a backup for
-// if their turn has come.
+// A call asks about everyone unheard who shares that phone, unless they were only just tried, and
+// about those whom it's a backup for if their turn has come.
 fn Schedule.people_at(
   self,
   number: Str,
@@ -141,22 +142,25 @@ fn Schedule.people_at(
     next = next_lead(@leads[client], storm) else continue
     lead = @leads[client].first_where(each => each.number == number) else panic("it was indexed")
     is_due = next.number == number and next.due(storm, round_length) <= now
-    if is_due or (lead.person.role is :own and lead.is_live(storm)) { people.push(lead.person) }
+    is_at_home = lead.person.role is :own and lead.is_live(storm) and lead.not_before <= now
+    if is_due or is_at_home { people.push(lead.person) }
   }
 
   people
 }
 
-// A call that failed on our side doesn't use up one of a client's tries.
+// A call that failed on our side doesn't use up one of a client's tries. Nor does a call to their
+// phone as someone else's backup, or they could run out of tries long before the last van.
 pub fn Schedule.end_call(edit self, ended: Call, ending: Ending, now: DayTime) {
-  @numbers_in_use.swap_remove(ended.number)
+  dialed_as = @numbers_in_use.swap_remove(ended.number) else panic("the call was under way")
   for person in ended.people {
     @clients_in_calls.swap_remove(person.client)
     for edit lead in @leads[person.client] {
       if lead.number != ended.number { continue }
       lead.last_ending = ending
       if ending is not :interrupted { lead.not_before = now + pause }
-      if ending is not (:interrupted | :line_fault) { lead.tries += 1 }
+      is_extra = dialed_as is :backup and lead.person.role is :own
+      if ending is not (:interrupted | :line_fault) and not is_extra { lead.tries += 1 }
     }
   }
 }

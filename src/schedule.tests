@@ -86,3 +86,25 @@ test "two lines never ask about one client at once" {
   // The home's retry waits for the first backup's call, so that it can cover both people.
   expect schedule.step_at(12h) is :wait_until(_)
 }
+
+test "being other clients' backup doesn't hurry a client's own tries, or use them up" {
+  schedule = schedule_for([("555-0101", ""), ("555-0102", "555-0101")])
+  expect calls_made(schedule) == [
+    "09:00 5550101 [0]", "09:01 5550102 [1]", "09:02 5550101 [1]",
+    "11:40 5550101 [0]", "11:41 5550102 [1]", "11:42 5550101 [1]",
+    "13:10 5550101 [0]", "13:11 5550102 [1]", "13:12 5550101 [1]",
+    "14:10 5550101 [0]", "14:11 5550102 [1]", "14:12 5550101 [1]",
+  ]
+}
+
+test "a later call to a backup also asks about those who live there, who keep their retries" {
+  var schedule = schedule_for([("555-0101", ""), ("555-0102", "555-0101")])
+  for _ in 0..2 {
+    :make(home) = schedule.step_at(9h) else panic("a home is due")
+    schedule.end_call(home, :no_answer, 9h)
+  }
+
+  made = calls_made(schedule, from: 9h + 10m)
+  expect made.filter(each => each.contains("5550101 [0"))
+    == ["09:10 5550101 [0, 1]", "11:40 5550101 [0]", "13:10 5550101 [0]", "14:10 5550101 [0]"]
+}
