@@ -163,4 +163,15 @@ pub fn Schedule.end_call(edit self, ended: Call, ending: Ending, now: DayTime) {
       if ending is not (:interrupted | :line_fault) and not is_extra { lead.tries += 1 }
     }
   }
+
+  if ending is :not_in_service { @give_up_on(ended.number) }
+}
+
+// A number that's out of service is no use to those whom the call wasn't about, either.
+fn Schedule.give_up_on(edit self, number: Str) {
+  for client in @clients_at[number] {
+    for edit lead in @leads[client] {
+      if lead.number == number { lead.last_ending = :not_in_service }
+    }
+  }
 }

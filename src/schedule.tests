@@ -69,6 +69,11 @@ test "a number that's out of service is only tried once" {
     == ["09:00 5550101 [0]", "09:01 5550102 [0]"]
 }
 
+test "a number that's out of service isn't tried again for another client" {
+  schedule = schedule_for([("555-0101", ""), ("555-0102", "555-0101")])
+  expect calls_made(schedule, ending: :not_in_service) == ["09:00 5550101 [0]", "09:01 5550102 [1]"]
+}
+
 test "a fault on our side doesn't use up a try" {
   expect calls_made(schedule_for([("555-0101", "")]), from: 13h, ending: :line_fault).size == 10
 }
