@@ -10,6 +10,14 @@ pub const plan = `
     {"name": "Late", "leaves": "15:00", "room": 2}]}
   `
 
+// The same day, with other amounts.
+pub fn plan_with(boxes: Size, rooms: [Size; 2], lines: Int = 2) -> Text {
+  plan
+    .replace(`"boxes": 2, "lines": 2`, "\"boxes\": {boxes}, \"lines\": {lines}")
+    .replace(`"11:00", "room": 2`, "\"11:00\", \"room\": {rooms[0]}")
+    .replace(`"15:00", "room": 2`, "\"15:00\", \"room\": {rooms[1]}")
+}
+
 pub const header = "id,name,address,phone,language,backup_name,backup_phone,backup_language\n"
 
 // Each of these clients has a phone of their own.
