@@ -11,6 +11,27 @@ pub type Day {
   pub readonly ledger: Ledger,
   pub readonly schedule: Schedule,
 }
+  // The ledger is about this storm and these clients, even if it was read back from a file.
+  claim @ledger.closure_days == @storm.closure_days and @ledger.stock == @storm.boxes
+  claim @ledger.rooms == @storm.vans.map(van => van.room)
+  claim @ledger.standings.size == @clients.size and @schedule.leads.size == @clients.size
+
+  // So no more boxes are promised than the storm has, or than one of its vans can carry.
+  claim @ledger.standings.count(each => each is :delivery(_, _)) <= @storm.boxes
+  claim every at, van in @storm.vans {
+    @ledger.standings.count(each => each.is_on_van(at)) <= van.room
+  }
+
+  // Once we've heard from someone, the only thing that can change is that they're given a box.
+  claim every method except [resume] {
+    every client, was in old @ledger.standings {
+      was is :unheard
+        or @ledger.standings[client] == was
+        or (was is :short(days)
+          and @ledger.standings[client] is :delivery(served, _)
+          and served == days)
+    }
+  }
 
 pub fn Day.new(take plan: Storm, take clients: List<Client>) -> Day {
   Day {
@@ -21,12 +42,22 @@ pub fn Day.new(take plan: Storm, take clients: List<Client>) -> Day {
   }
 }
 
-// Goes on from an earlier run with the same storm and clients.
-pub fn Day.resume(edit self, take book: Ledger, take leads: List<List<Lead>>) {
-  require book.standings.size == @clients.size and leads.size == @clients.size
+// Goes on from an earlier run. Returns false if that wasn't about the same storm and clients.
+pub fn Day.resume(edit self, take book: Ledger, take leads: List<List<Lead>>) -> Bool {
+  claim if result {
+    @ledger == book and @schedule.leads == leads
+  } else {
+    identical(self, old self)
+  }
 
+  is_same_day = book.closure_days == @ledger.closure_days
+    and book.stock == @ledger.stock
+    and book.rooms == @ledger.rooms
+    and book.standings.size == @clients.size
+  if not is_same_day or not @schedule.fits(leads) { return false }
   @ledger = book
-  @schedule = Schedule.of_leads(leads)
+  @schedule.resume(leads)
+  true
 }
 
 pub fn Day.next_step(edit self, now: DayTime) -> Step {

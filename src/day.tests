@@ -42,3 +42,30 @@ test "a van that has left takes nothing" {
   expect today.load_van_if_due(11h) and today.load_van_if_due(11h)
   expect today.ledger.standings == [:delivery(3, 1)]
 }
+
+test "a day goes on from its own ledger and leads" {
+  var earlier = sample_day.of_size(2), today = sample_day.of_size(2)
+  play_call(edit earlier, 9h, :finished, [0])
+  play_call(edit earlier, 9h, :voicemail)
+  expect today.resume(earlier.ledger, earlier.schedule.leads)
+  expect today.ledger.standings == [:short(3), :unheard]
+  expect today.next_step(10h) == :wait_until(11h + 40m)
+}
+
+test "a ledger with other boxes, vans or days of closure is refused" {
+  var today = sample_day.of_size(2)
+  other = each(
+    sample_day.plan_with(boxes: 3, rooms: [2, 2]),
+    sample_day.plan_with(boxes: 2, rooms: [2, 3]),
+    sample_day.plan.replace(`"lines"`, `"closure_days": 4, "lines"`),
+  )
+  expect not today.resume(Ledger.new(2, storm.parse(other)), today.schedule.leads)
+}
+
+test "progress that's about other clients or numbers is refused" {
+  var today = sample_day.of_size(1)
+  expect not today.resume(sample_day.of_size(2).ledger, today.schedule.leads)
+
+  other = sample_day.with_roster(each("0,Client 0,Elm St,555-0199,,,,\n", "0,Al,Elm St,,,,,\n"))
+  expect not today.resume(today.ledger, other.schedule.leads)
+}

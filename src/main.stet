@@ -70,7 +70,10 @@ fn run(options: Options) {
   }
 
   var today = Day.new(plan, clients)
-  if earlier is some(saved) { today.resume(saved.ledger, saved.leads) }
+  if earlier is some(saved) and not today.resume(saved.ledger, saved.leads) {
+    fail Refusal { message: "can't use {output.display()}: its progress.bin doesn't fit this day" }
+  }
+
   clock = start_clock(today, options.rehearse, earlier?.saved_at else today.storm.calls_open())
   outbox = Outbox { folder: output, origin, vans_listed: today.ledger.vans_loaded }
   with Households = script {

@@ -1,6 +1,8 @@
 // These tests run the real main on a simulated machine, whose clock starts at 09:00 on the day of
 // the calls.
+import bytes
 import csv
+import sha256
 import server/scenarios {
   CommandResult, main_host, read_file, remove_file, run_command, start_command, wait, write_file,
 }
@@ -188,6 +190,18 @@ test "a folder that belongs to another run is left alone" with scenarios {
     remove_file("out/progress.bin")
     expect_refusal("in out --rehearse 600", "no progress.bin")
     expect_final_lists()
+  })
+}
+
+test "progress with more boxes than the storm has is refused, even if its checksum is right"
+    with scenarios {
+  richer = storm.parse(sample_day.plan_with(boxes: 9, rooms: [2, 2]))
+  origin = Origin.new(sample_day.plan, sample_day.header + clients, is_rehearsal: false)
+  today = Day.new(richer, roster.parse(sample_day.header + clients))
+  body = bytes.encode(progress.Progress.of(today, origin, 9h, vans_listed: 0))
+  with_tool(scene: () => {
+    write_file("out/progress.bin", concat([sha256.sha256(body), body]))
+    expect_refusal("in out", "its progress.bin doesn't fit this day")
   })
 }
 

@@ -39,16 +39,28 @@ fn leads_for(index: Size, client: Client) -> List<Lead> {
 }
 
 pub fn Schedule.new(clients: [Client]) -> Schedule {
-  Schedule.of_leads(List.filled_by(clients.size, index => leads_for(index, clients[index])))
-}
-
-pub fn Schedule.of_leads(take leads: List<List<Lead>>) -> Schedule {
+  leads = List.filled_by(clients.size, index => leads_for(index, clients[index]))
   var clients_at = Map<Text, List<Size>>()
   for client, own_leads in leads {
     for lead in own_leads { clients_at.get_or_insert(lead.number, []).push(client) }
   }
 
   Schedule { leads, clients_at }
+}
+
+// Whether saved leads are about the same people and numbers as ours.
+pub fn Schedule.fits(self, saved: [List<Lead>]) -> Bool {
+  saved.size == @leads.size and every client, leads in @leads {
+    saved[client].size == leads.size and every at, lead in leads {
+      saved[client][at].person == lead.person and saved[client][at].number == lead.number
+    }
+  }
+}
+
+pub fn Schedule.resume(edit self, take saved: List<List<Lead>>) {
+  require @fits(saved)
+
+  @leads = saved
 }
 
 fn Lead.is_live(self, storm: Storm) -> Bool {
