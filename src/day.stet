@@ -75,8 +75,14 @@ pub fn Day.is_calling(self, client: Size, now: DayTime) -> Bool {
 }
 
 fn Day.still_calling(self, now: DayTime) -> Size {
+  claim result <= @ledger.standings.count(each => each is :unheard)
+  claim (result > 0) == any client in 0..@clients.size { @is_calling(client, now) }
+
   var count: Size = 0
   for client in 0..@clients.size {
+    invariant count <= @ledger.standings[..client].count(each => each is :unheard)
+    invariant (count > 0) == any earlier in 0..client { @is_calling(earlier, now) }
+
     if @is_calling(client, now) { count += 1 }
   }
 
@@ -93,11 +99,53 @@ fn Day.is_next_van_due(self, now: DayTime) -> Bool {
   not @schedule.has_call_under_way() and @still_calling(now) == 0
 }
 
+// The next van's loading time has come. Only a van that leaves last has an excuse, which is a call
+// that's still being cut off.
+pub spec fn Day.is_van_overdue(self, now: DayTime) -> Bool {
+  @storm.vans.get(@ledger.vans_loaded) is some(van)
+    and now + @storm.loading_minutes * 1m >= van.departure()
+    and (not @schedule.has_call_under_way()
+      or (@storm.vans.last() is some(last) and van.departure() < last.departure()))
+}
+
 // Fixes the next van's list if it's time to, and returns whether it did.
 pub fn Day.load_van_if_due(edit self, now: DayTime) -> Bool {
   // A van that has left is given no boxes.
   claim if old @has_van_to_load() and now >= @storm.vans[old @ledger.vans_loaded].departure() {
     @ledger.standings.count(each => each.is_on_van(old @ledger.vans_loaded)) == 0
+  }
+
+  // A van is loaded at its loading time, and no sooner unless the calls are over.
+  claim if (old self).is_van_overdue(now) { result }
+  claim if result {
+    now + @storm.loading_minutes * 1m >= @storm.vans[old @ledger.vans_loaded].departure()
+      or every client in 0..@clients.size { not (old self).is_calling(client, now) }
+  }
+
+  claim if result {
+    @ledger.vans_loaded == old @ledger.vans_loaded + 1
+  } else {
+    identical(self, old self)
+  }
+
+  // It leaves behind nobody who is more days short than someone it serves.
+  claim if result {
+    ledger.is_neediest_first(@ledger.standings, old @ledger.vans_loaded)
+  }
+
+  // A van that's still there, and has room, only leaves someone behind to keep a box for a client
+  // we haven't heard from. The last van keeps none, and none is kept from someone with no food.
+  claim if result and now < @storm.vans[old @ledger.vans_loaded].departure() {
+    van = old @ledger.vans_loaded
+    has_room = @ledger.standings.count(each => each.is_on_van(van)) < @storm.vans[van].room
+    every waiting in @ledger.standings {
+      if has_room and waiting is :short(days) {
+        @ledger.boxes_left() <= @ledger.standings.count(each => each is :unheard)
+          and (if van == @storm.vans.size - 1 or days == @storm.closure_days {
+            @ledger.boxes_left() == 0
+          })
+      }
+    }
   }
 
   if not @has_van_to_load() or not @is_next_van_due(now) { return false }

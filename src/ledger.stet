@@ -34,6 +34,11 @@ pub type Ledger {
     if each is :delivery(_, van) { van < @vans_loaded }
   }
 
+  // Nobody is short of more days than the closure has.
+  claim every each in @standings {
+    if each is :short(days) | :delivery(days, _) { days <= @closure_days }
+  }
+
 pub Ledger is Bytes
 
 pub fn Ledger.new(client_count: Size, storm: Storm) -> Ledger {
@@ -104,6 +109,11 @@ pub fn Ledger.boxes_to_spare(self, still_calling: Size) -> Size {
   // Nothing is held back from the last van.
   claim if @vans_loaded == @rooms.size - 1 { result == @boxes_left() }
 
+  // No box is held back unless someone may need it and a later van can carry it, or from someone
+  // who has no food.
+  claim result >= @boxes_left() - min(still_calling, @rooms[@vans_loaded + 1..].sum())
+  claim result >= min(@boxes_left(), @standings.count(each => each == :short(@closure_days)))
+
   var held_back: Size = 0
   for room in @rooms[@vans_loaded + 1..] { held_back = min(held_back + room, still_calling) }
 
@@ -111,7 +121,7 @@ pub fn Ledger.boxes_to_spare(self, still_calling: Size) -> Size {
   min(@boxes_left(), max(@boxes_left() - held_back, without_food))
 }
 
-spec fn is_neediest_first(standings: [Standing], van: Int) -> Bool {
+pub spec fn is_neediest_first(standings: [Standing], van: Int) -> Bool {
   every served in standings {
     every waiting in standings {
       if served is :delivery(served_days, its_van) and waiting is :short(waiting_days) {
@@ -149,6 +159,17 @@ pub fn Ledger.load_next_van(edit self, limit: Size) {
     @standings.count(each => each.is_on_van(old @vans_loaded))
       == min(limit, min(@rooms[old @vans_loaded], (old self).boxes_left()))
   }
+
+  // Someone with no food is only left behind if every box went to someone else who has none.
+  claim if @standings.has(:short(@closure_days)) {
+    @standings.count(each => each.is_on_van(old @vans_loaded))
+      < (old @standings).count(each => each == :short(@closure_days))
+  }
+
+  claim @standings.count(each => each is :unheard)
+    == (old @standings).count(each => each is :unheard)
+  claim @boxes_left() + @standings.count(each => each.is_on_van(old @vans_loaded))
+    == (old self).boxes_left()
 
   van = @vans_loaded
   var boxes = min(limit, min(@rooms[van], @boxes_left()))

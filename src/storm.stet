@@ -36,6 +36,19 @@ pub data Storm {
 Storm is Json
 
 pub fn parse(text: Str) -> Storm {
+  // The vans are in leaving order, and calls close just in time to load the last of them.
+  claim if succeeds {
+    every at in 1..result.vans.size {
+      result.vans[at - 1].departure() <= result.vans[at].departure()
+    }
+  }
+
+  claim if succeeds {
+    result.vans.last() is some(last)
+      and result.calls_close() + result.loading_minutes * 1m == last.departure()
+      and result.calls_open() < result.calls_close()
+  }
+
   var storm = json.decode_strict<Storm>(text)
   storm.vans.sort_by(van => van.leaves)
   storm.retry_minutes.sort_by(minutes => -minutes)

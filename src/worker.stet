@@ -42,6 +42,11 @@ fn Desk.end_call(edit self, ended: Call, report: Report, now: DayTime) {
 
 // Returns how many vans have been loaded in all.
 fn Desk.load_due_vans(edit self, now: DayTime) -> Size {
+  claim not @today.is_van_overdue(now) and result == @today.ledger.vans_loaded
+
+  // A van that's loaded gets its list saved.
+  claim if result != old @today.ledger.vans_loaded { not @is_saved }
+
   while @today.load_van_if_due(now) { @is_saved = false }
   @today.ledger.vans_loaded
 }
