@@ -1,4 +1,6 @@
 // Whom to call next, and when.
+part schedule_rules
+
 import ./call { Call, Ending, Person }
 import ./ledger { Standing }
 import ./roster { Client, Role }
@@ -22,11 +24,15 @@ pub type Schedule {
   numbers_in_use: Map<Text, Role> = Map(),  // each was dialed as a client's own, or as a backup's
   clients_in_calls: Set<Size> = Set(),
 }
+  claim every client, leads in @leads { are_leads_for(client, leads) }
+  claim is_index_of(@leads, @clients_at)
 
 // With `wait_until`, another call's ending may also give a line something to do.
 pub type Step = make(Call) | wait_until(DayTime) | stop
 
 fn leads_for(index: Size, client: Client) -> List<Lead> {
+  claim are_leads_for(index, result) and is_start_for(client, result)
+
   var leads = List<Lead>()
   for role in Role.all {
     contact = client.contact(role) else continue
@@ -39,10 +45,35 @@ fn leads_for(index: Size, client: Client) -> List<Lead> {
 }
 
 pub fn Schedule.new(clients: [Client]) -> Schedule {
+  claim result.leads.size == clients.size and not result.has_call_under_way()
+  claim every index, client in clients { is_start_for(client, result.leads[index]) }
+
   leads = List.filled_by(clients.size, index => leads_for(index, clients[index]))
   var clients_at = Map<Text, List<Size>>()
   for client, own_leads in leads {
-    for lead in own_leads { clients_at.get_or_insert(lead.number, []).push(client) }
+    invariant is_index_of(leads[..client], clients_at)
+
+    for at, lead in own_leads {
+      invariant every done in 0..client {
+        every each in leads[done] {
+          clients_at.get(each.number) is some(listed) and listed.has(done)
+        }
+      }
+
+      invariant every done in 0..at {
+        clients_at.get(own_leads[done].number) is some(listed) and listed.has(client)
+      }
+
+      invariant every number, listed in clients_at {
+        every place, each in listed {
+          (each < client
+              or (each == client and any done in 0..at { own_leads[done].number == number }))
+            and every earlier in 0..place { listed[earlier] < each }
+        }
+      }
+
+      clients_at.get_or_insert(lead.number, []).push(client)
+    }
   }
 
   Schedule { leads, clients_at }
@@ -64,12 +95,16 @@ pub fn Schedule.resume(edit self, take saved: List<List<Lead>>) {
 }
 
 fn Lead.is_live(self, storm: Storm) -> Bool {
+  claim result == @has_tries_left(storm)
+
   @tries <= storm.retry_minutes.size and @last_ending != :not_in_service
 }
 
 // A first try is due at once. Retries are counted back from the close of calls, and move earlier if
 // the lines would otherwise be too busy to finish the rounds that remain.
 fn Lead.due(self, storm: Storm, round_length: Duration) -> DayTime {
+  claim @not_before <= result <= @planned_time(storm)
+
   if @tries == 0 { return max(storm.calls_open(), @not_before) }
 
   rounds_left = storm.retry_minutes.size - @tries + 1
@@ -79,8 +114,19 @@ fn Lead.due(self, storm: Storm, round_length: Duration) -> DayTime {
 
 // A client's own phone and their backup's take turns.
 fn next_lead(leads: [Lead], storm: Storm) -> read Lead? {
+  claim (result is none) == every lead in leads { not lead.has_tries_left(storm) }
+  claim if result is some(lead) {
+    any at in 0..leads.size { is_turn_of(at, leads, storm) and leads[at] == lead }
+  }
+
   var next: Size? = none
   for at, lead in leads {
+    invariant if next is some(best) {
+      is_turn_of(best, leads[..at], storm)
+    } else {
+      every earlier in leads[..at] { not earlier.has_tries_left(storm) }
+    }
+
     if next is some(best) and leads[best].tries <= lead.tries { continue }
     if lead.is_live(storm) { next = at }
   }
@@ -89,6 +135,9 @@ fn next_lead(leads: [Lead], storm: Storm) -> read Lead? {
 }
 
 pub fn Schedule.is_calling(self, client: Size, standings: [Standing], storm: Storm) -> Bool {
+  claim result
+    == (standings[client] is :unheard and any lead in @leads[client] { lead.has_tries_left(storm) })
+
   standings[client] is :unheard and @leads[client].any(lead => lead.is_live(storm))
 }
 
@@ -110,12 +159,74 @@ fn Schedule.round_length(self, standings: [Standing], storm: Storm) -> Duration 
 // within a round, clients' own phones come before backups.
 pub fn Schedule.next_step(edit self, now: DayTime, standings: [Standing], storm: Storm) -> Step {
   claim if result is :make(_) { now < storm.calls_close() }
+  claim @leads == old @leads
+
+  // A line only stops once calls have closed, or nobody unheard has a try left.
+  claim (result is :stop)
+    == (now >= storm.calls_close() or every client, leads in @leads {
+      standings[client] is not :unheard or every lead in leads { not lead.has_tries_left(storm) }
+    })
+
+  // A line never waits while a call is due that it could make, or past the time when one will be.
+  claim if result is :wait_until(later) {
+    every client, leads in @leads {
+      every at, lead in leads {
+        if standings[client] is :unheard
+            and is_turn_of(at, leads, storm)
+            and @is_free(lead.number) {
+          now < later <= lead.planned_time(storm)
+        }
+      }
+    }
+  }
+
+  claim if result is :make(next) {
+    not next.people.is_empty() and @is_right_call(next.number, next.people, now, standings, storm)
+  }
+
+  // No number is on two lines at once, and nobody is asked about on two. Nothing else is tied up.
+  claim if result is :make(next) {
+    not (old @numbers_in_use).has(next.number)
+      and (every person in next.people { not (old @clients_in_calls).has(person.client) })
+      and (every number: Text {
+        @numbers_in_use.has(number) == (number == next.number or (old @numbers_in_use).has(number))
+      })
+      and every client: Size {
+        @clients_in_calls.has(client)
+          == (is_among(client, next.people) or (old @clients_in_calls).has(client))
+      }
+  } else {
+    identical(self, old self)
+  }
 
   if now >= storm.calls_close() { return :stop }
   round_length = @round_length(standings, storm)
   var chosen: (Call, Role)? = none, chosen_rank = (Int.max_value(), 0)
   var wake_at = storm.calls_close(), has_work = false
   for client, leads in @leads {
+    invariant has_work == any done in 0..client {
+      standings[done] is :unheard and any lead in @leads[done] { lead.has_tries_left(storm) }
+    }
+
+    invariant now < wake_at
+    invariant chosen is not none
+      or (chosen_rank.0 == Int.max_value() and every done in 0..client {
+        every at, lead in @leads[done] {
+          if standings[done] is :unheard
+              and is_turn_of(at, @leads[done], storm)
+              and @is_free(lead.number) {
+            wake_at <= lead.planned_time(storm)
+          }
+        }
+      })
+
+    invariant if chosen is some((next, _)) {
+      not next.people.is_empty()
+        and @is_right_call(next.number, next.people, now, standings, storm)
+        and not @numbers_in_use.has(next.number)
+        and every person in next.people { not @clients_in_calls.has(person.client) }
+    }
+
     if standings[client] is not :unheard { continue }
     lead = next_lead(leads, storm) else continue
     has_work = true
@@ -148,8 +259,47 @@ fn Schedule.people_at(
   standings: [Standing],
   storm: Storm,
 ) -> List<Person> {
+  claim @is_right_call(number, result, now, standings, storm)
+  claim every client, leads in @leads {
+    if standings.get(client) == Standing.unheard
+        and next_lead(leads, storm) is some(lead)
+        and lead.number == number
+        and lead.due(storm, round_length) <= now {
+      result.has(lead.person)
+    }
+  }
+
   var people = List<Person>()
-  for client in @clients_at[number] {
+  spec listed = @clients_at.get(number) else []
+  for at, client in @clients_at[number] {
+    invariant call.has_nobody_twice(people)
+    invariant every person in people {
+      (@leads.get(person.client) is some(leads) and any lead in leads {
+        lead.person == person and lead.may_be_asked(number, now, standings, storm)
+      }) and any done in 0..at { listed[done] == person.client }
+    }
+
+    invariant every done in 0..at {
+      every lead in @leads[listed[done]] {
+        if standings.get(listed[done]) == Standing.unheard
+            and lead.person.role is :own
+            and lead.number == number
+            and lead.has_tries_left(storm)
+            and lead.not_before <= now {
+          people.has(lead.person)
+        }
+      }
+    }
+
+    invariant every done in 0..at {
+      if standings.get(listed[done]) == Standing.unheard
+          and next_lead(@leads[listed[done]], storm) is some(lead)
+          and lead.number == number
+          and lead.due(storm, round_length) <= now {
+        people.has(lead.person)
+      }
+    }
+
     if standings[client] is not :unheard { continue }
     next = next_lead(@leads[client], storm) else continue
     lead = @leads[client].first_where(each => each.number == number) else panic("it was indexed")
@@ -161,29 +311,106 @@ fn Schedule.people_at(
   people
 }
 
-// A call that failed on our side doesn't use up one of a client's tries. Nor does a call to their
-// phone as someone else's backup, or they could run out of tries long before the last van.
+// How a call to a number ended, and when.
+data Outcome { number: Text, dialed_as: Role, ending: Ending, at: DayTime }
+
 pub fn Schedule.end_call(edit self, ended: Call, ending: Ending, now: DayTime) {
-  dialed_as = @numbers_in_use.swap_remove(ended.number) else panic("the call was under way")
-  for person in ended.people {
-    @clients_in_calls.swap_remove(person.client)
-    for edit lead in @leads[person.client] {
-      if lead.number != ended.number { continue }
-      lead.last_ending = ending
-      if ending is not :interrupted { lead.not_before = now + pause }
-      is_extra = dialed_as is :backup and lead.person.role is :own
-      if ending is not (:interrupted | :line_fault) and not is_extra { lead.tries += 1 }
+  require @numbers_in_use.has(ended.number)
+
+  // It frees the call's number and people, and no others.
+  claim every number: Text {
+    @numbers_in_use.has(number) == (number != ended.number and (old @numbers_in_use).has(number))
+  }
+
+  claim every client: Size {
+    @clients_in_calls.has(client)
+      == ((old @clients_in_calls).has(client) and not is_among(client, ended.people))
+  }
+
+  // Nobody loses a try but by this call, and a number that's out of service is given up for all.
+  claim @leads.size == old @leads.size
+  claim if call.has_nobody_twice(ended.people) {
+    every client, leads in @leads {
+      is_change_by(
+        Outcome {
+          number: ended.number,
+          dialed_as: (old @numbers_in_use)[ended.number],
+          ending,
+          at: now,
+        },
+        is_among(client, ended.people),
+        ending is :not_in_service,
+        (old @leads)[client],
+        leads,
+      )
     }
+  }
+
+  outcome = Outcome {
+    number: ended.number,
+    dialed_as: @numbers_in_use[ended.number],
+    ending,
+    at: now,
+  }
+
+  @numbers_in_use.swap_remove(ended.number)
+  for done, person in ended.people {
+    invariant @leads.size == old @leads.size
+    invariant if call.has_nobody_twice(ended.people) {
+      every client, leads in @leads {
+        is_change_by(
+          outcome,
+          is_among(client, ended.people[..done]),
+          false,
+          (old @leads)[client],
+          leads,
+        )
+      }
+    }
+
+    @clients_in_calls.swap_remove(person.client)
+    count_call(edit @leads[person.client], outcome)
   }
 
   if ending is :not_in_service { @give_up_on(ended.number) }
 }
 
+// A call that failed on our side doesn't use up one of a client's tries. Nor does a call to their
+// phone as someone else's backup, or they could run out of tries long before the last van.
+fn count_call(edit leads: List<Lead>, outcome: Outcome) {
+  claim is_change_by(outcome, true, false, old leads, leads)
+
+  for edit lead in leads {
+    if lead.number != outcome.number { continue }
+    lead.last_ending = outcome.ending
+    if outcome.ending is not :interrupted { lead.not_before = outcome.at + pause }
+    is_extra = outcome.dialed_as is :backup and lead.person.role is :own
+    if outcome.ending is not (:interrupted | :line_fault) and not is_extra { lead.tries += 1 }
+  }
+}
+
 // A number that's out of service is no use to those whom the call wasn't about, either.
 fn Schedule.give_up_on(edit self, number: Str) {
-  for client in @clients_at[number] {
-    for edit lead in @leads[client] {
-      if lead.number == number { lead.last_ending = :not_in_service }
+  claim @leads.size == old @leads.size
+    and every client, leads in @leads { is_given_up(number, (old @leads)[client], leads) }
+
+  for done, client in @clients_at[number] {
+    invariant @leads.size == old @leads.size and every other, leads in @leads {
+      if @clients_at[number][..done].has(other) {
+        is_given_up(number, (old @leads)[other], leads)
+      } else {
+        leads == (old @leads)[other]
+      }
     }
+
+    give_up(edit @leads[client], number)
+  }
+}
+
+fn give_up(edit leads: List<Lead>, number: Str) {
+  claim is_given_up(number, old leads, leads)
+
+  for edit lead in leads {
+    if lead.number == number { lead.last_ending = :not_in_service }
   }
 }
