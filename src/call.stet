@@ -71,6 +71,12 @@ pub spec fn has_nobody_twice(people: [Person]) -> Bool {
   }
 }
 
+pub spec fn Report.has_one_answer_each(self) -> Bool {
+  every one in @answers {
+    every other in @answers { one.person.client != other.person.client or one == other }
+  }
+}
+
 // This digit was pressed at a question about this person.
 spec fn was_pressed(person: Person, days: Int) -> Bool {
   any ask_about(_, asked, _, _) returned key {
@@ -101,7 +107,7 @@ pub fn make(line: Int, call: Call, storm: Storm) -> Report {
 
   // Nobody gets two answers.
   claim if has_nobody_twice(call.people) {
-    has_nobody_twice(result.answers.map(answer => answer.person))
+    has_nobody_twice(result.answers.map(answer => answer.person)) and result.has_one_answer_each()
   }
 
   // A call finishes once its answers are confirmed, and reports just those that were read back.

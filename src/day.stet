@@ -1,6 +1,6 @@
 // The whole state of a storm day. Nothing here waits, or reads a clock.
 import ./call { Call, Report }
-import ./ledger { Ledger }
+import ./ledger { Ledger, Standing }
 import ./roster { Client }
 import ./schedule { Lead, Schedule, Step }
 import ./storm { DayTime, Storm }
@@ -61,10 +61,47 @@ pub fn Day.resume(edit self, take book: Ledger, take leads: List<List<Lead>>) ->
 }
 
 pub fn Day.next_step(edit self, now: DayTime) -> Step {
+  // A call starts before the last van has to be loaded, and is about unheard clients, once each.
+  claim if result is :make(next) {
+    @storm.vans.last() is some(last)
+      and now + @storm.loading_minutes * 1m < last.departure()
+      and call.has_nobody_twice(next.people)
+      and every person in next.people { @ledger.standings.get(person.client) == Standing.unheard }
+  }
+
+  // A line doesn't stop while there's still someone to try.
+  claim if result is :stop {
+    every client in 0..@clients.size { not @is_calling(client, now) }
+  }
+
   @schedule.next_step(now, @ledger.standings, @storm)
 }
 
 pub fn Day.end_call(edit self, ended: Call, report: Report, now: DayTime) {
+  // Only a finished call confirms anyone, and only by their own answer.
+  claim every client, standing in @ledger.standings {
+    if standing is :confirmed(_, _) and standing != (old @ledger.standings)[client] {
+      report.ending is :finished and any answer in report.answers {
+        answer.person.client == client and answer.days_of_food >= @storm.closure_days
+      }
+    }
+  }
+
+  // Each person's answer is recorded as they gave it, whatever the others in the call said.
+  claim if report.has_one_answer_each() {
+    every answer in report.answers {
+      if (old @ledger.standings).get(answer.person.client) == Standing.unheard {
+        standing = @ledger.standings[answer.person.client]
+        if answer.days_of_food < @storm.closure_days {
+          standing is :short(days) and answer.days_of_food + days == @storm.closure_days
+        } else {
+          report.ending is not :finished
+            or standing == :confirmed(answer.days_of_food, answer.person.role)
+        }
+      }
+    }
+  }
+
   @ledger.record(report)
   @schedule.end_call(ended, report.ending, now)
 }

@@ -63,7 +63,10 @@ fn standing_after(answer: Answer, ending: Ending, closure_days: ClosureDays) -> 
 spec fn is_supported(standing: Standing, client: Int, report: Report, closure_days: Int) -> Bool {
   any answer in report.answers {
     answer.person.client == client and match standing {
-      :confirmed(_, _) => report.ending is :finished and answer.days_of_food >= closure_days
+      :confirmed(days, role) => report.ending is :finished
+        and days == answer.days_of_food
+        and days >= closure_days
+        and role == answer.person.role
       :short(days) => answer.days_of_food + days == closure_days
       else => false
     }

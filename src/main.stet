@@ -13,6 +13,7 @@ import ./roster
 import ./stand_in { Households }
 import ./storm { DayTime }
 import ./worker { Outbox }
+import ./ledger
 
 // Phones every client before a storm closure, and lists who needs a box or a visit.
 data Options {
@@ -24,6 +25,14 @@ data Options {
 Options is cli.Cli {
   input as "INPUT", output as "OUTPUT", rehearse as "--rehearse SPEED"
 }
+
+// The claims about calls and vans can't be bypassed. Only a line phones anyone or hands in a
+// report, and only the day changes the ledger, apart from taking back a van that has no list.
+claim never uses Phone except [call.make]
+claim never uses call.make except [worker.work_line]
+claim never uses Day.end_call except [worker.work_line]
+claim never uses ledger.Ledger.load_next_van except [Day.load_van_if_due]
+claim never uses ledger.Ledger.unload_last_van except [progress.load]
 
 // The user has to mend something before any call can be made.
 type Refusal { message: Text }

@@ -32,9 +32,15 @@ shared port Board = Desk {
   close,
 }
 
-fn Desk.next_step(edit self, now: DayTime) -> Step { @today.next_step(now) }
+fn Desk.next_step(edit self, now: DayTime) -> Step {
+  claim if result is :make(next) { call.has_nobody_twice(next.people) }
+
+  @today.next_step(now)
+}
 
 fn Desk.end_call(edit self, ended: Call, report: Report, now: DayTime) {
+  claim Day.end_call(ended: ended, report: report) called and not @is_saved
+
   @today.end_call(ended, report, now)
   @is_saved = false
   changed.wake_all()
@@ -74,6 +80,17 @@ fn Desk.close(edit self) -> Day {
 }
 
 fn work_line(line: Int, plan: Storm, clock: DayClock) {
+  // A line only makes the calls that it's given, and hands in each one's report as it is.
+  claim before call.make(_, made, _) {
+    last Board.next_step returned :make(chosen) and chosen == made
+  }
+
+  claim before Board.end_call(ended, report, _) {
+    last call.make(_, made, _) returned heard and made == ended and heard == report
+  }
+
+  claim after call.make(_, made, _) returned report { Board.end_call(made, report) called }
+
   while not tasks.is_canceled() {
     match Board.next_step(clock.now()) {
       :make(next) => {
