@@ -221,19 +221,74 @@ fn listed_ids() -> List<Text> {
   ["confirmed", "deliveries-1", "deliveries-2", "follow-ups"].flat_map(name => ids_on(name))
 }
 
-test "whatever fails, nobody drops off the lists, and a van's list never changes" with scenarios {
+// Four are short and there are three boxes. The first van runs out of room, and the second out of
+// boxes, so a restart that forgot either would promise too many.
+fn with_scarce_boxes(scene: fn()) {
+  var rows = "", phones = ""
+  for at, calls in ["0 #", "5 #", "voicemail; 1 #", "0 #", "2 #"] {
+    rows.add("{"abcde"[at..at + 1]},Name,Elm St,555-010{at},,,,\n")
+    phones.add("555-010{at},en,5,{calls}\n")
+  }
+
+  with_tool(rows, phones, sample_day.plan_with(boxes: 3, rooms: [1, 3]), scene)
+}
+
+fn expect_safe_lists() {
+  (early, late) = (ids_on("deliveries-1"), ids_on("deliveries-2"))
+  expect early.size <= 1 and early.size + late.size <= 3
+  expect Set.of(early + late).size == early.size + late.size and not (early + late).has("b")
+  expect ids_on("confirmed").all(id => id == "b")
+}
+
+test "when nothing fails, the scarce boxes fill the first van and then run out" with scenarios {
+  with_scarce_boxes(() => {
+    expect run_command("in out --rehearse 600").exit_code == 0
+    expect ids_on("deliveries-1") == ["a"] and ids_on("deliveries-2") == ["c", "d"]
+    expect ids_on("confirmed") == ["b"] and ids_on("follow-ups") == ["e"]
+  })
+}
+
+test "whatever fails, everyone is listed, a van's list never changes, and no box is promised twice"
+    with scenarios {
   set_time_limit(120s)
-  rows = "a,Al,Elm St,555-0101,,,,\nb,Bo,Elm St,555-0102,,,,\nc,Cy,Elm St,555-0103,,,,\n"
-  phones = "555-0101,en,5,0 #\n555-0102,en,5,5 #\n555-0103,en,5,voicemail; 1 #\n"
-  with_tool(rows, phones, scene: () => {
+  with_scarce_boxes(() => {
     _ = simulate(() => run_command("in out --rehearse 600"))
-    if read_file("out/follow-ups.csv") is not none { expect Set.of(listed_ids()).size == 3 }
+    if read_file("out/follow-ups.csv") is not none { expect Set.of(listed_ids()).size == 5 }
+    expect_safe_lists()
     lists_before = [1, 2].map(van => read_file("out/deliveries-{van}.csv"))
 
-    expect run_command("in out --rehearse 600").exit_code == 0
-    expect listed_ids().sorted() == ["a", "b", "c"]
+    ran = run_command("in out --rehearse 600")
+    expect ran.exit_code == 0
+    expect listed_ids().sorted() == ["a", "b", "c", "d", "e"]
+    expect_safe_lists()
+    boxes_left = 3 - ids_on("deliveries-1").size - ids_on("deliveries-2").size
+    expect ran.stdout.ends_with(" {boxes_left.with_noun("box", "boxes")} left.\n")
     for at, before in lists_before {
       if before is not none { expect read_file("out/deliveries-{at + 1}.csv") == before }
+    }
+  })
+}
+
+type Minutes = Int where 0 <= it <= 400
+
+test "however long a killed run stays down, only a van that has left goes without boxes" (
+  killed_after: Minutes,
+  down_for: Minutes,
+) with scenarios {
+  set_time_limit(120s)
+  with_scarce_boxes(() => {
+    first = start_command("in out")
+    wait(killed_after * 1m + 30s)
+    first.signal(:kill)
+    had_list = [1, 2].map(van => read_file("out/deliveries-{van}.csv") is not none)
+    wait(down_for * 1m + 1s)
+
+    expect start_command("in out").wait_for_exit(8h) == 0
+    expect listed_ids().sorted() == ["a", "b", "c", "d", "e"]
+    expect_safe_lists()
+    for at, leaves_after in [120, 360] {
+      has_missed_van = not had_list[at] and killed_after + down_for >= leaves_after
+      expect ids_on("deliveries-{at + 1}").is_empty() == has_missed_van
     }
   })
 }
