@@ -64,6 +64,42 @@ test "a rehearsal plays the whole day" with scenarios {
   })
 }
 
+const demo = embed "../demo/"
+
+test "the demo's day goes as planned" with scenarios {
+  scenarios.run(main, autostart: false, files: demo, () => {
+    ran = run_command(". out --rehearse 600")
+    expect ran.stdout.lines().last()
+      == "11 clients: 3 confirmed, 4 with a delivery, 4 to follow up. 0 boxes left."
+    expect ids_on("confirmed") == ["102", "103", "104"]
+    expect ids_on("deliveries-1") == ["101"] and ids_on("deliveries-2") == ["107", "109", "111"]
+    expect ids_on("follow-ups") == ["110", "105", "106", "108"]
+  })
+}
+
+test "with fifty clients for each line, every try is made before the last van" with scenarios {
+  set_time_limit(120s)
+  calls = ["5 #", "0 #", "voicemail; 2 #", "voicemail", "5"]
+  var rows = "", phones = ""
+  for id in 0..150 {
+    rows.add("{id},Name,Elm St,555-0{id.zero_pad(3)},,,,\n")
+    phones.add("555-0{id.zero_pad(3)},en,10,{calls[id % 5]}\n")
+  }
+
+  plan = sample_day.plan_with(boxes: 27, rooms: [15, 15], lines: 3)
+    .replace("09:00", "12:00")
+    .replace("15:00", "16:00")
+    .replace("11:00", "14:00")
+  with_tool(rows, phones, plan, () => {
+    ran = run_command("in out --rehearse 600")
+    expect ran.stdout.count(" line ") == 30 * (1 + 1 + 2 + 4 + 4)
+    expect ran.stdout.lines().last()
+      == "150 clients: 30 confirmed, 27 with a delivery, 93 to follow up. 0 boxes left."
+    expect ids_on("deliveries-1") + ids_on("deliveries-2")
+      == List.filled_by(27, at => "{5 * at + 1}")
+  })
+}
+
 test "on the day, the lists are ready while the vans are still there" with scenarios {
   with_tool(scene: () => {
     process = start_command("in out")
