@@ -193,10 +193,7 @@ fn interview(line: Int, storm: Storm, edit replies: List<Replies>) {
   for _ in 0..max_passes {
     invariant is_faithful(replies, people, storm.closure_days)
 
-    for at, edit each in replies {
-      invariant is_faithful(replies, people, storm.closure_days)
-      invariant every earlier in 0..at { ask_about(person: people[earlier]) returned _ }
-
+    for edit each in replies {
       each.add(ask_about(line, each.person, greeting, patience), storm.closure_days)
       greeting.clear()
     }

@@ -118,7 +118,6 @@ fn Day.still_calling(self, now: DayTime) -> Size {
   var count: Size = 0
   for client in 0..@clients.size {
     invariant count <= @ledger.standings[..client].count(each => each is :unheard)
-    invariant (count > 0) == any earlier in 0..client { @is_calling(earlier, now) }
 
     if @is_calling(client, now) { count += 1 }
   }

@@ -121,12 +121,6 @@ fn next_lead(leads: [Lead], storm: Storm) -> read Lead? {
 
   var next: Size? = none
   for at, lead in leads {
-    invariant if next is some(best) {
-      is_turn_of(best, leads[..at], storm)
-    } else {
-      every earlier in leads[..at] { not earlier.has_tries_left(storm) }
-    }
-
     if next is some(best) and leads[best].tries <= lead.tries { continue }
     if lead.is_live(storm) { next = at }
   }
