@@ -169,6 +169,7 @@ pub fn Ledger.load_next_van(edit self, limit: Size) {
       < (old @standings).count(each => each == :short(@closure_days))
   }
 
+  // Nobody becomes unheard, and each box that leaves the stock is on this van.
   claim @standings.count(each => each is :unheard)
     == (old @standings).count(each => each is :unheard)
   claim @boxes_left() + @standings.count(each => each.is_on_van(old @vans_loaded))
@@ -177,8 +178,11 @@ pub fn Ledger.load_next_van(edit self, limit: Size) {
   van = @vans_loaded
   var boxes = min(limit, min(@rooms[van], @boxes_left()))
   spec allowed = boxes
+  spec promised = boxes + @standings.count(each => each is :delivery(_, _))
   @vans_loaded += 1
   for days in reverse 1..10 {
+    // The proof of the stock's claim is slow without this and its twin below.
+    invariant boxes + @standings.count(each => each is :delivery(_, _)) == promised
     invariant boxes + @standings.count(each => each.is_on_van(van)) == allowed
     invariant is_neediest_first(@standings, van) and all_on_van_lack(days, @standings, van)
 
@@ -188,6 +192,7 @@ pub fn Ledger.load_next_van(edit self, limit: Size) {
     }
 
     for client in 0..@standings.size {
+      invariant boxes + @standings.count(each => each is :delivery(_, _)) == promised
       invariant boxes + @standings.count(each => each.is_on_van(van)) == allowed
       invariant is_neediest_first(@standings, van) and all_on_van_lack(days, @standings, van)
       invariant boxes == 0 or every each in @standings {

@@ -1,5 +1,5 @@
 // Whom to call next, and when.
-part schedule_rules
+part schedule_rules, proofs/schedule
 
 import ./call { Call, Ending, Person }
 import ./ledger { Standing }
@@ -54,23 +54,7 @@ pub fn Schedule.new(clients: [Client]) -> Schedule {
     invariant is_index_of(leads[..client], clients_at)
 
     for at, lead in own_leads {
-      invariant every done in 0..client {
-        every each in leads[done] {
-          clients_at.get(each.number) is some(listed) and listed.has(done)
-        }
-      }
-
-      invariant every done in 0..at {
-        clients_at.get(own_leads[done].number) is some(listed) and listed.has(client)
-      }
-
-      invariant every number, listed in clients_at {
-        every place, each in listed {
-          (each < client
-              or (each == client and any done in 0..at { own_leads[done].number == number }))
-            and every earlier in 0..place { listed[earlier] < each }
-        }
-      }
+      invariant is_indexed_up_to(client, at, leads, clients_at)
 
       clients_at.get_or_insert(lead.number, []).push(client)
     }
@@ -163,17 +147,10 @@ pub fn Schedule.next_step(edit self, now: DayTime, standings: [Standing], storm:
 
   // A line never waits while a call is due that it could make, or past the time when one will be.
   claim if result is :wait_until(later) {
-    every client, leads in @leads {
-      every at, lead in leads {
-        if standings[client] is :unheard
-            and is_turn_of(at, leads, storm)
-            and @is_free(lead.number) {
-          now < later <= lead.planned_time(storm)
-        }
-      }
-    }
+    now < later and every client in 0..@leads.size { @can_wait(client, later, standings, storm) }
   }
 
+  // A call is about someone, and has just the people that it should.
   claim if result is :make(next) {
     not next.people.is_empty() and @is_right_call(next.number, next.people, now, standings, storm)
   }
@@ -204,15 +181,8 @@ pub fn Schedule.next_step(edit self, now: DayTime, standings: [Standing], storm:
 
     invariant now < wake_at
     invariant chosen is not none
-      or (chosen_rank.0 == Int.max_value() and every done in 0..client {
-        every at, lead in @leads[done] {
-          if standings[done] is :unheard
-              and is_turn_of(at, @leads[done], storm)
-              and @is_free(lead.number) {
-            wake_at <= lead.planned_time(storm)
-          }
-        }
-      })
+      or (chosen_rank.0 == Int.max_value()
+        and every done in 0..client { @can_wait(done, wake_at, standings, storm) })
 
     invariant if chosen is some((next, _)) {
       not next.people.is_empty()
@@ -268,21 +238,12 @@ fn Schedule.people_at(
   for at, client in @clients_at[number] {
     invariant call.has_nobody_twice(people)
     invariant every person in people {
-      (@leads.get(person.client) is some(leads) and any lead in leads {
-        lead.person == person and lead.may_be_asked(number, now, standings, storm)
-      }) and any done in 0..at { listed[done] == person.client }
+      @may_ask(person, number, now, standings, storm)
+        and any done in 0..at { listed[done] == person.client }
     }
 
     invariant every done in 0..at {
-      every lead in @leads[listed[done]] {
-        if standings.get(listed[done]) == Standing.unheard
-            and lead.person.role is :own
-            and lead.number == number
-            and lead.has_tries_left(storm)
-            and lead.not_before <= now {
-          people.has(lead.person)
-        }
-      }
+      has_if_at_home(people, @leads[listed[done]], number, now, standings, storm)
     }
 
     invariant every done in 0..at {

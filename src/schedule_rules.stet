@@ -72,6 +72,23 @@ spec fn Schedule.is_free(self, number: Str) -> Bool {
   }
 }
 
+// No call that a line could make about this client is planned before `wake_at`.
+spec fn Schedule.can_wait(
+  self,
+  client: Int,
+  wake_at: DayTime,
+  standings: [Standing],
+  storm: Storm,
+) -> Bool {
+  if standings.get(client) == Standing.unheard and @leads.get(client) is some(leads) {
+    every at, lead in leads {
+      if is_turn_of(at, leads, storm) and @is_free(lead.number) {
+        wake_at <= lead.planned_time(storm)
+      }
+    }
+  }
+}
+
 spec fn is_among(client: Int, people: [Person]) -> Bool {
   any person in people { person.client == client }
 }
@@ -90,6 +107,35 @@ spec fn Lead.may_be_asked(
     and standings.get(@person.client) == Standing.unheard
 }
 
+spec fn Schedule.may_ask(
+  self,
+  person: Person,
+  number: Str,
+  now: DayTime,
+  standings: [Standing],
+  storm: Storm,
+) -> Bool {
+  @leads.get(person.client) is some(leads) and any lead in leads {
+    lead.person == person and lead.may_be_asked(number, now, standings, storm)
+  }
+}
+
+// The call has the client whose leads these are, if it's their own phone and they may be asked.
+spec fn has_if_at_home(
+  people: [Person],
+  leads: [Lead],
+  number: Str,
+  now: DayTime,
+  standings: [Standing],
+  storm: Storm,
+) -> Bool {
+  every lead in leads {
+    if lead.person.role is :own and lead.may_be_asked(number, now, standings, storm) {
+      people.has(lead.person)
+    }
+  }
+}
+
 // The call is only about people who may be asked at this number, once each, and it has all of them
 // whose own phone it is.
 spec fn Schedule.is_right_call(
@@ -101,18 +147,8 @@ spec fn Schedule.is_right_call(
   storm: Storm,
 ) -> Bool {
   call.has_nobody_twice(people)
-    and (every person in people {
-      @leads.get(person.client) is some(leads) and any lead in leads {
-        lead.person == person and lead.may_be_asked(number, now, standings, storm)
-      }
-    })
-    and every leads in @leads {
-      every lead in leads {
-        if lead.person.role is :own and lead.may_be_asked(number, now, standings, storm) {
-          people.has(lead.person)
-        }
-      }
-    }
+    and (every person in people { @may_ask(person, number, now, standings, storm) })
+    and every leads in @leads { has_if_at_home(people, leads, number, now, standings, storm) }
 }
 
 // What a call does to one client's leads. If it asked about them, the lead at its number rests for
