@@ -4,6 +4,7 @@
 - **How much is in a box?** The spec doesn't say. Here one box feeds one person for the whole closure, so days of shortfall decide who gets a box, and not how many.
 - **Is a backup contact's word enough?** Here it is, if they finish the call. The list of confirmed clients says who answered.
 - **Does "I don't know" correct a shortage?** Here it doesn't. After `0 * *`, the 0 is read back again and stands, since a spare box does less harm than an empty cupboard.
+- **Must rule 7 survive a power cut in the middle of a call?** Here answers are saved once their call ends. A signal ends the calls and saves them, but a kill or a power cut forgets any that weren't saved. That client is phoned again, and if they don't answer, a backup could confirm them.
 - **Should someone who was never reached get a box?** Here they get a visit and no box. The summary says how many boxes are left for the visitors to take.
 - **May the roster or the vans change during the day?** Here they can't. A changed file needs a new output folder, where everyone is called again and boxes that already left aren't known.
 
@@ -23,7 +24,7 @@
 - In each round the client's phone is tried first, and then their backup's. Everyone gets a first try before anyone gets a second.
 - Retries move earlier when the lines would be too busy to finish them. Tries at one number about one client are at least ten minutes apart.
 - A call to a backup also asks about unheard clients who live at that phone and have tries left, unless they were tried in the last ten minutes. It doesn't use up one of their tries.
-- A number that's out of service isn't tried again. A call that failed or was stopped on our side doesn't use up a try.
+- A number that's out of service isn't tried again, for any client. A call that failed or was stopped on our side doesn't use up a try.
 - A call is half finished after two silences or wrong keys at one question, or if the answers are rejected three times.
 - An early van leaves one box behind for each client who is still being called, as far as later vans have room. It never holds one back from someone with no food at all.
 - Between clients who are equally short, the roster's order decides, even within a household.

@@ -44,17 +44,46 @@ The lists are kept up to date all day.
 progress.bin is the program's own record.
 
 ## What's proved
-- A call only counts as finished if a person picked up and their last key was `#`.
-- Recording a call only confirms a client if the call finished and their answer covers the closure. It never overlooks a shortage, or changes someone we had already heard from.
-- No more boxes are promised than there are, or than a van has room for. A box only goes to someone who is short and has none.
-- A van never leaves behind someone known to be more days short than someone it serves. It leaves nobody behind until it's full, or the boxes that can be spared are gone. None are held back from the last van.
-- A van that has left when its turn comes gets no boxes, and no call is chosen once calls have closed.
+The numbers are those of the rules in NOTES.md. The proofs are about steps that return, so they don't rule out a crash.
+
+**Answers (1, 3, 7)**
+- A call only counts as finished if a person picked up and their last key was `#`. It then reports just the answers that were read back.
+- Only people in the call get an answer, and nobody gets two. Each is a digit that was pressed at the question about that person. In a finished call, the last key for each person decides, except that "I don't know" leaves a shortage standing.
+- Whoever presses a shortage is reported as short, unless the same call finishes with another number for them.
+- Each call's report is handed in as it is. It confirms a client only if the call finished and their own answer covers the closure, and it records every shortage of a client we hadn't heard from.
+- While a run lasts, nothing changes for someone we've heard from, except that someone short gets a box.
+
+These stop at the phone line and at the disk. The prompts' wording isn't proved. A run that's killed outright forgets the calls that it hadn't saved (see NOTES.md).
+
+**Whom to call (3, 6)**
+- Every number that can be phoned about a client is on the schedule, in the language that was read for it.
+- A call asks about every unheard client whose own phone it is, once each, if they have a try left and aren't within ten minutes of the last. It only asks about unheard clients who can be reached at that number.
+- No number is on two lines at once, and nobody is asked about on two.
+- A free line is never told to wait while a call that it could make is due, or to wait past a try's planned time. It's told to stop only when calls have closed, or nobody unheard has a try left.
+- A try is only used up by a call about that client at that number. A number that's out of service is given up for everyone.
+- Calls close at the last van's loading time, and none is chosen after that.
+
+These are about each choice. Which of several due calls goes first, how early a retry may be, and that the lines get through them all, are only tested.
+
+**Boxes and vans (4, 5, 6)**
+- No more boxes are promised than the storm has, or than one of its vans has room for, even after a restart. A box only goes to someone who is short and has none.
+- A van never leaves behind someone known to be more days short than someone it serves.
+- A van that's still there and has room holds back at most one box for each unheard client. It holds back none from someone with no food, and the last van holds back none at all.
+- Whenever the worker looks, it loads every van whose loading time has come, and none sooner unless the calls are over. Only a van that leaves last may wait, for calls that are being cut off. A van that has left gets no boxes.
+
+That the worker looks in time, cuts calls off and saves the van's list is only tested. So is holding back enough boxes.
+
+**Lists (2)**
 - Each client is picked once, for exactly one list, and that's the follow-up list unless they're confirmed or have a box.
 
+## What's checked at run time
+- Saved progress is refused unless its checksum and inputs match, and it has the same boxes, vans, closure and contacts as the day.
+
 ## What's only tested
-- Reading the inputs, working out the times, matching keys to people, and turning the lists into CSV.
-- One call for each shared phone, backups, languages, slow answers, the timing of retries, cutting calls off, and how many boxes an early van can spare.
-- The lines working at once, and going on after a signal, a crash or a failing disk.
-- Whole days, against a simple model, and a roster of 5,000 with the built program.
+- Reading the inputs, telling which numbers are the same, and turning the lists into CSV.
+- Slow answers, the timing of retries, and that a shared phone rings just once in each round for those who live there.
+- The lines working at once, and going on after a signal, a crash or a failing disk. That includes remembering the boxes that were already promised, and taking back those of a van with no list.
+- Whole days against two models, one with backups, languages, shared numbers and two vans.
+- The demo and a roster of 5,000 with the built program. Those scripts have no set times to meet, so the timetable is only tested on a simulated clock.
 
 The prompts haven't been checked by native speakers.
