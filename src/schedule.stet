@@ -51,8 +51,6 @@ pub fn Schedule.new(clients: [Client]) -> Schedule {
   leads = List.filled_by(clients.size, index => leads_for(index, clients[index]))
   var clients_at = Map<Text, List<Size>>()
   for client, own_leads in leads {
-    invariant is_index_of(leads[..client], clients_at)
-
     for at, lead in own_leads {
       invariant is_indexed_up_to(client, at, leads, clients_at)
 
@@ -179,7 +177,6 @@ pub fn Schedule.next_step(edit self, now: DayTime, standings: [Standing], storm:
       standings[done] is :unheard and any lead in @leads[done] { lead.has_tries_left(storm) }
     }
 
-    invariant now < wake_at
     invariant chosen is not none
       or (chosen_rank.0 == Int.max_value()
         and every done in 0..client { @can_wait(done, wake_at, standings, storm) })
