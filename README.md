@@ -63,7 +63,7 @@ These stop at the phone line and at the disk. The prompts' wording isn't proved.
 - A try is only used up by a call about that client at that number. A number that's out of service is given up for everyone.
 - Calls close at the last van's loading time, and none is chosen after that.
 
-These are about each choice. Which of several due calls goes first, how early a retry may be, and that the lines get through them all, are only tested.
+These are about each step of the schedule. That it's given the right time and told how each call ended is only tested. So are which of several due calls goes first, how early a retry may be, and that the lines get through them all.
 
 **Boxes and vans (4, 5, 6)**
 - No more boxes are promised than the storm has, or than one of its vans has room for, even after a restart. A box only goes to someone who is short and has none.

@@ -108,6 +108,11 @@ pub fn Day.end_call(edit self, ended: Call, report: Report, now: DayTime) {
 
 // Whether we'll still try to reach this client by phone.
 pub fn Day.is_calling(self, client: Size, now: DayTime) -> Bool {
+  claim result
+    == (now < @storm.calls_close()
+      and @ledger.standings[client] is :unheard
+      and any lead in @schedule.leads[client] { lead.has_tries_left(@storm) })
+
   now < @storm.calls_close() and @schedule.is_calling(client, @ledger.standings, @storm)
 }
 

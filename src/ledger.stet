@@ -99,6 +99,8 @@ pub fn Ledger.record(edit self, report: Report) {
 }
 
 pub fn Ledger.boxes_left(self) -> Size {
+  claim result + @standings.count(each => each is :delivery(_, _)) == @stock
+
   @stock - @standings.count(each => each is :delivery(_, _))
 }
 

@@ -117,7 +117,11 @@ pub fn Schedule.is_calling(self, client: Size, standings: [Standing], storm: Sto
   standings[client] is :unheard and @leads[client].any(lead => lead.is_live(storm))
 }
 
-pub fn Schedule.has_call_under_way(self) -> Bool { not @numbers_in_use.is_empty() }
+pub fn Schedule.has_call_under_way(self) -> Bool {
+  claim result == (@numbers_in_use.size > 0)
+
+  not @numbers_in_use.is_empty()
+}
 
 // How long to allow for trying every live lead once more. Each gets time to ring, to answer and to
 // confirm, and there's one call's length to spare, since a backup has to wait for the client's

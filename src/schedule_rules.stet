@@ -41,7 +41,7 @@ spec fn is_start_for(client: Client, leads: [Lead]) -> Bool {
     and (if client.backup is some(backup) { leads.any(lead => lead.number == backup.number) })
 }
 
-spec fn Lead.has_tries_left(self, storm: Storm) -> Bool {
+pub spec fn Lead.has_tries_left(self, storm: Storm) -> Bool {
   @tries < 1 + storm.retry_minutes.size and @last_ending is not some(:not_in_service)
 }
 

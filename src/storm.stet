@@ -68,7 +68,11 @@ pub fn clock_text(at: DayTime) -> Text {
   "{shown.hour.zero_pad(2)}:{shown.minute.zero_pad(2)}"
 }
 
-pub fn Van.departure(self) -> DayTime { day_time(@leaves) }
+pub fn Van.departure(self) -> DayTime {
+  claim result == @leaves.hour * 1h + @leaves.minute * 1m + @leaves.second * 1s + @leaves.ms * 1ms
+
+  day_time(@leaves)
+}
 
 // When the van's list has to be ready.
 pub fn Storm.loading_time(self, van: Van) -> DayTime { van.departure() - @loading_minutes * 1m }
