@@ -416,3 +416,29 @@ test "a backup can't confirm a client who said they had no food, and then starte
     expect ran.stdout.count("5550101") == 1 and not ran.stdout.contains("5550102")
   })
 }
+
+// Runs the day again, now that 555-0101 doesn't answer and the backup at 555-0102 says all is well.
+fn go_on_with_only_the_backup() {
+  write_file("in/stand-ins.csv", script_header + "555-0102,en,5,7 7 #\n")
+  expect start_command("in out").wait_for_exit(8h) == 0
+}
+
+test "a shortage isn't forgotten if the run dies before its call ends" with scenarios {
+  rows = "a,Al,Elm St,555-0101,,Jo,555-0102,\nb,Bo,Oak St,555-0103,,,,\n"
+  with_tool(rows, "555-0101,en,40,0 _ #\n555-0103,en,40,7 #\n", scene: () => {
+    first = start_command("in out")
+    wait(70s)  // Al has pressed 0, and both calls are still going.
+    if each(true, false) {
+      first.signal(:kill)
+      wait(1s)
+    } else {
+      remove_file("out/confirmed.csv")
+      main_host().edit_disk(disk => disk.folders["out/confirmed.csv"] = true)
+      expect first.wait_for_exit(1m) == 1
+      _ = main_host().edit_disk(disk => disk.folders.swap_remove("out/confirmed.csv"))
+    }
+
+    go_on_with_only_the_backup()
+    expect ids_on("confirmed") == ["b"] and ids_on("deliveries-1") == ["a"]
+  })
+}
