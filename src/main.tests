@@ -442,3 +442,30 @@ test "a shortage isn't forgotten if the run dies before its call ends" with scen
     expect ids_on("confirmed") == ["b"] and ids_on("deliveries-1") == ["a"]
   })
 }
+
+type KeyCount = Int where 0 <= it <= 6
+type BetweenKeys = Int where 2 <= it <= 38
+
+test "whenever a call is killed, whoever has said that they're short still gets a box" (
+  said: [Food; 2],
+  corrected: [Food; 2],
+  pressed: KeyCount,
+  seconds_later: BetweenKeys,
+) with scenarios {
+  set_time_limit(120s)
+  rows = "a,Al,Elm St,555-0101,,Jo,555-0102,\nb,Bo,Elm St,555-0101,,Jo,555-0102,\n"
+  keys = "{said[0]} {said[1]} * {corrected[0]} {corrected[1]} #"
+  with_tool(rows, "555-0101,en,40,{keys}\n", scene: () => {
+    first = start_command("in out")
+    wait(10s + pressed * 40s + seconds_later * 1s)  // It takes 10 s to connect.
+    first.signal(:kill)
+    wait(1s)
+
+    go_on_with_only_the_backup()
+    for at, id in ["a", "b"] {
+      is_short = (pressed > 3 + at and corrected[at] < 3) or (at < pressed < 6 and said[at] < 3)
+      expect ids_on("deliveries-1").has(id) == is_short
+      expect ids_on("confirmed").has(id) == not is_short
+    }
+  })
+}
