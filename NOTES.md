@@ -4,7 +4,7 @@
 - **How much is in a box?** The spec doesn't say. Here one box feeds one person for the whole closure, so days of shortfall decide who gets a box, and not how many.
 - **Is a backup contact's word enough?** Here it is, if they finish the call. The list of confirmed clients says who answered.
 - **Does "I don't know" correct a shortage?** Here it doesn't. After `0 * *`, the 0 is read back again and stands, since a spare box does less harm than an empty cupboard.
-- **Must rule 7 survive a power cut in the middle of a call?** Here answers are saved once their call ends. A signal ends the calls and saves them, but a kill or a power cut forgets any that weren't saved. That client is phoned again, and if they don't answer, a backup could confirm them.
+- **Must rule 7 survive a power cut just after a key is pressed?** Here a shortage is saved about a second after it's pressed, even while its call goes on. One that a kill, a power cut or a failing disk keeps from being saved is forgotten. That client is phoned again, and if they don't answer, a backup could confirm them. The alternative is to take no backup's word after a crash.
 - **Should someone who was never reached get a box?** Here they get a visit and no box. The summary says how many boxes are left for the visitors to take.
 - **May the roster or the vans change during the day?** Here they can't. A changed file needs a new output folder, where everyone is called again and boxes that already left aren't known.
 

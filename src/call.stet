@@ -90,7 +90,8 @@ spec fn has_pressed_shortage(person: Person, closure_days: Int) -> Bool {
   }
 }
 
-pub fn make(line: Int, call: Call, storm: Storm) -> Report {
+// `on_shortage` is told of each shortage as it's pressed, since the run may not outlast the call.
+pub fn make(line: Int, call: Call, storm: Storm, on_shortage: fn(Answer)) -> Report {
   // Only a person who picks up, and whose last key is the pound key, finishes a call.
   claim if result.ending is :finished {
     Phone.dial returned :picked_up and last Phone.ask returned :pressed(:pound)
@@ -150,7 +151,7 @@ pub fn make(line: Int, call: Call, storm: Storm) -> Report {
   var replies = call.people.map(person => Replies { person }), ending = Ending.finished
   {
     connect(line, call.number, storm.ring_seconds * 1s)
-    interview(line, storm, edit replies)
+    interview(line, storm, edit replies, on_shortage)
   } catch early_ending {
     ending = early_ending
   }
@@ -177,7 +178,7 @@ fn connect(line: Int, number: Str, ring_for: Duration) {
   }
 }
 
-fn interview(line: Int, storm: Storm, edit replies: List<Replies>) {
+fn interview(line: Int, storm: Storm, edit replies: List<Replies>, on_shortage: fn(Answer)) {
   proved require every each in replies { each.latest is none and each.shortage is none }
   spec people = (old replies).map(each => each.person)
   claim is_faithful(replies, people, storm.closure_days)
@@ -196,6 +197,9 @@ fn interview(line: Int, storm: Storm, edit replies: List<Replies>) {
     for edit each in replies {
       each.add(ask_about(line, each.person, greeting, patience), storm.closure_days)
       greeting.clear()
+      if each.shortage is some(days_of_food) {
+        on_shortage(Answer { person: each.person, days_of_food })
+      }
     }
 
     answers = replies.filter_map(each => each.answer(is_finished: true))

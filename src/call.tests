@@ -24,7 +24,7 @@ fn pressing(keys: Str) -> (Ending, List<(Int, Int)>) {
     })
   }
 
-  report = make(1, couple, storm.parse(plan))
+  report = make(1, couple, storm.parse(plan), on_shortage: _ => {})
   (report.ending, report.answers.map(a => (Int(a.person.client), Int(a.days_of_food))))
 }
 
@@ -78,7 +78,7 @@ test "nothing is asked unless a person picks up" {
   Phone.dial.answer_next(
     each(:voicemail, :no_answer, :busy, :not_in_service, :timed_out, :malformed)
   )
-  report = make(1, couple, storm.parse(plan))
+  report = make(1, couple, storm.parse(plan), on_shortage: _ => {})
   expect report.ending is not :finished and report.answers.is_empty()
   expect Phone.ask never called
   expect Phone.hang_up.calls.size == 1

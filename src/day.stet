@@ -1,5 +1,5 @@
 // The whole state of a storm day. Nothing here waits, or reads a clock.
-import ./call { Call, Report }
+import ./call { Answer, Call, Report }
 import ./ledger { Ledger, Standing }
 import ./roster { Client }
 import ./schedule { Lead, Schedule, Step }
@@ -10,6 +10,7 @@ pub type Day {
   pub readonly clients: List<Client>,
   pub readonly ledger: Ledger,
   pub readonly schedule: Schedule,
+  shortages_in_calls: Map<Size, Answer> = Map(),  // by client, from the calls that are under way
 }
   // The ledger is about this storm and these clients, even if it was read back from a file.
   claim @ledger.closure_days == @storm.closure_days and @ledger.stock == @storm.boxes
@@ -77,6 +78,24 @@ pub fn Day.next_step(edit self, now: DayTime) -> Step {
   @schedule.next_step(now, @ledger.standings, @storm)
 }
 
+// The call may yet correct this, so it stays out of the ledger.
+pub fn Day.note_shortage(edit self, answer: Answer) {
+  @shortages_in_calls[answer.person.client] = answer
+}
+
+// The ledger as it would be if the calls that are under way were cut off now.
+pub fn Day.ledger_if_cut_off(self) -> Ledger {
+  // It confirms nobody new, and changes nobody whom we've heard from.
+  claim result.standings.size == @ledger.standings.size
+  claim every client, was in @ledger.standings {
+    result.standings[client] == was or (was is :unheard and result.standings[client] is :short(_))
+  }
+
+  var book = @ledger
+  book.record(Report { ending: :interrupted, answers: @shortages_in_calls.values() })
+  book
+}
+
 pub fn Day.end_call(edit self, ended: Call, report: Report, now: DayTime) {
   // Only a finished call confirms anyone, and only by their own answer.
   claim every client, standing in @ledger.standings {
@@ -102,6 +121,7 @@ pub fn Day.end_call(edit self, ended: Call, report: Report, now: DayTime) {
     }
   }
 
+  for person in ended.people { @shortages_in_calls.swap_remove(person.client) }
   @ledger.record(report)
   @schedule.end_call(ended, report.ending, now)
 }

@@ -417,9 +417,9 @@ test "a backup can't confirm a client who said they had no food, and then starte
   })
 }
 
-// Runs the day again, now that 555-0101 doesn't answer and the backup at 555-0102 says all is well.
-fn go_on_with_only_the_backup() {
-  write_file("in/stand-ins.csv", script_header + "555-0102,en,5,7 7 #\n")
+// Runs the day again, now that 555-0101 doesn't answer, and the other phones say all is well.
+fn go_on_without_first_phone() {
+  write_file("in/stand-ins.csv", script_header + "555-0102,en,5,7 7 #\n555-0103,en,5,7 #\n")
   expect start_command("in out").wait_for_exit(8h) == 0
 }
 
@@ -438,7 +438,7 @@ test "a shortage isn't forgotten if the run dies before its call ends" with scen
       _ = main_host().edit_disk(disk => disk.folders.swap_remove("out/confirmed.csv"))
     }
 
-    go_on_with_only_the_backup()
+    go_on_without_first_phone()
     expect ids_on("confirmed") == ["b"] and ids_on("deliveries-1") == ["a"]
   })
 }
@@ -461,7 +461,7 @@ test "whenever a call is killed, whoever has said that they're short still gets 
     first.signal(:kill)
     wait(1s)
 
-    go_on_with_only_the_backup()
+    go_on_without_first_phone()
     for at, id in ["a", "b"] {
       is_short = (pressed > 3 + at and corrected[at] < 3) or (at < pressed < 6 and said[at] < 3)
       expect ids_on("deliveries-1").has(id) == is_short

@@ -35,7 +35,13 @@ pub fn Origin.new(storm_text: Str, roster_text: Str, is_rehearsal: Bool) -> Orig
 }
 
 pub fn Progress.of(today: Day, origin: Origin, now: DayTime, vans_listed: Size) -> Progress {
-  Progress { origin, saved_at: now, ledger: today.ledger, leads: today.schedule.leads, vans_listed }
+  Progress {
+    origin,
+    saved_at: now,
+    ledger: today.ledger_if_cut_off(),
+    leads: today.schedule.leads,
+    vans_listed,
+  }
 }
 
 pub fn Progress.save(self, folder: Path) {

@@ -14,7 +14,8 @@ fn endings(row: Str, times: Size = 1) -> List<Ending> {
   with Households = parse(header + row) {
     with Phone = Lines { clock: DayClock.rehearsing(9h, 60) } {
       List.filled_by(times, _ => {
-        call.make(1, Call { number: "5550101", people: [person] }, storm.parse(plan)).ending
+        next = Call { number: "5550101", people: [person] }
+        call.make(1, next, storm.parse(plan), on_shortage: _ => {}).ending
       })
     }
   }

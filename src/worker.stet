@@ -2,7 +2,7 @@
 // that prints the news.
 import io
 import tasks
-import ./call { Call, Report }
+import ./call { Answer, Call, Report }
 import ./day { Day }
 import ./day_clock { DayClock }
 import ./lists { Sheet }
@@ -23,6 +23,7 @@ type Desk { today: Day, is_saved: Bool = false, news: Text, is_closed: Bool = fa
 
 shared port Board = Desk {
   next_step,
+  note_shortage,
   end_call,
   load_due_vans,
   take_unsaved,
@@ -36,6 +37,12 @@ fn Desk.next_step(edit self, now: DayTime) -> Step {
   claim if result is :make(next) { call.has_nobody_twice(next.people) }
 
   @today.next_step(now)
+}
+
+fn Desk.note_shortage(edit self, answer: Answer) {
+  @today.note_shortage(answer)
+  @is_saved = false
+  changed.wake_all()
 }
 
 fn Desk.end_call(edit self, ended: Call, report: Report, now: DayTime) {
@@ -81,20 +88,20 @@ fn Desk.close(edit self) -> Day {
 
 fn work_line(line: Int, plan: Storm, clock: DayClock) {
   // A line only makes the calls that it's given, and hands in each one's report as it is.
-  claim before call.make(_, made, _) {
+  claim before call.make(_, made, _, _) {
     last Board.next_step returned :make(chosen) and chosen == made
   }
 
   claim before Board.end_call(ended, report, _) {
-    last call.make(_, made, _) returned heard and made == ended and heard == report
+    last call.make(_, made, _, _) returned heard and made == ended and heard == report
   }
 
-  claim after call.make(_, made, _) returned report { Board.end_call(made, report) called }
+  claim after call.make(_, made, _, _) returned report { Board.end_call(made, report) called }
 
   while not tasks.is_canceled() {
     match Board.next_step(clock.now()) {
       :make(next) => {
-        report = call.make(line, next, plan)
+        report = call.make(line, next, plan, on_shortage: answer => Board.note_shortage(answer))
         Board.end_call(next, report, clock.now())
         people = next.people.size.with_noun("client", "clients")
         Board.announce(clock.now(), "line {line}: {next.number}, {people}: {report.ending.words}")
