@@ -469,3 +469,20 @@ test "whenever a call is killed, whoever has said that they're short still gets 
     }
   })
 }
+
+test "a van's boxes stay promised if its list is taken away after a later list couldn't be saved"
+    with scenarios {
+  with_tool(scene: () => {
+    first = start_command("in out")
+    wait(1h)
+    remove_file("out/follow-ups.csv")
+    main_host().edit_disk(disk => disk.folders["out/follow-ups.csv"] = true)
+    expect first.wait_for_exit(1h) == 1 and ids_on("deliveries-1") == ["ana"]
+    _ = main_host().edit_disk(disk => disk.folders.swap_remove("out/follow-ups.csv"))
+    remove_file("out/deliveries-1.csv")
+    wait(1h)
+
+    expect start_command("in out").wait_for_exit(4h) == 0
+    expect ids_on("deliveries-1") == ["ana"] and ids_on("deliveries-2") == ["flo"]
+  })
+}
