@@ -486,3 +486,18 @@ test "a van's boxes stay promised if its list is taken away after a later list c
     expect ids_on("deliveries-1") == ["ana"] and ids_on("deliveries-2") == ["flo"]
   })
 }
+
+test "whatever fails, a van's list is on record before any list that's saved after it"
+    with scenarios {
+  set_time_limit(120s)
+  with_scarce_boxes(() => {
+    _ = simulate(() => run_command("in out --rehearse 600"))
+    saved = scenarios.read_file_bytes("out/progress.bin") else return
+    record = bytes.try_decode<progress.Progress>(saved[32..]) else panic("it's saved whole")
+    if read_file("out/deliveries-2.csv") is not none { expect record.vans_listed >= 1 }
+    for van in [1, 2] {
+      has_left_follow_ups = ids_on("deliveries-{van}").any(id => not ids_on("follow-ups").has(id))
+      if has_left_follow_ups { expect record.vans_listed >= van }
+    }
+  })
+}
