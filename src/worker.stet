@@ -136,15 +136,16 @@ fn Outbox.save(edit self, clock: DayClock) {
     @saved[sheet] = text
 
     if sheet is :van(van) {
+      // Once this is recorded, the van keeps its boxes even if its list is taken away.
+      if van == @vans_listed {
+        @vans_listed += 1
+        as_cleanup(() => Progress.of(today, @origin, now, @vans_listed).save(@folder))
+      }
+
       boxes = today.ledger.standings.count(each => each.is_on_van(van)).with_noun("box", "boxes")
       leaves = storm.clock_text(today.storm.vans[van].departure())
       Board.announce(now, "the {leaves} van takes {boxes}: see {sheet.file_name()}")
     }
-  }
-
-  if @vans_listed != today.ledger.vans_loaded {
-    @vans_listed = today.ledger.vans_loaded
-    as_cleanup(() => Progress.of(today, @origin, now, @vans_listed).save(@folder))
   }
 }
 
