@@ -501,3 +501,12 @@ test "whatever fails, a van's list is on record before any list that's saved aft
     }
   })
 }
+
+test "a rehearsal's delivery lists can't pass for the real day's" with scenarios {
+  with_tool(scene: () => {
+    expect run_command("in out --rehearse 600").exit_code == 0
+    remove_file("out/progress.bin")
+    remove_file("out/follow-ups.csv")
+    expect start_command("in out").wait_for_exit(1m) == 2
+  })
+}
