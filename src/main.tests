@@ -510,3 +510,18 @@ test "a rehearsal's delivery lists can't pass for the real day's" with scenarios
     expect start_command("in out").wait_for_exit(1m) == 2
   })
 }
+
+test "any list without its progress is refused and left alone" (sheet: lists.Sheet) with scenarios {
+  with_tool(scene: () => {
+    write_file("out/{sheet.file_name()}", "an earlier list")
+    expect_refusal("in out --rehearse 600", "no progress.bin")
+    expect read_file("out/{sheet.file_name()}") == "an earlier list"
+  })
+}
+
+test "other files can share the folder, even the inputs" with scenarios {
+  with_tool(scene: () => {
+    write_file("in/deliveries-last-week.csv", "")
+    expect run_command("in in --rehearse 600").exit_code == 0
+  })
+}
