@@ -15,6 +15,11 @@ pub fn Sheet.file_name(self) -> Text {
   }
 }
 
+pub fn is_file_name(name: Str) -> Bool {
+  van = name.strip_prefix("deliveries-")?.strip_suffix(".csv")?.to_u64()
+  van is not none or [Sheet.confirmed, Sheet.follow_ups].any(sheet => sheet.file_name() == name)
+}
+
 fn sheet_for(standing: Standing) -> Sheet {
   // Nobody escapes follow-up unless they're confirmed or have a box.
   claim (result is :confirmed) == (standing is :confirmed(_, _))

@@ -58,7 +58,7 @@ fn decode(saved: [u8]) -> Progress? {
 // Returns none if no run has used the folder.
 pub fn load(folder: Path, origin: Origin) -> Progress? {
   saved = io.read("{folder}/{file_name}") catch io.Error { reason: :missing, .. } {
-    if has_sheet(folder, :follow_ups) { fail error.other("it has lists, but no progress.bin") }
+    if has_any_sheet(folder) { fail error.other("it has lists, but no progress.bin") }
     return none
   }
 
@@ -83,4 +83,8 @@ pub fn load(folder: Path, origin: Origin) -> Progress? {
 
 fn has_sheet(folder: Path, sheet: Sheet) -> Bool {
   io.stat("{folder}/{sheet.file_name()}")?.kind == :file
+}
+
+fn has_any_sheet(folder: Path) -> Bool {
+  io.list(folder).any(entry => entry.stat.kind is :file and lists.is_file_name(entry.name))
 }
