@@ -52,3 +52,12 @@ test "a shortage that no van could serve is a visit, even with boxes left" {
 test "a name can't run as a formula" {
   expect text(:follow_ups, sample_day.with_roster("a,=1+1,Elm St,,,,,\n"), 9h).contains("'=1+1")
 }
+
+test "nobody is said to be waiting for a van that has no room" {
+  plan = storm.parse(sample_day.plan_with(boxes: 4, rooms: [1, 0]))
+  var today = Day.new(plan, sample_day.of_size(3).clients)
+  for food in [0, 0] { play_call(edit today, 9h, :finished, [food]) }
+  expect today.load_van_if_due(10h + 40m)
+  expect rows(:follow_ups, today, 11h)[0]
+    == "1|3|visit|short of food, and no van could take a box||"
+}
