@@ -61,3 +61,25 @@ test "nobody is said to be waiting for a van that has no room" {
   expect rows(:follow_ups, today, 11h)[0]
     == "1|3|visit|short of food, and no van could take a box||"
 }
+
+type Few = Int where 0 <= it <= 4
+
+test "if no more shortages are found, just those who were told to wait get a box" (
+  food: [Few; 5],
+  boxes: Few,
+  rooms: [Few; 2],
+  is_early_van_loaded: Bool,
+) {
+  plan = storm.parse(sample_day.plan_with(boxes: boxes, rooms: [rooms[0], rooms[1]]))
+  var today = Day.new(plan, sample_day.of_size(6).clients)
+  for days in food { play_call(edit today, 9h, :finished, [days]) }
+  if is_early_van_loaded { expect today.load_van_if_due(10h + 40m) }
+  listed = csv.rows(text(:follow_ups, today, 10h + 40m), ',')[1..].map(row => (row[0], row[6]))
+
+  _ = today.load_van_if_due(10h + 40m)
+  expect today.load_van_if_due(14h + 40m) and not today.has_van_to_load()
+  for (id, needs) in listed {
+    standing = today.ledger.standings[id.to_int() else panic("an id is a place on the roster")]
+    expect (needs == "no box yet") == (standing is :delivery(_, _))
+  }
+}
