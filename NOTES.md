@@ -28,6 +28,7 @@
 - A call is half finished after two silences or wrong keys at one question, or if the answers are rejected three times.
 - An early van leaves one box behind for each client who is still being called, as far as later vans have room. It never holds one back from someone with no food at all.
 - Between clients who are equally short, the roster's order decides, even within a household.
+- Someone short is listed for a visit as soon as those ahead of them would use up the boxes or the vans' room.
 - If the calls are over early, all the remaining vans get their lists at once.
 - A run stops if it can't save its lists. It goes on if it only can't print.
 - A run can only go on with exactly the same storm.json and clients.csv, and a rehearsal can't go on as a real day. The stand-ins' scripts start over.

@@ -74,10 +74,19 @@ table Need    | words: Str {
   not_reached | "not reached yet"
 }
 
-fn need(today: Day, client: Size, now: DayTime) -> Need {
+// Who will still get a box, unless someone else turns out to be worse off or a van is missed.
+data Outlook { in_line: Set<Size>, uses_every_box: Bool }
+
+fn Outlook.of(book: Ledger) -> Outlook {
+  boxes = book.boxes_to_come()
+  var short = clients_on(:follow_ups, book).filter(client => book.standings[client] is :short(_))
+  short.sort_by(client => -days_short(book.standings[client]))
+  Outlook { in_line: Set.of(short.first_items(boxes)), uses_every_box: boxes == book.boxes_left() }
+}
+
+fn need(today: Day, outlook: Outlook, client: Size, now: DayTime) -> Need {
   if today.is_calling(client, now) { return :not_reached }
-  may_get_box = today.has_van_to_load() and today.ledger.boxes_left() > 0
-  if today.ledger.standings[client] is :short(_) and may_get_box { :no_box_yet } else { :visit }
+  if outlook.in_line.has(client) { :no_box_yet } else { :visit }
 }
 
 // What came of trying the client's own phone, or their backup's.
@@ -99,13 +108,13 @@ fn history(today: Day, index: Size, role: Role) -> Text {
   if client.contact(role) is none { "needs an interpreter for {language}" } else { "same number" }
 }
 
-fn follow_up_reason(today: Day, client: Size, its_need: Need) -> Text {
+fn follow_up_reason(today: Day, outlook: Outlook, client: Size, its_need: Need) -> Text {
   if today.ledger.standings[client] is :unheard {
     return "client: {history(today, client, :own)}; backup: {history(today, client, :backup)}"
   }
 
   if its_need is :no_box_yet { return "short of food, and waiting for a van" }
-  if today.ledger.boxes_left() == 0 { return "short of food, and no box is left" }
+  if outlook.uses_every_box { return "short of food, and no box is left" }
   "short of food, and no van could take a box"
 }
 
@@ -124,7 +133,7 @@ fn own_columns(sheet: Sheet) -> List<Text> {
   }
 }
 
-fn own_cells(today: Day, index: Size, now: DayTime) -> List<Text> {
+fn own_cells(today: Day, outlook: Outlook, index: Size, now: DayTime) -> List<Text> {
   client = today.clients[index]
   match today.ledger.standings[index] {
     :confirmed(days, role) => ["{days}", if role is :own { "household" } else { "backup" }]
@@ -134,8 +143,8 @@ fn own_cells(today: Day, index: Size, now: DayTime) -> List<Text> {
     }
     :unheard | :short(_) => {
       days = if today.ledger.standings[index] is :short(known) { "{known}" } else { "unknown" }
-      its_need = need(today, index, now)
-      reason = follow_up_reason(today, index, its_need)
+      its_need = need(today, outlook, index, now)
+      reason = follow_up_reason(today, outlook, index, its_need)
       [days, its_need.words, reason, client.backup_name, client.backup_phone]
     }
   }
@@ -144,10 +153,11 @@ fn own_cells(today: Day, index: Size, now: DayTime) -> List<Text> {
 // The sheet as CSV. Follow-ups have the most urgent first, and other sheets keep the roster's
 // order.
 pub fn text(sheet: Sheet, today: Day, now: DayTime) -> Text {
+  outlook = Outlook.of(today.ledger)
   var clients = clients_on(sheet, today.ledger)
   if sheet is :follow_ups {
     clients.sort_by(
-      index => (-days_short(today.ledger.standings[index]), Int(need(today, index, now)))
+      index => (-days_short(today.ledger.standings[index]), Int(need(today, outlook, index, now)))
     )
   }
 
@@ -157,7 +167,7 @@ pub fn text(sheet: Sheet, today: Day, now: DayTime) -> Text {
   for index in clients {
     client = today.clients[index]
     cells: List<Text> = [client.id, client.name, client.address, client.phone, client.language]
-    out.write_row(cells + own_cells(today, index, now))
+    out.write_row(cells + own_cells(today, outlook, index, now))
   }
 
   "\u{feff}{out.take_text()}"

@@ -14,7 +14,7 @@ test "everyone is on the follow-up list until they're confirmed or have a box" {
   expect rows(:follow_ups, today, 10h) == [
     "4|3|no box yet|short of food, and waiting for a van||",
     "3|2|no box yet|short of food, and waiting for a van||",
-    "1|1|no box yet|short of food, and waiting for a van||",
+    "1|1|visit|short of food, and no box is left||",
     "0|unknown|not reached yet|client: voicemail; backup: no number||",
   ]
 
