@@ -11,8 +11,8 @@ fn schedule_for(phones: [(Str, Str)]) -> Schedule {
   Schedule.new(roster.parse(text))
 }
 
-fn Schedule.step_at(edit self, now: DayTime) -> Step {
-  @next_step(now, List.filled(@leads.size, Standing.unheard), storm.parse(plan))
+fn Schedule.step_at(edit self, now: DayTime, settings: Str = plan) -> Step {
+  @next_step(now, List.filled(@leads.size, Standing.unheard), storm.parse(settings))
 }
 
 // Plays a day on one line, in which every call takes a minute and has this ending.
@@ -20,10 +20,11 @@ fn calls_made(
   take schedule: Schedule,
   from: DayTime = 9h,
   ending: Ending = :no_answer,
+  settings: Str = plan,
 ) -> List<Text> {
   var now = from, made = List<Text>()
   loop {
-    match schedule.step_at(now) {
+    match schedule.step_at(now, settings) {
       :make(next) => {
         made.push("{storm.clock_text(now)} {next.number} {next.people.map(each => each.client)}")
         now += 1m
@@ -112,4 +113,13 @@ test "a later call to a backup also asks about those who live there, who keep th
   made = calls_made(schedule, from: 9h + 10m)
   expect made.filter(each => each.contains("5550101 [0"))
     == ["09:10 5550101 [0, 1]", "11:40 5550101 [0]", "13:10 5550101 [0]", "14:10 5550101 [0]"]
+}
+
+fn plan_with_retries(minutes: [Int]) -> Text {
+  plan.replace(`"lines"`, "\"retry_minutes\": {minutes}, \"lines\"")
+}
+
+test "the last retry is made even if the retries are planned close together" {
+  settings = plan_with_retries([20, 10, 5])
+  expect calls_made(schedule_for([("555-0101", "")]), settings: settings).size == 4
 }
