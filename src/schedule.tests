@@ -123,3 +123,19 @@ test "the last retry is made even if the retries are planned close together" {
   settings = plan_with_retries([20, 10, 5])
   expect calls_made(schedule_for([("555-0101", "")]), settings: settings).size == 4
 }
+
+type RetryMinutes = Int where 1 <= it <= 60
+type HomeCount = Int where 1 <= it <= 5
+
+test "with the whole day to spare, every try is made, however the retries are planned" (
+  retries: List<RetryMinutes>,
+  homes: HomeCount,
+  has_backups: Bool,
+) {
+  minutes = retries.first_items(5).map(each => Int(each))
+  phones =
+    List.filled_by(homes, at => ("555-010{at}", if has_backups { "555-020{at}" } else { "" }))
+  schedule = schedule_for(phones.map(((own, backup)) => (own[..], backup[..])))
+  expect calls_made(schedule, settings: plan_with_retries(minutes)).size
+    == (1 + minutes.size) * homes * (if has_backups { 2 } else { 1 })
+}
