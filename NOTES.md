@@ -22,7 +22,7 @@
 - Nobody is phoned in a language that isn't theirs. If we don't have it, or their number can't be dialed, only their backup is tried.
 - Numbers are the same if their digits are, apart from a leading 1 on eleven digits. One with letters, an extension or under seven digits isn't dialed.
 - In each round the client's phone is tried first, and then their backup's. Everyone gets a first try before anyone gets a second.
-- Retries move earlier when the lines would be too busy to finish them. Tries at one number about one client are at least ten minutes apart.
+- Tries at one number about one client are at least ten minutes apart. Retries move earlier to leave time for those gaps, and for each call to ring and wait for two keys.
 - A call to a backup also asks about unheard clients who live at that phone and have tries left, unless they were tried in the last ten minutes. It doesn't use up one of their tries.
 - A number that's out of service isn't tried again, for any client. A call that failed or was stopped on our side doesn't use up a try.
 - A call is half finished after two silences or wrong keys at one question, or if the answers are rejected three times.

@@ -83,14 +83,15 @@ fn Lead.is_live(self, storm: Storm) -> Bool {
 }
 
 // A first try is due at once. Retries are counted back from the close of calls, and move earlier if
-// the lines would otherwise be too busy to finish the rounds that remain.
+// there wouldn't otherwise be time for the rounds that remain, and the pauses between them.
 fn Lead.due(self, storm: Storm, round_length: Duration) -> DayTime {
   claim @not_before <= result <= @planned_time(storm)
 
   if @tries == 0 { return max(storm.calls_open(), @not_before) }
 
   rounds_left = storm.retry_minutes.size - @tries + 1
-  head_start = max(storm.retry_minutes[@tries - 1] * 1m, round_length * rounds_left)
+  time_needed = round_length * rounds_left + pause * (rounds_left - 1)
+  head_start = max(storm.retry_minutes[@tries - 1] * 1m, time_needed)
   max(storm.calls_close() - head_start, @not_before)
 }
 
