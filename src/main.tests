@@ -525,3 +525,11 @@ test "other files can share the folder, even the inputs" with scenarios {
     expect run_command("in in --rehearse 600").exit_code == 0
   })
 }
+
+test "a housemate's greeting doesn't make a question understood" with scenarios {
+  rows = "r,Rosa,Elm St,555-0101,es,,,\nt,Tom,Elm St,555-0101,en,,,\n"
+  with_tool(rows, "555-0101,en,5,5 5 #\n", scene: () => {
+    expect run_command("in out --rehearse 600").exit_code == 0
+    expect ids_on("follow-ups").has("r")
+  })
+}
