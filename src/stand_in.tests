@@ -50,3 +50,19 @@ test "a mistake in the script is reported with its line" {
   expect problem("nope,es,5,busy") == "line 2: not a phone number"
   expect problem("555-0101,es,5,busy\n5550101,es,5,busy") == "line 3: this phone is already listed"
 }
+
+test "a stand-in answers just the questions that are in its language" (
+  speaks: Language,
+  asked_in: [Language; 3],
+) {
+  people =
+    List.filled_by(3, at => Person { client: at, name: "Al", role: :own, language: asked_in[at] })
+  with Households = parse(header + "555-0101,{speaks.code},5,5 5 5 #") {
+    with Phone = Lines { clock: DayClock.rehearsing(9h, 60) } {
+      next = Call { number: "5550101", people }
+      report = call.make(1, next, storm.parse(plan), on_shortage: _ => {})
+      expect report.answers.all(answer => answer.person.language == speaks)
+      expect (report.ending is :finished) == asked_in.all(language => language == speaks)
+    }
+  }
+}
