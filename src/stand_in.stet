@@ -96,7 +96,7 @@ type Reply = press(Key, after: Duration) | nothing | hang_up(after: Duration)
 // Someone who is too slow, or doesn't understand, presses the same key at the next prompt.
 fn Script.reply(edit self, line: Int, prompt: [Phrase], patience: Duration) -> Reply {
   edit conversation = @conversations.get(line) else return :hang_up(0s)
-  understands = prompt.any(phrase => conversation.speaks.has(phrase.language))
+  understands = prompt.last() is some(question) and conversation.speaks.has(question.language)
   if not understands or conversation.delay > patience { return :nothing }
   next = conversation.keys.pop_front() else return :hang_up(conversation.delay)
   if next is some(key) { :press(key, conversation.delay) } else { :nothing }
