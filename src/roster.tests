@@ -40,3 +40,7 @@ test "a roster that could lose or confuse a client is refused" {
   expect problem(header + "1,Al,4 Elm St\n").contains("line 2")
   expect problem(header.replace("backup_phone", "bakup") + "1,Al,x,,,,,\n").contains("backup_phone")
 }
+
+test "an extension or a second number isn't dialed as part of the number" {
+  expect parse_number(each("202-555-0104 (12)", "202-555-0104 202-555-0105")) is none
+}
