@@ -44,3 +44,14 @@ test "a roster that could lose or confuse a client is refused" {
 test "an extension or a second number isn't dialed as part of the number" {
   expect parse_number(each("202-555-0104 (12)", "202-555-0104 202-555-0105")) is none
 }
+
+test "a whole North American number with more digits after it is never dialed" (more: u32) {
+  number = each("202-555-0101", "1 202 555 0101", "+1 (202) 555-0101")
+  expect parse_number("{number}{each(" ", "-", " (")}{more}") is none
+}
+
+test "a number abroad may be longer" {
+  abroad = each("+44 20 7946 0958", "(+86) 138 0013 8000", "011 86 138 0013 8000")
+  expect parse_number(abroad) is not none
+  expect parse_number("{abroad} {abroad}") is none
+}
