@@ -20,7 +20,7 @@
 ## Other rules
 - A shortage counts even in a half-finished call, and that client isn't asked again. Only another number that's confirmed with `#` corrects it. If the call doesn't finish, the latest shortage stands.
 - Nobody is phoned in a language that isn't theirs. If we don't have it, or their number can't be dialed, only their backup is tried.
-- Numbers are the same if their digits are, apart from a leading 1 on eleven digits. One with letters, an extension or under seven digits isn't dialed.
+- Numbers are the same if their digits are, apart from a leading 1 on eleven digits. One with letters, an extension or under seven digits isn't dialed. Nor is one with over ten digits besides that 1, unless it's written as a number abroad, with a + or a leading 0.
 - In each round the client's phone is tried first, and then their backup's. Everyone gets a first try before anyone gets a second.
 - Tries at one number about one client are at least ten minutes apart. Retries move earlier to leave time for those gaps, and for each call to ring and wait for two keys.
 - A call to a backup also asks about unheard clients who live at that phone and have tries left, unless they were tried in the last ten minutes. It doesn't use up one of their tries.

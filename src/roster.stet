@@ -38,6 +38,9 @@ data Row {
 
 Row is csv.Csv
 
+// An international number has up to 15 digits, after a prefix such as 011.
+const max_digits_abroad = 18
+
 // Returns none for text such as "ask at desk" or "555-0101 x4", which can't safely be dialed.
 pub fn parse_number(text: Str) -> Number? {
   var digits = ""
@@ -50,7 +53,12 @@ pub fn parse_number(text: Str) -> Number? {
   }
 
   // In North America, a number is the same with or without its leading 1.
-  Number.of(if digits.size == 11 { digits.trim_prefix("1") } else { digits })
+  number = if digits.size == 11 { digits.trim_prefix("1") } else { digits[..] }
+
+  // Any more digits are an extension or a second number.
+  is_abroad = digits.starts_with("0") or (text.contains("+") and not digits.starts_with("1"))
+  if number.size > (if is_abroad { max_digits_abroad } else { 10 }) { return none }
+  Number.of(number)
 }
 
 fn contact(phone: Str, language: Str) -> Contact? {
