@@ -55,3 +55,15 @@ test "a number abroad may be longer" {
   expect parse_number(abroad) is not none
   expect parse_number("{abroad} {abroad}") is none
 }
+
+test "a cell that only looks blank is blank" {
+  space = each("\u{a0}", "\u{202f}", "\u{3000}")
+  expect parse(header + "1,Al,Elm St,555-0101,{space},,,\n")[0].own?.language == :english
+  expect problem(header + "1,Al,{space},,,,,\n").contains("needs an id, a name and an address")
+  expect problem(header + "1,Al,x,,,,,\n1{space},Al,x,,,,,\n").contains("already in use")
+}
+
+test "a pasted number is dialed in spite of marks that nobody can see" {
+  pasted = each("\u{202a}+1 (202) 555-0101\u{202c}", "202\u{202f}555\u{202f}0101")
+  expect parse_number(pasted) == "2025550101"
+}
