@@ -67,3 +67,10 @@ test "a pasted number is dialed in spite of marks that nobody can see" {
   pasted = each("\u{202a}+1 (202) 555-0101\u{202c}", "202\u{202f}555\u{202f}0101")
   expect parse_number(pasted) == "2025550101"
 }
+
+test "invisible characters around any cell change nothing" {
+  plain = each("1,Al,Elm St,555-0101,es,Jo,555-0102,fr", "1,Al,Elm St,555-0101,,,555-0102,")
+  mark = each(" ", "\n", "\u{a0}", "\u{200b}", "\u{200e}", "\u{3000}", "\u{feff}")
+  padded = plain.split(',').map(cell => "\"{mark}{cell}{mark}\"").join(",")
+  expect parse(header + padded) == parse(header + plain)
+}
