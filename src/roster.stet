@@ -38,6 +38,24 @@ data Row {
 
 Row is csv.Csv
 
+// Text that's pasted from a web page or an address book often brings some of these with it.
+fn is_invisible(char: Char) -> Bool { char.is_space() or unicode.is_default_ignorable(char) }
+
+fn trim(cell: Str) -> Str { unicode.trim_where(cell, is_invisible) }
+
+fn Row.trimmed(self) -> Row {
+  Row {
+    id: trim(@id),
+    name: trim(@name),
+    address: trim(@address),
+    phone: trim(@phone),
+    language: trim(@language),
+    backup_name: trim(@backup_name),
+    backup_phone: trim(@backup_phone),
+    backup_language: trim(@backup_language),
+  }
+}
+
 // An international number has up to 15 digits, after a prefix such as 011.
 const max_digits_abroad = 18
 
@@ -47,8 +65,8 @@ pub fn parse_number(text: Str) -> Number? {
   for char in text.chars {
     match char {
       '0'..='9' => digits.push_char(char)
-      ' ' | '\u{a0}' | '+' | '-' | '\u{2010}'..='\u{2013}' | '.' | '(' | ')' => {}
-      else => return none
+      '+' | '-' | '\u{2010}'..='\u{2013}' | '.' | '(' | ')' => {}
+      else => if not is_invisible(char) { return none }
     }
   }
 
@@ -93,10 +111,10 @@ pub fn Client.contact(self, role: Role) -> read Contact? {
 // A client whom we can't phone is kept, since they need a visit more than anyone.
 pub fn parse(text: Str) -> List<Client> {
   var reader = csv.named_reader(text, ','), clients = List<Client>(), ids = Set<Text>()
-  reader.rename_columns(name => unicode.trim(name).lower_ascii().replace(" ", "_"))
+  reader.rename_columns(name => trim(name).lower_ascii().replace(" ", "_"))
   while reader.next() {
     if reader.row.all(cell => cell.is_blank()) { continue }
-    row = reader.decode<Row>(csv.RecordOptions { trim_cells: true })
+    row = reader.decode<Row>().trimmed()
     if row.id.is_empty() or row.name.is_empty() or row.address.is_empty() {
       fail error.other("line {reader.line}: a client needs an id, a name and an address")
     }
