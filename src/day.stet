@@ -91,6 +91,13 @@ pub fn Day.ledger_if_cut_off(self) -> Ledger {
     result.standings[client] == was or (was is :unheard and result.standings[client] is :short(_))
   }
 
+  // It has heard from everyone whose shortage was noted.
+  claim every answer in @shortages_in_calls.values() {
+    if answer.days_of_food < @storm.closure_days {
+      result.standings[answer.person.client] is not :unheard
+    }
+  }
+
   var book = @ledger
   book.record(Report { ending: :interrupted, answers: @shortages_in_calls.values() })
   book
