@@ -6,6 +6,9 @@
 - **Does "I don't know" correct a shortage?** Here it doesn't. After `0 * *`, the 0 is read back again and stands, since a spare box does less harm than an empty cupboard.
 - **Must rule 7 survive a power cut just after a key is pressed?** Here a shortage is saved about a second after it's pressed, even while its call goes on. One that a kill, a power cut or a failing disk keeps from being saved is forgotten. That client is phoned again, and if they don't answer, a backup could confirm them. The alternative is to take no backup's word after a crash.
 - **Should someone who was never reached get a box?** Here they get a visit and no box. The summary says how many boxes are left for the visitors to take.
+- **Should retries allow for everyone being slow?** Here they allow 2.5 minutes a call by default, and a slow one can take over 5. If 30 clients on 3 lines all pick up only in the last round, and take 80 seconds a key, 9 get a visit in place of a box. Allowing for that would make everyone's last try earlier, and miss some who come home late.
+- **Should a call go on to the next person after two silences?** Here it ends. So if nobody at a shared phone can answer for the first person, as when their language isn't understood there, the others are never asked at that phone. The alternative is longer calls when nobody is listening.
+- **Should a van get boxes with no time left to load them?** Here a run that's restarted at 10:59 still gives the 11:00 van its list, and nobody confirms that a van took its boxes. The alternative is to keep them for a later van or a visit.
 - **May the roster or the vans change during the day?** Here they can't. A changed file needs a new output folder, where everyone is called again and boxes that already left aren't known.
 
 ## Rules that must always hold

@@ -53,11 +53,11 @@ The numbers are those of the rules in NOTES.md. The proofs are about steps that 
 - Each call's report is handed in as it is. It confirms a client only if the call finished and their own answer covers the closure, and it records every shortage of a client we hadn't heard from.
 - While a run lasts, nothing changes for someone we've heard from, except that someone short gets a box.
 
-These stop at the phone line and at the disk. The prompts' wording isn't proved. A run that's killed outright forgets the calls that it hadn't saved (see NOTES.md).
+These stop at the phone line and at the disk. The prompts' wording isn't proved. That a shortage is saved while its call is still going is only tested, and a crash forgets what hadn't been saved yet (see NOTES.md).
 
 **Whom to call (3, 6)**
 - Every number that can be phoned about a client is on the schedule, in the language that was read for it.
-- A call asks about every unheard client whose own phone it is, once each, if they have a try left and aren't within ten minutes of the last. It only asks about unheard clients who can be reached at that number.
+- A call is made for every unheard client whose own phone it is, once each, if they have a try left and aren't within ten minutes of the last. It's only for unheard clients who can be reached at that number. A call that ends early may not get to them all.
 - No number is on two lines at once, and nobody is asked about on two.
 - A free line is never told to wait while a call that it could make is due, or to wait past a try's planned time. It's told to stop only when calls have closed, or nobody unheard has a try left.
 - A try is only used up by a call about that client at that number. A number that's out of service is given up for everyone.
@@ -66,12 +66,12 @@ These stop at the phone line and at the disk. The prompts' wording isn't proved.
 These are about each step of the schedule. That it's given the right time and told how each call ended is only tested. So are which of several due calls goes first, how early a retry may be, and that the lines get through them all.
 
 **Boxes and vans (4, 5, 6)**
-- No more boxes are promised than the storm has, or than one of its vans has room for, even after a restart. A box only goes to someone who is short and has none.
-- A van never leaves behind someone known to be more days short than someone it serves.
+- The program's record never has more boxes promised than the storm has, or than one of its vans has room for. A box only goes to someone who is short and has none.
+- A van never leaves behind someone known to be more days short than someone it serves. A shortage counts as known once its call has ended.
 - A van that's still there and has room holds back at most one box for each unheard client. It holds back none from someone with no food, and the last van holds back none at all.
 - Whenever the worker looks, it loads every van whose loading time has come, and none sooner unless the calls are over. Only a van that leaves last may wait, for calls that are being cut off. A van that has left gets no boxes.
 
-That the worker looks in time, cuts calls off and saves the van's list is only tested. So is holding back enough boxes.
+That the worker looks in time, cuts calls off and saves the van's list is only tested. So are holding back enough boxes, and that after a restart the record agrees with the lists that drivers already have.
 
 **Lists (2)**
 - Each client is picked once, for exactly one list, and that's the follow-up list unless they're confirmed or have a box.
@@ -80,7 +80,7 @@ That the worker looks in time, cuts calls off and saves the van's list is only t
 - Saved progress is refused unless its checksum and inputs match, and it has the same boxes, vans, closure and contacts as the day.
 
 ## What's only tested
-- Reading the inputs, telling which numbers are the same, and turning the lists into CSV.
+- Reading the inputs, telling which numbers are the same, the needs and reasons on the follow-up list, and turning the lists into CSV.
 - Slow answers, the timing of retries, and that a shared phone rings just once in each round for those who live there.
 - The lines working at once, and going on after a signal, a crash or a failing disk. That includes remembering the boxes that were already promised, and taking back those of a van with no list.
 - Whole days against two models, one with backups, languages, shared numbers and two vans.
