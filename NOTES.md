@@ -1,12 +1,6 @@
 # Notes
 
 ## Open questions
-- **How much is in a box?** The spec doesn't say. Here one box feeds one person for the whole closure, so days of shortfall decide who gets a box, and not how many.
-- **Is a backup contact's word enough?** Here it is, if they finish the call. The list of confirmed clients says who answered.
-- **Does "I don't know" correct a shortage?** Here it doesn't. After `0 * *`, the 0 is read back again and stands, since a spare box does less harm than an empty cupboard.
-- **Must rule 7 survive a power cut just after a key is pressed?** Here a shortage is saved about a second after it's pressed, even while its call goes on. One that a kill, a power cut or a failing disk keeps from being saved is forgotten. That client is phoned again, and if they don't answer, a backup could confirm them. The alternative is to take no backup's word after a crash.
-- **Should someone who was never reached get a box?** Here they get a visit and no box. The summary says how many boxes are left for the visitors to take.
-- **Should retries allow for everyone being slow?** Here they allow 2.5 minutes a call by default, and a slow one can take over 5. If 30 clients on 3 lines all pick up only in the last round, and take 80 seconds a key, 9 get a visit in place of a box. Allowing for that would make everyone's last try earlier, and miss some who come home late.
 - **Should a call go on to the next person after two silences?** Here it ends. So if nobody at a shared phone can answer for the first person, as when their language isn't understood there, the others are never asked at that phone. The alternative is longer calls when nobody is listening.
 - **Should a van get boxes with no time left to load them?** Here a run that's restarted at 10:59 still gives the 11:00 van its list, and nobody confirms that a van took its boxes. The alternative is to keep them for a later van or a visit.
 - **May the roster or the vans change during the day?** Here they can't. A changed file needs a new output folder, where everyone is called again and boxes that already left aren't known.
@@ -18,14 +12,18 @@
 4. We never promise more boxes than we have or than a van can carry, or a box on a van that has left.
 5. A van never takes a box to one person while leaving behind someone known to be more days short.
 6. Calls end in time for the last van to be loaded.
-7. Someone who has said that they're short of food is never marked as fine afterward, unless they correct it in that same call.
+7. Someone who has said that they're short of food is never marked as fine afterward, unless they correct it in that same call. The one exception is that a crash may forget a key that was pressed in its last second, or one that couldn't be saved.
 
 ## Other rules
+- One box feeds one person for the whole closure, so days of shortfall decide who gets a box, and not how many.
+- A backup's finished call confirms a client.
+- "I don't know" doesn't correct a shortage. After `0 * *`, the 0 is read back again and stands.
+- Someone who was never reached gets a visit and no box.
 - A shortage counts even in a half-finished call, and that client isn't asked again. Only another number that's confirmed with `#` corrects it. If the call doesn't finish, the latest shortage stands.
 - Nobody is phoned in a language that isn't theirs. If we don't have it, or their number can't be dialed, only their backup is tried.
 - Numbers are the same if their digits are, apart from a leading 1 on eleven digits. One with letters, an extension or under seven digits isn't dialed. Nor is one with over ten digits besides that 1, unless it's written as a number abroad, with a + or a leading 0.
 - In each round the client's phone is tried first, and then their backup's. Everyone gets a first try before anyone gets a second.
-- Tries at one number about one client are at least ten minutes apart. Retries move earlier to leave time for those gaps, and for each call to ring and wait for two keys.
+- Tries at one number about one client are at least ten minutes apart. Retries move earlier to leave time for those gaps, and for each call to ring and wait for two keys. They don't allow for everyone being slow.
 - A call to a backup also asks about unheard clients who live at that phone and have tries left, unless they were tried in the last ten minutes. It doesn't use up one of their tries.
 - A number that's out of service isn't tried again, for any client. A call that failed or was stopped on our side doesn't use up a try.
 - A call is half finished after two silences or wrong keys at one question, or if the answers are rejected three times.

@@ -53,7 +53,7 @@ The numbers are those of the rules in NOTES.md. The proofs are about steps that 
 - Each call's report is handed in as it is. It confirms a client only if the call finished and their own answer covers the closure, and it records every shortage of a client we hadn't heard from.
 - While a run lasts, nothing changes for someone we've heard from, except that someone short gets a box.
 
-These stop at the phone line and at the disk. The prompts' wording isn't proved. That a shortage is saved while its call is still going is only tested, and a crash forgets what hadn't been saved yet (see NOTES.md).
+These stop at the phone line and at the disk. The prompts' wording isn't proved. That a shortage is saved while its call is still going is only tested, and a crash may forget a key that was pressed in its last second, or one that couldn't be saved.
 
 **Whom to call (3, 6)**
 - Every number that can be phoned about a client is on the schedule, in the language that was read for it.
