@@ -533,3 +533,24 @@ test "a housemate's greeting doesn't make a question understood" with scenarios 
     expect ids_on("follow-ups").has("r")
   })
 }
+
+const rosa = "rosa,Rosa,12 Elm St,555-0101,Spanish,,,\n"
+const tom = "tom,Tom,12 Elm St,555-0101,English,,,\n"
+
+// The reason that follow-ups.csv gives for each client on it.
+fn reasons() -> List<Text> {
+  text = read_file("out/follow-ups.csv") else return []
+  csv.rows(text, ',')[1..].map(row => "{row[0]}|{row[5]}|{row[7]}")
+}
+
+test "a question that goes unanswered doesn't hide the next person, and is asked on each retry"
+    with scenarios {
+  with_tool(each(rosa + tom, tom + rosa), "555-0101,en,5,0 #\n", scene: () => {
+    ran = run_command("in out --rehearse 600")
+    expect ids_on("deliveries-1") == ["tom"]
+    expect ran.stdout.count("5550101, 2 clients: finished") == 1
+    expect ran.stdout.count("5550101, 1 client: half-finished call") == 3
+    expect reasons()
+      == ["rosa|unknown|client: half-finished call, after 4 calls; backup: no number"]
+  })
+}
