@@ -11,8 +11,8 @@ const couple = Call {
   ],
 }
 
-// Calls the couple, who press these keys. A dash is silence, and an x hangs up.
-fn pressing(keys: Str) -> (Ending, List<(Int, Int)>) {
+// Makes a call in which these keys are pressed. A dash is silence, and an x hangs up.
+fn pressing(keys: Str, call: Call = couple) -> (Ending, List<(Int, Int)>) {
   Phone.dial.answer_next(:picked_up)
   for key in keys.bytes {
     Phone.ask.answer_next(match key {
@@ -24,7 +24,7 @@ fn pressing(keys: Str) -> (Ending, List<(Int, Int)>) {
     })
   }
 
-  report = make(1, couple, storm.parse(plan), on_shortage: _ => {})
+  report = make(1, call, storm.parse(plan), on_shortage: _ => {})
   (report.ending, report.answers.map(a => (Int(a.person.client), Int(a.days_of_food))))
 }
 
@@ -82,4 +82,83 @@ test "nothing is asked unless a person picks up" {
   expect report.ending is not :finished and report.answers.is_empty()
   expect Phone.ask never called
   expect Phone.hang_up.calls.size == 1
+}
+
+// A model of NOTES.md's rules for a call, about five people in two languages.
+type Food = Int where 0 <= it <= 5
+type Response = presses(Food) | doesnt_know | silent | wrong_keys
+data Pass { responses: [Response; 5], is_confirmed: Bool }
+
+data Played {
+  keys: Text = "",
+  asked: List<Int> = [],             // whom each question is about, once for each time it's put
+  last_pass: List<Response?> = [],   // none for someone who is unanswered
+  shortages: Map<Int, Int> = Map(),  // each person's latest
+  is_finished: Bool = false,
+}
+
+fn play(is_spanish: [Bool; 5], passes: [Pass; 3]) -> Played {
+  var played = Played {}
+  for pass in passes {
+    played.last_pass.clear()
+    for at, response in pass.responses {
+      earlier = List
+        .filled_by(at, other => other)
+        .filter(other => is_spanish[other] == is_spanish[at])
+        .map(other => played.last_pass[other])
+      is_skipped = earlier.size >= 2 and earlier.last_items(2).all(each => each is none)
+      is_unanswered = is_skipped or response is :silent | :wrong_keys
+      played.last_pass.push(if is_unanswered { none } else { response })
+      if is_skipped { continue }
+
+      keys = match response {
+        :presses(food) => "{food}"
+        :doesnt_know => "*"
+        :silent => "--"
+        :wrong_keys => "##"
+      }
+
+      played.keys.add(keys)
+      played.asked.grow_by(keys.size, at)
+      if response is :presses(food) and food < 3 { played.shortages[at] = food }
+    }
+
+    if played.last_pass.all(each => each is none) { break }
+    played.keys.add(if pass.is_confirmed { "#" } else { "*" })
+    played.is_finished = pass.is_confirmed
+    if played.is_finished { break }
+  }
+
+  played
+}
+
+test "whoever goes unanswered, a call asks and reports as the model does" (
+  is_spanish: [Bool; 5],
+  passes: [Pass; 3],
+) {
+  people = List.filled_by(5, client => Person {
+    client,
+    name: "Client {client}",
+    role: :own,
+    language: if is_spanish[client] { :spanish } else { :english },
+  })
+
+  played = play(is_spanish, passes)
+  (ending, answers) = pressing(played.keys, Call { number: "2025550101", people })
+  expect ending == if played.is_finished { :finished } else { :half_finished }
+  expect Phone.ask.calls.size == played.keys.size
+
+  questions = people.map(person => prompts.question(person.language, person.name))
+  asked = Phone.ask.calls.filter_map(each => questions.find(try each.args.prompt.last()))
+  expect asked.map(at => Int(at)) == played.asked
+
+  // In a call that didn't finish, only a shortage counts.
+  counted = Map.of_pairs(answers.filter(((_, days)) => played.is_finished or days < 3))
+  for at, response in played.last_pass {
+    if played.is_finished and response is some(:presses(food)) {
+      expect counted.get(at) == food
+    } else {
+      expect counted.get(at) == played.shortages.get(at)
+    }
+  }
 }

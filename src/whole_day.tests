@@ -31,6 +31,7 @@ data Member { own: Reach?, backup: Reach? }
 
 data World {
   phones: [Service; 4],
+  not_understood: [Language?; 4] = [none; 4],  // a language that only gets silence at each phone
   members: [Member; 5],
   boxes: Few,
   rooms: [Few; 2],
@@ -59,7 +60,7 @@ fn World.heard(self, member: Member, rounds: Int) -> Standing {
     for (role, reach) in member.ways() {
       :picked_up_from(first, manner) = @phones[reach.phone] else continue
       food = reach.says else continue
-      if round < first { continue }
+      if round < first or reach.language == @not_understood[reach.phone] { continue }
       if food < 3 { return :short(3 - food) }
       if manner is :confirms { return :confirmed(food, role) }
     }
@@ -171,6 +172,7 @@ Town is Phone {
       return :pressed(:star)
     }
 
+    if reach.language == @world.not_understood[phone] { return :silence }
     if is_again { return :pressed(:digit(9)) }
     expect not @talks.any((_, talk) => talk.clients.has(client))
     @talks[line].clients.add(client)
