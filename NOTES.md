@@ -1,7 +1,6 @@
 # Notes
 
 ## Open questions
-- **Should a call go on to the next person after two silences?** Here it ends. So if nobody at a shared phone can answer for the first person, as when their language isn't understood there, the others are never asked at that phone. The alternative is longer calls when nobody is listening.
 - **Should a van get boxes with no time left to load them?** Here a run that's restarted at 10:59 still gives the 11:00 van its list, and nobody confirms that a van took its boxes. The alternative is to keep them for a later van or a visit.
 - **May the roster or the vans change during the day?** Here they can't. A changed file needs a new output folder, where everyone is called again and boxes that already left aren't known.
 
@@ -13,6 +12,7 @@
 5. A van never takes a box to one person while leaving behind someone known to be more days short.
 6. Calls end in time for the last van to be loaded.
 7. Someone who has said that they're short of food is never marked as fine afterward, unless they correct it in that same call. The one exception is that a crash may forget a key that was pressed in its last second, or one that couldn't be saved.
+8. Silence about one person never confirms them, never cancels their shortage, and never gives them someone else's answer.
 
 ## Other rules
 - One box feeds one person for the whole closure, so days of shortfall decide who gets a box, and not how many.
@@ -26,7 +26,10 @@
 - Tries at one number about one client are at least ten minutes apart. Retries move earlier to leave time for those gaps, and for each call to ring and wait for two keys. They don't allow for everyone being slow.
 - A call to a backup also asks about unheard clients who live at that phone and have tries left, unless they were tried in the last ten minutes. It doesn't use up one of their tries.
 - A number that's out of service isn't tried again, for any client. A call that failed or was stopped on our side doesn't use up a try.
-- A call is half finished after two silences or wrong keys at one question, or if the answers are rejected three times.
+- After two silences or wrong keys at a person's question, they're unanswered, and the call goes on to the next. That goes for a backup's call too.
+- Once two people running in one language are unanswered, the others in that language are skipped for that pass, and are unanswered too. People in other languages who come between the two don't break the run.
+- A call is half finished if they hang up, if no question in a pass got a digit or `*`, after two silences or wrong keys at the closing question, or if the answers are rejected three times.
+- Someone unanswered in the last pass isn't confirmed by that call, and keeps a shortage that they pressed earlier. Otherwise it counts for them as a half-finished call, in their tries and in follow-ups.csv.
 - An early van leaves one box behind for each client who is still being called, as far as later vans have room. It never holds one back from someone with no food at all.
 - Between clients who are equally short, the roster's order decides, even within a household.
 - Someone short is listed for a visit as soon as those ahead of them would use up the boxes or the vans' room.

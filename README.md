@@ -30,7 +30,9 @@ The input folder has three files, as demo/ does.
 
 **stand-ins.csv** says, for each phone, which languages are understood there, how long each answer takes, and what happens on each call. Calls are separated by `;`, and the last repeats. Each is `no answer`, `busy`, `voicemail`, `not in service`, `hang up`, or the keys that are pressed before hanging up. A phone that isn't listed doesn't answer.
 
-A call asks for each person's days of food, in the roster's order: a digit, or `*` for "I don't know". It then reads the answers back, and `#` confirms them, or `*` starts again. In a script, `_` is silence. So `voicemail; 0 _ 4 #` is a couple who answer the second call, one with no food and one, after a pause, with four days'.
+A call asks for each person's days of food, in the roster's order: a digit, or `*` for "I don't know". After two silences or wrong keys it goes on to the next person, and after two such people running in one language it skips the rest in that language. If anyone was answered for, it then reads the answers back, and `#` confirms them, or `*` starts again. Whoever went unanswered is tried again later.
+
+In a script, `_` is silence. So `voicemail; 0 _ 4 #` is a couple who answer the second call, one with no food and one, after a pause, with four days'. A stand-in that's too slow for a wait, or doesn't understand a question, keeps its next key or `_` for the next prompt. It understands the closing question if it speaks any of the call's languages.
 
 ## What it writes
 The lists are kept up to date all day.
@@ -46,14 +48,16 @@ progress.bin is the program's own record.
 ## What's proved
 The numbers are those of the rules in NOTES.md. The proofs are about steps that return, so they don't rule out a crash.
 
-**Answers (1, 3, 7)**
+**Answers (1, 3, 7, 8)**
 - A call only counts as finished if a person picked up and their last key was `#`. It then reports just the answers that were read back.
-- Only people in the call get an answer, and nobody gets two. Each is a digit that was pressed at the question about that person. In a finished call, the last key for each person decides, except that "I don't know" leaves a shortage standing.
+- Only people in the call get an answer, and nobody gets two. Each is a digit that was pressed at the question about that person.
+- In a finished call, everyone has had a turn, and their last one decides. "I don't know", going unanswered and being skipped never count as enough food, and leave a shortage standing.
+- Someone only goes unanswered after two chances, unless they're skipped. Nobody is skipped unless someone with their language has gone unanswered in that call.
 - Whoever presses a shortage is reported as short, unless the same call finishes with another number for them.
 - Each call's report is handed in as it is. It confirms a client only if the call finished and their own answer covers the closure, and it records every shortage of a client we hadn't heard from.
 - While a run lasts, nothing changes for someone we've heard from, except that someone short gets a box.
 
-These stop at the phone line and at the disk. The prompts' wording isn't proved. That a shortage is saved while its call is still going is only tested, and a crash may forget a key that was pressed in its last second, or one that couldn't be saved.
+These stop at the phone line and at the disk. The prompts' wording isn't proved. That it takes two people running to skip the rest, and that the call goes on past them, is only tested. That a shortage is saved while its call is still going is only tested, and a crash may forget a key that was pressed in its last second, or one that couldn't be saved.
 
 **Whom to call (3, 6)**
 - Every number that can be phoned about a client is on the schedule, in the language that was read for it.

@@ -39,23 +39,33 @@ pub table Ending | words: Str {
 pub data Answer { person: Person, days_of_food: Days }
 
 // A call that didn't finish still has the answers that were given before it ended.
-pub data Report { ending: Ending, answers: List<Answer> }
+pub data Report {
+  ending: Ending,
+  answers: List<Answer>,
+  unanswered: List<Size> = [],  // the clients who got no digit or star at their last turn
+}
+
+// For someone who went unanswered, a call that the others finished is only half finished.
+pub fn Report.ending_for(self, client: Size) -> Ending {
+  if @ending is :finished and @unanswered.has(client) { :half_finished } else { @ending }
+}
 
 // What has been said about one person so far.
 data Replies {
   person: Person,
-  latest: Days? = none,    // none if they haven't answered, or the latest reply was "I don't know"
+  latest: Key? = none,     // none if they were unanswered at their latest turn, or haven't had one
   shortage: Days? = none,  // the latest number that's too few for the closure
 }
 
-fn Replies.add(edit self, key: Key, closure_days: Days) {
-  @latest = if key is :digit(days) { days } else { none }
-  if key is :digit(days) and days < closure_days { @shortage = days }
+fn Replies.add(edit self, key: Key?, closure_days: Days) {
+  @latest = key
+  if key is some(:digit(days)) and days < closure_days { @shortage = days }
 }
 
 // Only another number, in a call that finishes, corrects a shortage.
 fn Replies.answer(self, is_finished: Bool) -> Answer? {
-  days = if is_finished { @latest else @shortage } else { @shortage else @latest }
+  number: Days? = if @latest is some(:digit(days)) { days } else { none }
+  days = if is_finished { number else @shortage } else { @shortage else number }
   Answer { person: @person, days_of_food: try days }
 }
 
@@ -64,6 +74,9 @@ const line_grace = 30s
 
 // Someone who keeps correcting their answers is better served by another call or a visit.
 const max_passes = 3
+
+// After this many people running in one language, it's likely that nobody there understands it.
+const max_unanswered = 2
 
 pub spec fn has_nobody_twice(people: [Person]) -> Bool {
   every later in 0..people.size {
@@ -79,15 +92,19 @@ pub spec fn Report.has_one_answer_each(self) -> Bool {
 
 // This digit was pressed at a question about this person.
 spec fn was_pressed(person: Person, days: Int) -> Bool {
-  any ask_about(_, asked, _, _) returned key {
-    asked == person and key is :digit(pressed) and pressed == days
+  any ask_about(_, asked, _, _, _) returned key {
+    asked == person and key is some(:digit(pressed)) and pressed == days
   }
 }
 
 spec fn has_pressed_shortage(person: Person, closure_days: Int) -> Bool {
-  any ask_about(_, asked, _, _) returned key {
-    asked == person and key is :digit(days) and days < closure_days
+  any ask_about(_, asked, _, _, _) returned key {
+    asked == person and key is some(:digit(days)) and days < closure_days
   }
+}
+
+spec fn was_unanswered_in(language: Language) -> Bool {
+  any ask_about(_, asked, _, _, _) returned none { asked.language == language }
 }
 
 // `on_shortage` is told of each shortage as it's pressed, since the run may not outlast the call.
@@ -117,19 +134,25 @@ pub fn make(line: Int, call: Call, storm: Storm, on_shortage: fn(Answer)) -> Rep
     last read_back(_, confirmed, _, _) returned true and confirmed == result.answers
   }
 
-  // A finished call has asked about everyone, and goes by the last key for each. "I don't know"
-  // never counts as enough food.
+  // A finished call has given everyone a turn, and goes by the last one. Neither "I don't know" nor
+  // going unanswered ever counts as enough food.
   claim if result.ending is :finished and has_nobody_twice(call.people) {
     every person in call.people {
       ask_about(person: person) returned _
-        and (if last ask_about(person: person) returned :digit(days) {
+        and (if last ask_about(person: person) returned some(:digit(days)) {
           result.answers.has(Answer { person, days_of_food: days })
-        })
-        and (if last ask_about(person: person) returned :star {
+        } else {
           every answer in result.answers {
             answer.person != person or answer.days_of_food < storm.closure_days
           }
         })
+    }
+  }
+
+  // It reports as unanswered just those whose last turn got no digit or star.
+  claim if result.ending is :finished and has_nobody_twice(call.people) {
+    every person in call.people {
+      result.unanswered.has(person.client) == last ask_about(person: person) returned none
     }
   }
 
@@ -157,7 +180,23 @@ pub fn make(line: Int, call: Call, storm: Storm, on_shortage: fn(Answer)) -> Rep
   }
 
   Phone.hang_up(line)
-  Report { ending, answers: replies.filter_map(each => each.answer(ending is :finished)) }
+  Report {
+    ending,
+    answers: replies.filter_map(each => each.answer(ending is :finished)),
+    unanswered: unanswered_among(replies),
+  }
+}
+
+fn unanswered_among(replies: [Replies]) -> List<Size> {
+  claim every each in replies {
+    if each.latest is none { result.has(each.person.client) }
+  }
+
+  claim every client in result {
+    any each in replies { each.person.client == client and each.latest is none }
+  }
+
+  replies.filter(each => each.latest is none).map(each => each.person.client)
 }
 
 // The ending of a call whose line gave no result.
@@ -183,7 +222,12 @@ fn interview(line: Int, storm: Storm, edit replies: List<Replies>, on_shortage: 
   spec people = (old replies).map(each => each.person)
   claim is_faithful(replies, people, storm.closure_days)
   claim if succeeds {
-    every person in people { ask_about(person: person) returned _ }
+    every person in people { last ask_about(person: person) returned _ }
+  }
+
+  // Nobody is skipped for the silence of those who have another language.
+  claim before ask_about(_, person, unanswered_running, _, _) {
+    unanswered_running == 0 or was_unanswered_in(person.language)
   }
 
   var languages = List<Language>()
@@ -194,14 +238,23 @@ fn interview(line: Int, storm: Storm, edit replies: List<Replies>, on_shortage: 
   for _ in 0..max_passes {
     invariant is_faithful(replies, people, storm.closure_days)
 
+    var unanswered_running = Map<Language, Int>()
     for edit each in replies {
-      each.add(ask_about(line, each.person, greeting, patience), storm.closure_days)
+      invariant every language, count in unanswered_running {
+        count == 0 or was_unanswered_in(language)
+      }
+
+      edit running = unanswered_running.get_or_insert(each.person.language, 0)
+      key = ask_about(line, each.person, running, greeting, patience)
+      running = if key is none { running + 1 } else { 0 }
+      each.add(key, storm.closure_days)
       greeting.clear()
       if each.shortage is some(days_of_food) {
         on_shortage(Answer { person: each.person, days_of_food })
       }
     }
 
+    if replies.all(each => each.latest is none) { break }
     answers = replies.filter_map(each => each.answer(is_finished: true))
     if read_back(line, answers, languages, patience) { return }
   }
@@ -209,19 +262,34 @@ fn interview(line: Int, storm: Storm, edit replies: List<Replies>, on_shortage: 
   fail Ending.half_finished
 }
 
-// Returns a digit, or star for "I don't know".
-fn ask_about(line: Int, person: Person, greeting: [Phrase], patience: Duration) -> Key {
+// One person's turn. Returns a digit, star for "I don't know", or none if they're unanswered.
+// `unanswered_running` counts those just before them in this pass who have their language.
+fn ask_about(
+  line: Int,
+  person: Person,
+  unanswered_running: Int,
+  greeting: [Phrase],
+  patience: Duration,
+) -> Key? {
   claim before Phone.ask(asked_line, prompt, _) {
     asked_line == line and prompt.last() == prompts.question(person.language, person.name)
   }
 
-  claim if succeeds { last Phone.ask returned :pressed(key) and key == result }
+  claim if succeeds and result is some(key) {
+    key is not :pound and last Phone.ask returned :pressed(pressed) and pressed == key
+  }
+
+  // They're only skipped after two running, and otherwise get two chances.
+  claim if succeeds and result is none {
+    Phone.ask.calls.size == if unanswered_running >= 2 { 0 } else { 2 }
+  }
 
   // No digit is thrown away.
   claim every Phone.ask returned reply {
-    if reply is :pressed(:digit(days)) { succeeds and result == :digit(days) }
+    if reply is :pressed(:digit(days)) { succeeds and result == some(:digit(days)) }
   }
 
+  if unanswered_running >= max_unanswered { return none }
   prompt = greeting + [prompts.question(person.language, person.name)]
   ask(line, prompt, patience, unwanted: key => key is :pound)
 }
@@ -238,11 +306,12 @@ fn read_back(line: Int, answers: [Answer], languages: [Language], patience: Dura
 
   prompt = answers.map(a => prompts.read_back(a.person.language, a.person.name, a.days_of_food))
     + languages.map(language => prompts.closing_question(language))
-  ask(line, prompt, patience, unwanted: key => key is :digit(_)) is :pound
+  reply = ask(line, prompt, patience, unwanted: key => key is :digit(_))
+  (reply else fail Ending.half_finished) is :pound
 }
 
-// After silence or a wrong key, asks once more and waits twice as long.
-fn ask(line: Int, prompt: [Phrase], patience: Duration, unwanted: fn(Key) -> Bool) -> Key {
+// After silence or a wrong key, asks once more and waits twice as long. Returns none after two.
+fn ask(line: Int, prompt: [Phrase], patience: Duration, unwanted: fn(Key) -> Bool) -> Key? {
   for wait in [patience, patience * 2] {
     match tasks.limit_waits(wait + line_grace, () => Phone.ask(line, prompt, wait)) {
       :pressed(key) => if not unwanted(key) { return key }
@@ -252,5 +321,5 @@ fn ask(line: Int, prompt: [Phrase], patience: Duration, unwanted: fn(Key) -> Boo
     }
   }
 
-  fail Ending.half_finished
+  none
 }

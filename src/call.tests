@@ -51,7 +51,7 @@ test "a wrong key is neither an answer nor a confirmation" {
 
 test "a call that stops early is half finished, and keeps what was said" {
   expect pressing("x") == (:half_finished, [])
-  expect pressing("0--") == (:half_finished, [(0, 0)])
+  expect pressing(each("0--x", "0----")) == (:half_finished, [(0, 0)])
   expect pressing("44x") == (:half_finished, [(0, 4), (1, 4)])
 }
 
@@ -72,6 +72,18 @@ test "not knowing doesn't correct a shortage, which is read back again" {
   expect pressing(each("04**4#", "04*54**4#")) == (:finished, [(0, 0), (1, 4)])
   expect Phone.ask.calls.last() is some(closing)
     and closing.args.prompt[0] == prompts.read_back(:spanish, "Ana", 0)
+}
+
+test "silence about one person confirms nobody, and leaves their shortage standing" {
+  expect pressing("--5#") == (:finished, [(1, 5)])
+  expect pressing("55*-#5#") == (:finished, [(1, 5)])
+  expect pressing("05*55*--5#") == (:finished, [(0, 0), (1, 5)])
+  expect pressing("55*----") == (:half_finished, [])
+}
+
+test "after two running in a language, the rest in it are skipped, and lose their earlier answers" {
+  people = List.filled_by(4, client => Person { ..couple.people[Int(client == 1)], client })
+  expect pressing("5555*--4--#", Call { ..couple, people }) == (:finished, [(1, 4)])
 }
 
 test "nothing is asked unless a person picks up" {

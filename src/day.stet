@@ -130,7 +130,7 @@ pub fn Day.end_call(edit self, ended: Call, report: Report, now: DayTime) {
 
   for person in ended.people { @shortages_in_calls.swap_remove(person.client) }
   @ledger.record(report)
-  @schedule.end_call(ended, report.ending, now)
+  @schedule.end_call(ended, report, now)
 }
 
 // Whether we'll still try to reach this client by phone.

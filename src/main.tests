@@ -554,3 +554,86 @@ test "a question that goes unanswered doesn't hide the next person, and is asked
       == ["rosa|unknown|client: half-finished call, after 4 calls; backup: no number"]
   })
 }
+
+const one_call_plan = `
+  {"date": "2027-01-08", "calls_start": "09:00", "boxes": 5, "lines": 1, "answer_seconds": 2,
+   "retry_minutes": [], "vans": [{"name": "Van", "leaves": "13:00", "room": 5}]}
+  `
+
+const ann = "ann,Ann,12 Elm St,555-0101,English,,,\n"
+const luis_and_pilar = `
+  luis,Luis,12 Elm St,555-0101,Spanish,,,
+  pilar,Pilar,12 Elm St,555-0101,Spanish,,,
+  `
+
+// The lists after a household's only call. Everyone else is in `unanswered`.
+data OneCall {
+  rows: Text,
+  stand_in: Text,
+  ending: Text = "finished",
+  confirmed: List<Text> = [],
+  served: List<Text> = [],
+  unanswered: List<Text> = [],
+}
+
+const one_call_cases: List<OneCall> = [
+  OneCall { rows: rosa + tom, stand_in: "en,1,0 #", served: ["tom"], unanswered: ["rosa"] },
+  OneCall { rows: tom + rosa, stand_in: "en,1,5 #", confirmed: ["tom"], unanswered: ["rosa"] },
+  OneCall { rows: ann + tom, stand_in: "en,1,0 5 * _ _ 5 #", confirmed: ["tom"], served: ["ann"] },
+  OneCall {
+    rows: ann + tom,
+    stand_in: "en,1,5 5 * _ _ 5 #",
+    confirmed: ["tom"],
+    unanswered: ["ann"],
+  },
+  OneCall {
+    rows: "{rosa}{luis_and_pilar}\n{tom}",
+    stand_in: "es en,1,_ _ _ _ 5 #",
+    confirmed: ["tom"],
+    unanswered: ["rosa", "luis", "pilar"],
+  },
+  OneCall {
+    rows: rosa + tom,
+    stand_in: "en,1,5",
+    ending: "half-finished call",
+    unanswered: ["rosa", "tom"],
+  },
+  OneCall {
+    rows: ann + tom,
+    stand_in: "en,1,_ _ _ _ #",
+    ending: "half-finished call",
+    unanswered: ["ann", "tom"],
+  },
+]
+
+test "at a shared phone, each person is listed by what was said about them" with scenarios {
+  expected = each(one_call_cases)
+  (confirmed, served, left) =
+    (expected.confirmed.size, expected.served.size, expected.unanswered.size)
+  clients_count = confirmed + served + left
+  with_tool(expected.rows, "555-0101,{expected.stand_in}\n", one_call_plan, () => {
+    expect run_command("in out --rehearse 10") == CommandResult {
+      stdout: "Calls run from 09:00 to 12:40 on 2027-01-08.\n"
+        + "09:00 line 1: 5550101, {clients_count} clients: {expected.ending}\n"
+        + "09:00 the 13:00 van takes {served.with_noun("box", "boxes")}: see deliveries-1.csv\n"
+        + "{clients_count} clients: {confirmed} confirmed, {served} with a delivery, "
+        + "{left} to follow up. {5 - served} boxes left.\n",
+    }
+
+    expect ids_on("confirmed") == expected.confirmed and ids_on("deliveries-1") == expected.served
+    expect reasons()
+      == expected.unanswered.map(id => "{id}|unknown|client: half-finished call; backup: no number")
+  })
+}
+
+test "a backup's silence about one client isn't taken for not knowing" with scenarios {
+  rows = ["a", "b", "c"].map(id => "{id},Name,Elm St,,,Jo,555-0102,\n").join("")
+  with_tool(rows, "555-0102,en,5,_ _ * 0 #; * _ _ #; _ _ * #\n", scene: () => {
+    expect run_command("in out --rehearse 600").exit_code == 0
+    expect ids_on("deliveries-1") == ["c"]
+      and reasons() == [
+        "a|unknown|client: no number; backup: half-finished call, after 4 calls",
+        "b|unknown|client: no number; backup: didn't know, after 4 calls",
+      ]
+  })
+}

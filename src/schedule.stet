@@ -1,7 +1,7 @@
 // Whom to call next, and when.
 part schedule_rules, proofs/schedule
 
-import ./call { Call, Ending, Person }
+import ./call { Call, Ending, Person, Report }
 import ./ledger { Standing }
 import ./roster { Client, Role }
 import ./storm { DayTime, Storm }
@@ -269,9 +269,9 @@ fn Schedule.people_at(
 }
 
 // How a call to a number ended, and when.
-data Outcome { number: Text, dialed_as: Role, ending: Ending, at: DayTime }
+data Outcome { number: Text, dialed_as: Role, report: Report, at: DayTime }
 
-pub fn Schedule.end_call(edit self, ended: Call, ending: Ending, now: DayTime) {
+pub fn Schedule.end_call(edit self, ended: Call, report: Report, now: DayTime) {
   require @numbers_in_use.has(ended.number)
 
   // It frees the call's number and people, and no others.
@@ -292,11 +292,11 @@ pub fn Schedule.end_call(edit self, ended: Call, ending: Ending, now: DayTime) {
         Outcome {
           number: ended.number,
           dialed_as: (old @numbers_in_use)[ended.number],
-          ending,
+          report,
           at: now,
         },
         is_among(client, ended.people),
-        ending is :not_in_service,
+        report.ending is :not_in_service,
         (old @leads)[client],
         leads,
       )
@@ -306,7 +306,7 @@ pub fn Schedule.end_call(edit self, ended: Call, ending: Ending, now: DayTime) {
   outcome = Outcome {
     number: ended.number,
     dialed_as: @numbers_in_use[ended.number],
-    ending,
+    report,
     at: now,
   }
 
@@ -329,7 +329,7 @@ pub fn Schedule.end_call(edit self, ended: Call, ending: Ending, now: DayTime) {
     count_call(edit @leads[person.client], outcome)
   }
 
-  if ending is :not_in_service { @give_up_on(ended.number) }
+  if report.ending is :not_in_service { @give_up_on(ended.number) }
 }
 
 // A call that failed on our side doesn't use up one of a client's tries. Nor does a call to their
@@ -339,10 +339,11 @@ fn count_call(edit leads: List<Lead>, outcome: Outcome) {
 
   for edit lead in leads {
     if lead.number != outcome.number { continue }
-    lead.last_ending = outcome.ending
-    if outcome.ending is not :interrupted { lead.not_before = outcome.at + pause }
+    ending = outcome.report.ending_for(lead.person.client)
+    lead.last_ending = ending
+    if ending is not :interrupted { lead.not_before = outcome.at + pause }
     is_extra = outcome.dialed_as is :backup and lead.person.role is :own
-    if outcome.ending is not (:interrupted | :line_fault) and not is_extra { lead.tries += 1 }
+    if ending is not (:interrupted | :line_fault) and not is_extra { lead.tries += 1 }
   }
 }
 

@@ -15,6 +15,8 @@ fn Schedule.step_at(edit self, now: DayTime, settings: Str = plan) -> Step {
   @next_step(now, List.filled(@leads.size, Standing.unheard), storm.parse(settings))
 }
 
+fn unheard_after(ending: Ending) -> Report { Report { ending, answers: [] } }
+
 // Plays a day on one line, in which every call takes a minute and has this ending.
 fn calls_made(
   take schedule: Schedule,
@@ -28,7 +30,7 @@ fn calls_made(
       :make(next) => {
         made.push("{storm.clock_text(now)} {next.number} {next.people.map(each => each.client)}")
         now += 1m
-        schedule.end_call(next, ending, now)
+        schedule.end_call(next, unheard_after(ending), now)
       }
       :wait_until(later) => now = later
       :stop => return made
@@ -84,10 +86,10 @@ test "two lines never ask about one client at once" {
   :make(home) = schedule.step_at(9h) else panic("the home is due")
   expect schedule.step_at(9h) is :wait_until(_)
 
-  schedule.end_call(home, :voicemail, 9h + 1m)
+  schedule.end_call(home, unheard_after(:voicemail), 9h + 1m)
   expect schedule.step_at(9h + 1m) is :make(Call { number: "5550109", .. })
   :make(second) = schedule.step_at(9h + 1m) else panic("the second backup is due")
-  schedule.end_call(second, :voicemail, 9h + 2m)
+  schedule.end_call(second, unheard_after(:voicemail), 9h + 2m)
 
   // The home's retry waits for the first backup's call, so that it can cover both people.
   expect schedule.step_at(12h) is :wait_until(_)
@@ -107,7 +109,7 @@ test "a later call to a backup also asks about those who live there, who keep th
   var schedule = schedule_for([("555-0101", ""), ("555-0102", "555-0101")])
   for _ in 0..2 {
     :make(home) = schedule.step_at(9h) else panic("a home is due")
-    schedule.end_call(home, :no_answer, 9h)
+    schedule.end_call(home, unheard_after(:no_answer), 9h)
   }
 
   made = calls_made(schedule, from: 9h + 10m)

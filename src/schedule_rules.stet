@@ -154,6 +154,7 @@ spec fn Schedule.is_right_call(
 // What a call does to one client's leads. If it asked about them, the lead at its number rests for
 // ten minutes unless we ended the call, and has had one more try unless the fault was ours or the
 // call was for someone else. With `is_dead`, that lead is out of service even if it didn't ask.
+// A call never counts as finished for someone who went unanswered.
 spec fn is_change_by(
   outcome: Outcome,
   was_asked: Bool,
@@ -163,16 +164,19 @@ spec fn is_change_by(
 ) -> Bool {
   later.size == earlier.size and every at, was in earlier {
     is_here = was.number == outcome.number
-    rests = is_here and was_asked and outcome.ending is not :interrupted
+    is_left_out =
+      outcome.report.ending is :finished and outcome.report.unanswered.has(was.person.client)
+    ending = if is_left_out { Ending.half_finished } else { outcome.report.ending }
+    rests = is_here and was_asked and ending is not :interrupted
     is_try = rests
-      and outcome.ending is not :line_fault
+      and ending is not :line_fault
       and (outcome.dialed_as is :own or was.person.role is :backup)
     later[at].person == was.person
       and later[at].number == was.number
       and later[at].tries == was.tries + (if is_try { 1 } else { 0 })
       and later[at].not_before == (if rests { outcome.at + 10m } else { was.not_before })
       and later[at].last_ending
-        == if is_here and (was_asked or is_dead) { outcome.ending } else { was.last_ending }
+        == if is_here and (was_asked or is_dead) { ending } else { was.last_ending }
   }
 }
 

@@ -91,13 +91,19 @@ fn Script.ring(edit self, line: Int, number: Str) -> Pickup {
   pickup
 }
 
+// The closing question is put in each of the call's languages, and any other in just one.
+fn Conversation.understands(self, prompt: [Phrase]) -> Bool {
+  @speaks.any(language => {
+    prompt.last()?.language == language or prompt.has(prompts.closing_question(language))
+  })
+}
+
 type Reply = press(Key, after: Duration) | nothing | hang_up(after: Duration)
 
 // Someone who is too slow, or doesn't understand, presses the same key at the next prompt.
 fn Script.reply(edit self, line: Int, prompt: [Phrase], patience: Duration) -> Reply {
   edit conversation = @conversations.get(line) else return :hang_up(0s)
-  understands = prompt.last() is some(question) and conversation.speaks.has(question.language)
-  if not understands or conversation.delay > patience { return :nothing }
+  if not conversation.understands(prompt) or conversation.delay > patience { return :nothing }
   next = conversation.keys.pop_front() else return :hang_up(conversation.delay)
   if next is some(key) { :press(key, conversation.delay) } else { :nothing }
 }

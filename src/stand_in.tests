@@ -57,12 +57,14 @@ test "a stand-in answers just the questions that are in its language" (
 ) {
   people =
     List.filled_by(3, at => Person { client: at, name: "Al", role: :own, language: asked_in[at] })
-  with Households = parse(header + "555-0101,{speaks.code},5,5 5 5 #") {
+  understood = people.filter(person => person.language == speaks)
+  keys = "5 ".repeat(understood.size)
+  with Households = parse(header + "555-0101,{speaks.code},5,{keys}#") {
     with Phone = Lines { clock: DayClock.rehearsing(9h, 60) } {
       next = Call { number: "5550101", people }
       report = call.make(1, next, storm.parse(plan), on_shortage: _ => {})
-      expect report.answers.all(answer => answer.person.language == speaks)
-      expect (report.ending is :finished) == asked_in.all(language => language == speaks)
+      expect report.answers.map(answer => answer.person) == understood
+      expect (report.ending is :finished) == not understood.is_empty()
     }
   }
 }

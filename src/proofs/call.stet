@@ -3,16 +3,15 @@ part of call
 
 // Nothing is in the replies that wasn't pressed for their person.
 spec fn invents_nothing(replies: Replies, closure_days: Int) -> Bool {
-  (if replies.latest is some(days) { was_pressed(replies.person, days) })
+  (if replies.latest is some(:digit(days)) { was_pressed(replies.person, days) })
     and (if replies.shortage is some(days) {
       days < closure_days and was_pressed(replies.person, days)
     })
 }
 
-// The replies have their person's latest key, and any shortage.
+// The replies have their person's latest turn, and any shortage.
 spec fn misses_nothing(replies: Replies, closure_days: Int) -> Bool {
-  (if last ask_about(person: replies.person) returned :digit(days) { replies.latest == days })
-    and (if last ask_about(person: replies.person) returned :star { replies.latest is none })
+  (if last ask_about(person: replies.person) returned key { replies.latest == key })
     and (if has_pressed_shortage(replies.person, closure_days) { replies.shortage is not none })
 }
 
