@@ -3,6 +3,7 @@
 import bytes
 import csv
 import sha256
+import time
 import server/scenarios {
   CommandResult, main_host, read_file, remove_file, run_command, start_command, wait, write_file,
 }
@@ -635,5 +636,42 @@ test "a backup's silence about one client isn't taken for not knowing" with scen
         "a|unknown|client: no number; backup: half-finished call, after 4 calls",
         "b|unknown|client: no number; backup: didn't know, after 4 calls",
       ]
+  })
+}
+
+// Ann says that she has no food, and the run is stopped while Bo is still being tried. It's started
+// again at this time of day.
+fn with_restart_at(time_of_day: Duration, check: fn()) {
+  with_tool(ann + "bo,Bo,Oak St,555-0102,,,,\n", "555-0101,en,5,0 #\n", scene: () => {
+    first = start_command("in out")
+    wait(10m)
+    first.signal(:term)
+    expect first.wait_for_exit(10s) == 143
+
+    midnight = time.parse("2027-03-01T00:00:00Z") else panic("it's a time")
+    wait(midnight + time_of_day - Clock.now())
+    expect start_command("in out").wait_for_exit(8h) == 0
+    check()
+  })
+}
+
+test "a van with just half of its loading time left takes a box" with scenarios {
+  with_restart_at(10h + 50m, () => {
+    expect ids_on("deliveries-1") == ["ann"] and ids_on("deliveries-2").is_empty()
+  })
+}
+
+test "a van with less than that leaves the box for a later van" with scenarios {
+  with_restart_at(each(10h + 50m + 1s, 10h + 59m + 56s), () => {
+    expect ids_on("deliveries-1").is_empty() and ids_on("deliveries-2") == ["ann"]
+  })
+}
+
+test "if the last van can't be loaded in time either, it's a visit" with scenarios {
+  with_restart_at(14h + 51m, () => {
+    expect ids_on("deliveries-1").is_empty() and ids_on("deliveries-2").is_empty()
+    expect read_file("out/follow-ups.csv") is some(text)
+      and csv.rows(text, ',')[1][5..8]
+        == ["3", "visit", "short of food, and no van could take a box"]
   })
 }
