@@ -176,10 +176,16 @@ pub spec fn Day.is_van_overdue(self, now: DayTime) -> Bool {
       or (@storm.vans.last() is some(last) and van.departure() < last.departure()))
 }
 
+// At least half of the next van's loading time is left.
+spec fn Day.is_in_time_to_load(self, now: DayTime) -> Bool {
+  @storm.vans.get(@ledger.vans_loaded) is some(van)
+    and (van.departure() - now) * 2 >= @storm.loading_minutes * 1m
+}
+
 // Fixes the next van's list if it's time to, and returns whether it did.
 pub fn Day.load_van_if_due(edit self, now: DayTime) -> Bool {
-  // A van that has left is given no boxes.
-  claim if old @has_van_to_load() and now >= @storm.vans[old @ledger.vans_loaded].departure() {
+  // A van that has left, or has less than half of its loading time to go, is given no boxes.
+  claim if old @has_van_to_load() and not (old self).is_in_time_to_load(now) {
     @ledger.standings.count(each => each.is_on_van(old @ledger.vans_loaded)) == 0
   }
 

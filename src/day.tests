@@ -69,3 +69,22 @@ test "progress that's about other clients or numbers is refused" {
   other = sample_day.with_roster(each("0,Client 0,Elm St,555-0199,,,,\n", "0,Al,Elm St,,,,,\n"))
   expect not today.resume(today.ledger, other.schedule.leads)
 }
+
+type LoadingMinutes = Int where 1 <= it <= 60
+type Offset = Int where -40_000 <= it <= 40_000
+
+test "whatever the loading time, a box goes on the first van that has half of it left" (
+  loading_minutes: LoadingMinutes,
+  is_near_last_van: Bool,
+  ms_late: Offset,
+) {
+  plan = sample_day.plan.replace(`"lines"`, "\"loading_minutes\": {loading_minutes}, \"lines\"")
+  var today = Day.new(storm.parse(plan), sample_day.of_size(1).clients)
+  play_call(edit today, 9h, :finished, [0])
+
+  near = Int(is_near_last_van)
+  now = [11h, 15h][near] - loading_minutes * 30s + ms_late * 1ms
+  expect today.load_van_if_due(now) and today.load_van_if_due(now)
+  van = if ms_late > 0 { near + 1 } else { near }
+  expect today.ledger.standings == [if van < 2 { :delivery(3, van) } else { :short(3) }]
+}

@@ -308,7 +308,7 @@ test "whatever fails, everyone is listed, a van's list never changes, and no box
 
 type Minutes = Int where 0 <= it <= 400
 
-test "however long a killed run stays down, only a van that has left goes without boxes" (
+test "however long a killed run stays down, only a van that can't be loaded goes without boxes" (
   killed_after: Minutes,
   down_for: Minutes,
 ) with scenarios {
@@ -324,7 +324,7 @@ test "however long a killed run stays down, only a van that has left goes withou
     expect listed_ids().sorted() == ["a", "b", "c", "d", "e"]
     expect_safe_lists()
     for at, leaves_after in [120, 360] {
-      has_missed_van = not had_list[at] and killed_after + down_for >= leaves_after
+      has_missed_van = not had_list[at] and killed_after + down_for >= leaves_after - 10
       expect ids_on("deliveries-{at + 1}").is_empty() == has_missed_van
     }
   })
