@@ -1,14 +1,13 @@
 # Notes
 
 ## Open questions
-- **Should a van get boxes with no time left to load them?** Here a run that's restarted at 10:59 still gives the 11:00 van its list, and nobody confirms that a van took its boxes. The alternative is to keep them for a later van or a visit.
 - **May the roster or the vans change during the day?** Here they can't. A changed file needs a new output folder, where everyone is called again and boxes that already left aren't known.
 
 ## Rules that must always hold
 1. Nobody is marked as fine because of voicemail, silence or a half-finished call.
 2. Every client is confirmed, has a delivery or is on the follow-up list.
 3. People who share a phone get one call, and each has their own answer and their own box.
-4. We never promise more boxes than we have or than a van can carry, or a box on a van that has left.
+4. We never promise more boxes than we have or than a van can carry, or a box on a van that has less than half of its loading time left.
 5. A van never takes a box to one person while leaving behind someone known to be more days short.
 6. Calls end in time for the last van to be loaded.
 7. Someone who has said that they're short of food is never marked as fine afterward, unless they correct it in that same call. The one exception is that a crash may forget a key that was pressed in its last second, or one that couldn't be saved.
@@ -33,7 +32,8 @@
 - An early van leaves one box behind for each client who is still being called, as far as later vans have room. It never holds one back from someone with no food at all.
 - Between clients who are equally short, the roster's order decides, even within a household.
 - Someone short is listed for a visit as soon as those ahead of them would use up the boxes or the vans' room.
+- A van's loading time is judged when its list is made, by the clock's whole seconds. So 10:50:00.9 is still ten minutes before 11:00.
 - If the calls are over early, all the remaining vans get their lists at once.
 - A run stops if it can't save its lists. It goes on if it only can't print.
 - A run can only go on with exactly the same storm.json and clients.csv, and a rehearsal can't go on as a real day. The stand-ins' scripts start over.
-- A rehearsal's clock keeps running while the program works, so a huge roster at a high speed makes fewer calls than the real day would.
+- A rehearsal's clock keeps running while the program works, so a huge roster at a high speed makes fewer calls than the real day would, and may miss a van.

@@ -28,6 +28,8 @@ The input folder has three files, as demo/ does.
 | `ring_seconds` | How long to let a phone ring | 60 |
 | `answer_seconds` | How long to wait for a key. A question is then asked again, with twice as long | 45 |
 
+A van whose list is made with less than half of `loading_minutes` to go, as after a late restart, takes no boxes. Its clients wait for a later van, or are listed for a visit. By default, a list that's made at 10:50:00 is in time for an 11:00 van, and one at 10:50:01 isn't. A list that was already saved never changes.
+
 **stand-ins.csv** says, for each phone, which languages are understood there, how long each answer takes, and what happens on each call. Calls are separated by `;`, and the last repeats. Each is `no answer`, `busy`, `voicemail`, `not in service`, `hang up`, or the keys that are pressed before hanging up. A phone that isn't listed doesn't answer.
 
 A call asks for each person's days of food, in the roster's order: a digit, or `*` for "I don't know". After two silences or wrong keys it goes on to the next person, and after two such people running in one language it skips the rest in that language. If anyone was answered for, it then reads the answers back, and `#` confirms them, or `*` starts again. Whoever went unanswered is tried again later.
@@ -72,10 +74,11 @@ These are about each step of the schedule. That it's given the right time and to
 **Boxes and vans (4, 5, 6)**
 - The program's record never has more boxes promised than the storm has, or than one of its vans has room for. A box only goes to someone who is short and has none.
 - A van never leaves behind someone known to be more days short than someone it serves. A shortage counts as known once its call has ended.
-- A van that's still there and has room holds back at most one box for each unheard client. It holds back none from someone with no food, and the last van holds back none at all.
-- Whenever the worker looks, it loads every van whose loading time has come, and none sooner unless the calls are over. Only a van that leaves last may wait, for calls that are being cut off. A van that has left gets no boxes.
+- A van that's in time and has room holds back at most one box for each unheard client. It holds back none from someone with no food, and the last van holds back none at all.
+- Whenever the worker looks, it loads every van whose loading time has come, and none sooner unless the calls are over. Only a van that leaves last may wait, for calls that are being cut off.
+- A van gets no boxes if less than half of its loading time is left when its list is made, by the clock's whole seconds.
 
-That the worker looks in time, cuts calls off and saves the van's list is only tested. So are holding back enough boxes, and that after a restart the record agrees with the lists that drivers already have.
+That the worker looks in time, cuts calls off and saves the van's list is only tested, and the clock isn't read again if that save is slow. Holding back enough boxes is only tested too, and so is that after a restart the record agrees with the lists that drivers already have.
 
 **Lists (2)**
 - Each client is picked once, for exactly one list, and that's the follow-up list unless they're confirmed or have a box.

@@ -176,10 +176,10 @@ pub spec fn Day.is_van_overdue(self, now: DayTime) -> Bool {
       or (@storm.vans.last() is some(last) and van.departure() < last.departure()))
 }
 
-// At least half of the next van's loading time is left.
+// At least half of the next van's loading time is left, by a clock that shows whole seconds.
 spec fn Day.is_in_time_to_load(self, now: DayTime) -> Bool {
   @storm.vans.get(@ledger.vans_loaded) is some(van)
-    and (van.departure() - now) * 2 >= @storm.loading_minutes * 1m
+    and (van.departure() - now.round_down(1s)) * 2 >= @storm.loading_minutes * 1m
 }
 
 // Fixes the next van's list if it's time to, and returns whether it did.
@@ -207,9 +207,9 @@ pub fn Day.load_van_if_due(edit self, now: DayTime) -> Bool {
     ledger.is_neediest_first(@ledger.standings, old @ledger.vans_loaded)
   }
 
-  // A van that's still there, and has room, only leaves someone behind to keep a box for a client
-  // we haven't heard from. The last van keeps none, and none is kept from someone with no food.
-  claim if result and now < @storm.vans[old @ledger.vans_loaded].departure() {
+  // A van that's in time, and has room, only leaves someone behind to keep a box for a client we
+  // haven't heard from. The last van keeps none, and none is kept from someone with no food.
+  claim if result and (old self).is_in_time_to_load(now) {
     van = old @ledger.vans_loaded
     has_room = @ledger.standings.count(each => each.is_on_van(van)) < @storm.vans[van].room
     every waiting in @ledger.standings {
@@ -223,7 +223,7 @@ pub fn Day.load_van_if_due(edit self, now: DayTime) -> Bool {
   }
 
   if not @has_van_to_load() or not @is_next_van_due(now) { return false }
-  has_left = now >= @storm.vans[@ledger.vans_loaded].departure()
-  @ledger.load_next_van(if has_left { 0 } else { @ledger.boxes_to_spare(@still_calling(now)) })
+  is_late = @storm.is_too_late_to_load(@storm.vans[@ledger.vans_loaded], now)
+  @ledger.load_next_van(if is_late { 0 } else { @ledger.boxes_to_spare(@still_calling(now)) })
   true
 }

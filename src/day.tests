@@ -85,6 +85,14 @@ test "whatever the loading time, a box goes on the first van that has half of it
   near = Int(is_near_last_van)
   now = [11h, 15h][near] - loading_minutes * 30s + ms_late * 1ms
   expect today.load_van_if_due(now) and today.load_van_if_due(now)
-  van = if ms_late > 0 { near + 1 } else { near }
+  van = if ms_late >= 1000 { near + 1 } else { near }
   expect today.ledger.standings == [if van < 2 { :delivery(3, van) } else { :short(3) }]
+}
+
+test "the limit is the end of the second in which half of the loading time is left" {
+  (now, van) = each((10h + 50m, 0), (10h + 50m + 999ms, 0), (10h + 50m + 1s, 1))
+  var today = sample_day.of_size(1)
+  play_call(edit today, 9h, :finished, [0])
+  expect today.load_van_if_due(now) and today.load_van_if_due(now)
+  expect today.ledger.standings == [:delivery(3, van)]
 }

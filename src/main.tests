@@ -675,3 +675,17 @@ test "if the last van can't be loaded in time either, it's a visit" with scenari
         == ["3", "visit", "short of food, and no van could take a box"]
   })
 }
+
+test "a list that was saved in time is the same after a restart that's too late to make it"
+    with scenarios {
+  with_tool(scene: () => {
+    first = start_command("in out")
+    wait(105m)
+    first.signal(:kill)
+    before = read_file("out/deliveries-1.csv")
+    wait(14m)
+
+    expect start_command("in out").wait_for_exit(8h) == 0
+    expect ids_on("deliveries-1") == ["ana"] and read_file("out/deliveries-1.csv") == before
+  })
+}

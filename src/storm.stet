@@ -77,6 +77,12 @@ pub fn Van.departure(self) -> DayTime {
 // When the van's list has to be ready.
 pub fn Storm.loading_time(self, van: Van) -> DayTime { van.departure() - @loading_minutes * 1m }
 
+// Whether less than half of the van's loading time is left. The clock is read to the second, or a
+// run that's started with exactly half to go would be too late by the time that it made the list.
+pub fn Storm.is_too_late_to_load(self, van: Van, now: DayTime) -> Bool {
+  now.round_down(1s) > van.departure() - @loading_minutes * 30s
+}
+
 pub fn Storm.calls_open(self) -> DayTime { day_time(@calls_start) }
 
 // An answer after this time would be too late for any van.
