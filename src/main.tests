@@ -689,3 +689,14 @@ test "a list that was saved in time is the same after a restart that's too late 
     expect ids_on("deliveries-1") == ["ana"] and read_file("out/deliveries-1.csv") == before
   })
 }
+
+test "a restart doesn't announce an old van as new" with scenarios {
+  with_tool(rosa + tom, "555-0101,en,1,0 #\n", one_call_plan, () => {
+    expect run_command("in out --rehearse 10").exit_code == 0
+    expect run_command("in out --rehearse 10") == CommandResult {
+      stdout: "Calls run from 09:00 to 12:40 on 2027-01-08.\n"
+        + "09:00 the 13:00 van was already given 1 box: see deliveries-1.csv\n"
+        + "2 clients: 0 confirmed, 1 with a delivery, 1 to follow up. 4 boxes left.\n",
+    }
+  })
+}
