@@ -277,6 +277,16 @@ fn expect_safe_lists() {
   expect ids_on("confirmed").all(id => id == "b")
 }
 
+// Each van is announced once, and as new just if it had no list before this run.
+fn expect_van_news(news: Str, had_list: [Bool]) {
+  for at, leaves in ["11:00", "15:00"] {
+    verb = if had_list[at] { "was already given" } else { "takes" }
+    boxes = ids_on("deliveries-{at + 1}").size.with_noun("box", "boxes")
+    expect news.count("the {leaves} van") == 1
+    expect news.contains("the {leaves} van {verb} {boxes}: see deliveries-{at + 1}.csv\n")
+  }
+}
+
 test "when nothing fails, the scarce boxes fill the first van and then run out" with scenarios {
   with_scarce_boxes(() => {
     expect run_command("in out --rehearse 600").exit_code == 0
@@ -300,6 +310,7 @@ test "whatever fails, everyone is listed, a van's list never changes, and no box
     expect_safe_lists()
     boxes_left = 3 - ids_on("deliveries-1").size - ids_on("deliveries-2").size
     expect ran.stdout.ends_with(" {boxes_left.with_noun("box", "boxes")} left.\n")
+    expect_van_news(ran.stdout, lists_before.map(before => before is not none))
     for at, before in lists_before {
       if before is not none { expect read_file("out/deliveries-{at + 1}.csv") == before }
     }
@@ -320,9 +331,11 @@ test "however long a killed run stays down, only a van that can't be loaded goes
     had_list = [1, 2].map(van => read_file("out/deliveries-{van}.csv") is not none)
     wait(down_for * 1m + 1s)
 
-    expect start_command("in out").wait_for_exit(8h) == 0
+    second = start_command("in out")
+    expect second.wait_for_exit(8h) == 0
     expect listed_ids().sorted() == ["a", "b", "c", "d", "e"]
     expect_safe_lists()
+    expect_van_news(second.stdout(), had_list)
     for at, leaves_after in [120, 360] {
       has_missed_van = not had_list[at] and killed_after + down_for >= leaves_after - 10
       expect ids_on("deliveries-{at + 1}").is_empty() == has_missed_van
