@@ -5,7 +5,7 @@ Before a storm closes a meal service, `stormcalls` phones every client to ask ho
     stet build
     tmp/main demo tmp/lists --rehearse 1800
 
-That plays the demo's day in about 12 seconds. Without `--rehearse`, it keeps to the real date and local time. If it's stopped, the same command goes on from where it was. To start over, use a new output folder.
+That plays the demo's day in about 12 seconds. Without `--rehearse`, it keeps to the real date and local time. If it's stopped, the same command goes on from where it was, and says of a van that has its list that it "was already given" its boxes. To start over, use a new output folder.
 
 It exits with 0 when the last van has its list, with 1 if something couldn't be saved or printed, and with 2 if it refused to start.
 

@@ -137,14 +137,16 @@ fn Outbox.save(edit self, clock: DayClock) {
 
     if sheet is :van(van) {
       // Once this is recorded, the van keeps its boxes even if its list is taken away.
-      if van == @vans_listed {
+      is_new = van == @vans_listed
+      if is_new {
         @vans_listed += 1
         as_cleanup(() => Progress.of(today, @origin, now, @vans_listed).save(@folder))
       }
 
       boxes = today.ledger.standings.count(each => each.is_on_van(van)).with_noun("box", "boxes")
       leaves = storm.clock_text(today.storm.vans[van].departure())
-      Board.announce(now, "the {leaves} van takes {boxes}: see {sheet.file_name()}")
+      verb = if is_new { "takes" } else { "was already given" }
+      Board.announce(now, "the {leaves} van {verb} {boxes}: see {sheet.file_name()}")
     }
   }
 }
