@@ -1,17 +1,19 @@
 # Notes
 
 ## Open questions
-- **May the roster or the vans change during the day?** Here they can't. A changed file needs a new output folder, where everyone is called again and boxes that already left aren't known.
+None.
 
 ## Rules that must always hold
 1. Nobody is marked as fine because of voicemail, silence or a half-finished call.
-2. Every client is confirmed, has a delivery or is on the follow-up list.
+2. Whatever the news, every client is always confirmed, has a delivery or is on the follow-up list.
 3. People who share a phone get one call, and each has their own answer and their own box.
-4. We never promise more boxes than we have or than a van can carry, or a box on a van that has less than half of its loading time left.
+4. We never promise more boxes than we now have or than a van can now carry, or a box on a van that has less than half of its loading time left.
 5. A van never takes a box to one person while leaving behind someone known to be more days short.
 6. Calls end in time for the last van to be loaded.
 7. Someone who has said that they're short of food is never marked as fine afterward, unless they correct it in that same call. The one exception is that a crash may forget a key that was pressed in its last second, or one that couldn't be saved.
 8. Silence about one person never confirms them, never cancels their shortage, and never gives them someone else's answer.
+9. News that was accepted is never lost, even in a crash, and every van's list made afterward goes by it.
+10. No hand answer ever cancels or lessens a shortage that was pressed in a call.
 
 ## Other rules
 - One box feeds one person for the whole closure, so days of shortfall decide who gets a box, and not how many.
@@ -33,7 +35,15 @@
 - Between clients who are equally short, the roster's order decides, even within a household.
 - Someone short is listed for a visit as soon as those ahead of them would use up the boxes or the vans' room.
 - A van's loading time is judged when its list is made, by the clock's whole seconds. So 10:50:00.9 is still ten minutes before 11:00.
-- If the calls are over early, all the remaining vans get their lists at once.
+- If the calls are over early, all the remaining vans get their lists at once, unless `hold_vans` is set.
+- Only hand answers, the total of boxes and a van's room change during the day.
+- A client has at most one hand answer. Where it differs from a call's, the fewer days stand, whichever came first. In a tie, the call is said to have confirmed them.
+- For someone with a hand answer, a shortage counts as soon as it's pressed, even for a van, though that call may yet correct it.
+- No new call asks about someone with a hand answer. If it's withdrawn and no call has heard from them, they're called with the tries that they had left. That goes on until calls close, even if every van has its list.
+- News is refused for a client who has a box, for a van that has its list, and for a total below the boxes promised.
+- Someone keeps their box, and the days on their van's list, whatever a call that was under way then finds.
+- A crash while the lists are being saved may leave someone on two of them, until the next run or news.
 - A run stops if it can't save its lists. It goes on if it only can't print.
-- A run can only go on with exactly the same storm.json and clients.csv, and a rehearsal can't go on as a real day. The stand-ins' scripts start over.
+- After the first run or news, a folder only works with exactly the same storm.json and clients.csv, and a rehearsal can't go on as a real day. The stand-ins' scripts start over with each run.
+- News doesn't move a stopped rehearsal's clock.
 - A rehearsal's clock keeps running while the program works, so a huge roster at a high speed makes fewer calls than the real day would, and may miss a van.
