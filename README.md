@@ -24,9 +24,12 @@ The input folder has three files, as demo/ does.
 | `closure_days` | 1 to 9 | 3 |
 | `lines` | How many calls run at once | 3 |
 | `loading_minutes` | How long before a van leaves its list is fixed. Calls close when the last van's is | 20 |
+| `hold_vans` | If true, no van gets its list before its loading time, and the run waits for that | false |
 | `retry_minutes` | How long before calls close each retry is due | [180, 90, 30] |
 | `ring_seconds` | How long to let a phone ring | 60 |
 | `answer_seconds` | How long to wait for a key. A question is then asked again, with twice as long | 45 |
+
+**We recommend `"hold_vans": true`.** Without it, the vans get their lists as soon as the calls are over, and miss any news that comes later.
 
 A van whose list is made with less than half of `loading_minutes` to go, as after a late restart, takes no boxes. Its clients wait for a later van, or are listed for a visit. By default, a list that's made at 10:50:00 is in time for an 11:00 van, and one at 10:50:01 isn't. A list that was already saved never changes.
 

@@ -160,10 +160,11 @@ fn Day.still_calling(self, now: DayTime) -> Size {
 pub fn Day.has_van_to_load(self) -> Bool { @ledger.vans_loaded < @storm.vans.size }
 
 // The last van waits for the calls that are being cut off, since they may have found a shortage.
-// If the calls are over early, no van has a reason to wait.
+// If the calls are over early, a van only waits if it's held for the coordinator's news.
 fn Day.is_next_van_due(self, now: DayTime) -> Bool {
   loading_time = @storm.loading_time(@storm.vans[@ledger.vans_loaded])
   if loading_time <= now and loading_time < @storm.calls_close() { return true }
+  if @storm.hold_vans and now < loading_time { return false }
   not @schedule.has_call_under_way() and @still_calling(now) == 0
 }
 
@@ -189,11 +190,12 @@ pub fn Day.load_van_if_due(edit self, now: DayTime) -> Bool {
     @ledger.standings.count(each => each.is_on_van(old @ledger.vans_loaded)) == 0
   }
 
-  // A van is loaded at its loading time, and no sooner unless the calls are over.
+  // A van is loaded at its loading time, and no sooner unless the calls are over and it isn't held.
   claim if (old self).is_van_overdue(now) { result }
   claim if result {
     now + @storm.loading_minutes * 1m >= @storm.vans[old @ledger.vans_loaded].departure()
-      or every client in 0..@clients.size { not (old self).is_calling(client, now) }
+      or (not @storm.hold_vans
+        and every client in 0..@clients.size { not (old self).is_calling(client, now) })
   }
 
   claim if result {

@@ -36,6 +36,16 @@ test "once everyone has answered, the vans don't wait" {
   expect today.ledger.standings == [:delivery(3, 0)]
 }
 
+test "vans that are held wait for their loading times, though everyone has answered" {
+  plan = storm.parse(sample_day.with_vans_held(sample_day.plan))
+  var today = Day.new(plan, sample_day.of_size(1).clients)
+  play_call(edit today, 9h, :finished, [0])
+  for loading_time in [10h + 40m, 14h + 40m] {
+    expect not today.load_van_if_due(loading_time - 1ms)
+    expect today.load_van_if_due(loading_time)
+  }
+}
+
 test "a van that has left takes nothing" {
   var today = sample_day.of_size(1)
   play_call(edit today, 9h, :finished, [0])

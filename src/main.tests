@@ -713,3 +713,15 @@ test "a restart doesn't announce an old van as new" with scenarios {
     }
   })
 }
+
+test "a run waits for the vans that are held" with scenarios {
+  with_tool(ann, "555-0101,en,5,0 #\n", sample_day.with_vans_held(sample_day.plan), () => {
+    expect run_command("in out --rehearse 600") == CommandResult {
+      stdout: "Calls run from 09:00 to 14:40 on 2027-03-01.\n"
+        + "09:00 line 1: 5550101, 1 client: finished\n"
+        + "10:40 the 11:00 van takes 1 box: see deliveries-1.csv\n"
+        + "14:40 the 15:00 van takes 0 boxes: see deliveries-2.csv\n"
+        + "1 client: 0 confirmed, 1 with a delivery, 0 to follow up. 1 box left.\n",
+    }
+  })
+}

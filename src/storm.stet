@@ -27,6 +27,7 @@ pub data Storm {
   boxes: Size,
   vans: List<Van>,  // in the order in which they leave
   loading_minutes: Minutes = 20,
+  hold_vans: Bool = false,  // no van gets its list before its loading time
   lines: Positive = 3,
   ring_seconds: Seconds = 60,
   answer_seconds: Seconds = 45,
