@@ -160,7 +160,7 @@ test "nobody is phoned if the lists can't be saved" with scenarios {
   })
 }
 
-test "the calls go on if the news can't be printed" with scenarios {
+test "the calls go on if nothing can be printed" with scenarios {
   with_tool(scene: () => {
     process = start_command("in out --rehearse 600")
     process.close_output()
@@ -278,12 +278,12 @@ fn expect_safe_lists() {
 }
 
 // Each van is announced once, and as new just if it had no list before this run.
-fn expect_van_news(news: Str, had_list: [Bool]) {
+fn expect_van_lines(output: Str, had_list: [Bool]) {
   for at, leaves in ["11:00", "15:00"] {
     verb = if had_list[at] { "was already given" } else { "takes" }
     boxes = ids_on("deliveries-{at + 1}").size.with_noun("box", "boxes")
-    expect news.count("the {leaves} van") == 1
-    expect news.contains("the {leaves} van {verb} {boxes}: see deliveries-{at + 1}.csv\n")
+    expect output.count("the {leaves} van") == 1
+    expect output.contains("the {leaves} van {verb} {boxes}: see deliveries-{at + 1}.csv\n")
   }
 }
 
@@ -310,7 +310,7 @@ test "whatever fails, everyone is listed, a van's list never changes, and no box
     expect_safe_lists()
     boxes_left = 3 - ids_on("deliveries-1").size - ids_on("deliveries-2").size
     expect ran.stdout.ends_with(" {boxes_left.with_noun("box", "boxes")} left.\n")
-    expect_van_news(ran.stdout, lists_before.map(before => before is not none))
+    expect_van_lines(ran.stdout, lists_before.map(before => before is not none))
     for at, before in lists_before {
       if before is not none { expect read_file("out/deliveries-{at + 1}.csv") == before }
     }
@@ -335,7 +335,7 @@ test "however long a killed run stays down, only a van that can't be loaded goes
     expect second.wait_for_exit(8h) == 0
     expect listed_ids().sorted() == ["a", "b", "c", "d", "e"]
     expect_safe_lists()
-    expect_van_news(second.stdout(), had_list)
+    expect_van_lines(second.stdout(), had_list)
     for at, leaves_after in [120, 360] {
       has_missed_van = not had_list[at] and killed_after + down_for >= leaves_after - 10
       expect ids_on("deliveries-{at + 1}").is_empty() == has_missed_van

@@ -1,5 +1,5 @@
 // Runs the day: a task for each phone line, one that loads the vans and saves the lists, and one
-// that prints the news.
+// that prints what happens.
 import io
 import tasks
 import ./call { Answer, Call, Report }
@@ -17,9 +17,9 @@ const save_interval = 1s
 const rest_after_fault = 1m
 
 const changed = tasks.Notify.new()
-const news_added = tasks.Notify.new()
+const output_added = tasks.Notify.new()
 
-type Desk { today: Day, is_saved: Bool = false, news: Text, is_closed: Bool = false }
+type Desk { today: Day, is_saved: Bool = false, output: Text, is_closed: Bool = false }
 
 shared port Board = Desk {
   next_step,
@@ -29,7 +29,7 @@ shared port Board = Desk {
   take_unsaved,
   has_unsaved,
   announce,
-  take_news,
+  take_output,
   close,
 }
 
@@ -71,18 +71,18 @@ fn Desk.take_unsaved(edit self) -> Day? {
 }
 
 fn Desk.announce(edit self, now: DayTime, message: Str) {
-  @news.add("{storm.clock_text(now)} {message}\n")
-  news_added.wake_all()
+  @output.add("{storm.clock_text(now)} {message}\n")
+  output_added.wake_all()
 }
 
 // Returns none if there's nothing yet, and no text if there won't be any more.
-fn Desk.take_news(edit self) -> Text? {
-  if @news.is_empty() and not @is_closed { none } else { replace(edit @news, "") }
+fn Desk.take_output(edit self) -> Text? {
+  if @output.is_empty() and not @is_closed { none } else { replace(edit @output, "") }
 }
 
 fn Desk.close(edit self) -> Day {
   @is_closed = true
-  news_added.wake_all()
+  output_added.wake_all()
   @today
 }
 
@@ -163,10 +163,10 @@ fn load_vans(edit outbox: Outbox, plan: Storm, clock: DayClock) {
   }
 }
 
-// The calls go on even if nobody is reading the news, or it can't be printed.
-fn print_news() {
-  while news_added.wait_for_item(() => Board.take_news()) is :ok(news) and not news.is_empty() {
-    io.write_stdout(news) catch _ { return }
+// The calls go on even if nobody is reading the output, or it can't be printed.
+fn print_output() {
+  while output_added.wait_for_item(() => Board.take_output()) is :ok(text) and not text.is_empty() {
+    io.write_stdout(text) catch _ { return }
   }
 }
 
@@ -174,7 +174,7 @@ fn print_news() {
 pub fn run(take today: Day, clock: DayClock, take outbox: Outbox, take opening: Text) -> Day {
   plan = copy today.storm
   lines = min(plan.lines, today.clients.size)
-  with Board = Desk { today, news: opening } {
+  with Board = Desk { today, output: opening } {
     (ended, _) = tasks.all(
       () => {
         outbox.save(clock)  // Nobody is phoned unless the lists can be saved.
@@ -185,7 +185,7 @@ pub fn run(take today: Day, clock: DayClock, take outbox: Outbox, take opening: 
         outbox.save(clock)
         Board.close()
       },
-      () => print_news(),
+      () => print_output(),
     )
     ended
   }
