@@ -13,15 +13,12 @@ pub type Day {
   shortages_in_calls: Map<Size, Answer> = Map(),  // by client, from the calls that are under way
 }
   // The ledger is about this storm and these clients, even if it was read back from a file.
-  claim @ledger.closure_days == @storm.closure_days and @ledger.stock == @storm.boxes
-  claim @ledger.rooms == @storm.vans.map(van => van.room)
+  claim @ledger.closure_days == @storm.closure_days and @ledger.rooms.size == @storm.vans.size
   claim @ledger.standings.size == @clients.size and @schedule.leads.size == @clients.size
 
-  // So no more boxes are promised than the storm has, or than one of its vans can carry.
-  claim @ledger.standings.count(each => each is :delivery(_, _)) <= @storm.boxes
-  claim every at, van in @storm.vans {
-    @ledger.standings.count(each => each.is_on_van(at)) <= van.room
-  }
+  // The ledger's limits start as the storm's, and only the coordinator changes them.
+  claim every method except [resume, set_stock] { @ledger.stock == old @ledger.stock }
+  claim every method except [resume, set_room] { @ledger.rooms == old @ledger.rooms }
 
   // Once we've heard from someone, the only thing that can change is that they're given a box.
   claim every method except [resume] {
@@ -35,6 +32,9 @@ pub type Day {
   }
 
 pub fn Day.new(take plan: Storm, take clients: List<Client>) -> Day {
+  claim result.ledger.stock == result.storm.boxes
+  claim result.ledger.rooms == result.storm.vans.map(van => van.room)
+
   Day {
     ledger: Ledger.new(clients.size, plan),
     schedule: Schedule.new(clients),
@@ -52,14 +52,17 @@ pub fn Day.resume(edit self, take book: Ledger, take leads: List<List<Lead>>) ->
   }
 
   is_same_day = book.closure_days == @ledger.closure_days
-    and book.stock == @ledger.stock
-    and book.rooms == @ledger.rooms
+    and book.rooms.size == @ledger.rooms.size
     and book.standings.size == @clients.size
   if not is_same_day or not @schedule.fits(leads) { return false }
   @ledger = book
   @schedule.resume(leads)
   true
 }
+
+pub fn Day.set_stock(edit self, total: Size) -> Bool { @ledger.set_stock(total) }
+
+pub fn Day.set_room(edit self, van: Size, room: Size) -> Bool { @ledger.set_room(van, room) }
 
 pub fn Day.next_step(edit self, now: DayTime) -> Step {
   // A call starts before the last van has to be loaded, and is about unheard clients, once each.
@@ -213,7 +216,7 @@ pub fn Day.load_van_if_due(edit self, now: DayTime) -> Bool {
   // haven't heard from. The last van keeps none, and none is kept from someone with no food.
   claim if result and (old self).is_in_time_to_load(now) {
     van = old @ledger.vans_loaded
-    has_room = @ledger.standings.count(each => each.is_on_van(van)) < @storm.vans[van].room
+    has_room = @ledger.standings.count(each => each.is_on_van(van)) < @ledger.rooms[van]
     every waiting in @ledger.standings {
       if has_room and waiting is :short(days) {
         @ledger.boxes_left() <= @ledger.standings.count(each => each is :unheard)

@@ -62,11 +62,10 @@ test "a day goes on from its own ledger and leads" {
   expect today.next_step(10h) == :wait_until(11h + 40m)
 }
 
-test "a ledger with other boxes, vans or days of closure is refused" {
+test "a ledger with other vans or days of closure is refused" {
   var today = sample_day.of_size(2)
   other = each(
-    sample_day.plan_with(boxes: 3, rooms: [2, 2]),
-    sample_day.plan_with(boxes: 2, rooms: [2, 3]),
+    sample_day.plan_with_third_van(),
     sample_day.plan.replace(`"lines"`, `"closure_days": 4, "lines"`),
   )
   expect not today.resume(Ledger.new(2, storm.parse(other)), today.schedule.leads)

@@ -18,7 +18,7 @@ pub fn Standing.is_on_van(self, van: Int) -> Bool {
 
 pub type Ledger {
   pub readonly closure_days: ClosureDays,
-  pub readonly stock: Size,        // the boxes that the day began with
+  pub readonly stock: Size,        // the day's boxes, counting those already promised
   pub readonly rooms: List<Size>,  // how many boxes each van can take, in leaving order
   pub readonly vans_loaded: Size = 0,
   pub readonly standings: List<Standing>,  // one for each client, in the roster's order
@@ -102,6 +102,27 @@ pub fn Ledger.boxes_left(self) -> Size {
   claim result + @standings.count(each => each is :delivery(_, _)) == @stock
 
   @stock - @standings.count(each => each is :delivery(_, _))
+}
+
+// Returns false if more boxes than this are already promised.
+pub fn Ledger.set_stock(edit self, total: Size) -> Bool {
+  claim result == (total >= (old @standings).count(each => each is :delivery(_, _)))
+  claim identical(self, if result { Ledger { ..old self, stock: total } } else { old self })
+
+  if total < @stock - @boxes_left() { return false }
+  @stock = total
+  true
+}
+
+// Returns false if the van already has its list.
+pub fn Ledger.set_room(edit self, van: Size, room: Size) -> Bool {
+  require van < @rooms.size
+  claim result == (van >= old @vans_loaded)
+  claim if result { @rooms[van] == room } else { identical(self, old self) }
+
+  if van < @vans_loaded { return false }
+  @rooms[van] = room
+  true
 }
 
 // How many of the boxes that are left fit on the vans that haven't been loaded.

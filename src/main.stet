@@ -1,4 +1,4 @@
-// stormcalls INPUT OUTPUT [--rehearse SPEED]
+// stormcalls INPUT OUTPUT [--rehearse SPEED] [--boxes N | --van N --room R]
 import cli
 import io
 import sockets
@@ -8,6 +8,7 @@ import ./call { Phone }
 import ./day { Day }
 import ./day_clock { DayClock, Speed }
 import ./lists
+import ./news { News, Reply }
 import ./progress { Origin }
 import ./roster
 import ./stand_in { Households }
@@ -17,13 +18,21 @@ import ./ledger
 
 // Phones every client before a storm closure, and lists who needs a box or a visit.
 data Options {
-  input: cli.File,   // the folder with storm.json, clients.csv and stand-ins.csv
-  output: cli.File,  // the folder for the lists
-  rehearse: Speed?,  // ignore the real time, and play the day SPEED times as fast
+  input: cli.File,    // the folder with storm.json, clients.csv and stand-ins.csv
+  output: cli.File,   // the folder for the lists
+  rehearse: Speed?,   // ignore the real time, and play the day SPEED times as fast
+  boxes: List<Size>,  // news: the day's total of boxes, counting those already promised
+  van: List<Int>,     // news: the van whose list is deliveries-N.csv, with --room
+  room: List<Size>,   // how many boxes that van can take
 }
 
 Options is cli.Cli {
-  input as "INPUT", output as "OUTPUT", rehearse as "--rehearse SPEED"
+  input as "INPUT",
+  output as "OUTPUT",
+  rehearse as "--rehearse SPEED",
+  boxes as "--boxes N",
+  van as "--van N",
+  room as "--room R"
 }
 
 // The claims about calls and vans can't be bypassed. Only a line phones anyone or hands in a
@@ -34,15 +43,24 @@ claim never uses Day.end_call except [worker.work_line]
 claim never uses ledger.Ledger.load_next_van except [Day.load_van_if_due]
 claim never uses ledger.Ledger.unload_last_van except [progress.load]
 
-// The user has to mend something before any call can be made.
+// The user has to mend something before any call can be made, or any news is taken.
 type Refusal { message: Text }
+
+// These options are lists so that giving one twice is refused, and doesn't drop the first.
+fn Options.news(self) -> News? {
+  match (@boxes[..], @van[..], @room[..]) {
+    ([], [], []) => none
+    ([total], [], []) => :boxes(total)
+    ([], [number], [room]) => :room(number, room)
+    else => fail Refusal { message: "give one piece of news: --boxes, or --van with --room" }
+  }
+}
 
 fn read_input(folder: Path, name: Str) -> Text {
   io.read_text("{folder}/{name}") catch e { fail Refusal { message: "{e.unquoted()}" } }
 }
 
-fn start_clock(today: Day, speed: Speed?, rehearse_from: DayTime) -> DayClock {
-  if speed is some(times) { return DayClock.rehearsing(rehearse_from, times) }
+fn live_clock(today: Day) -> DayClock {
   local = zone.local(system.time_zone()) catch e { fail Refusal { message: "{e}" } }
   DayClock.on_date(today.storm.date, local)
 }
@@ -59,7 +77,51 @@ fn closing_lines(ended: Day) -> Text {
   "Stopped before the last van was loaded. Run the same command to go on.\n{summary}"
 }
 
+fn lock_folder(output: Path) -> io.Lock {
+  io.make_folders(output)
+  io.lock("{output}/", 0s) catch io.Error { reason: :busy, .. } {
+    fail Refusal { message: "another run is using {output.display()}" }
+  }
+}
+
+// Goes on from what's saved in the folder, and returns the time at which that was saved.
+fn resume(edit today: Day, output: Path, origin: Origin) -> DayTime {
+  earlier = progress.load(output, origin) catch e {
+    fail Refusal { message: "can't use {output.display()}: {e}" }
+  }
+
+  saved = earlier else return today.storm.calls_open()
+  if not today.resume(saved.ledger, saved.leads) {
+    fail Refusal { message: "can't use {output.display()}: its progress.bin doesn't fit this day" }
+  }
+
+  saved.saved_at
+}
+
+fn accepted_line(reply: Reply) -> Text {
+  match reply {
+    :accepted(line) => line
+    :refused(reason) => fail Refusal { message: reason }
+  }
+}
+
+// Returns the line to print, once the news is saved.
+fn give(take today: Day, output: Path, origin: Origin, told: News) -> Text {
+  // News that even a fresh day refuses mustn't leave a new folder behind.
+  var trial = copy today
+  _ = accepted_line(news.tell(edit trial, told))
+
+  _lock = lock_folder(output)
+  saved_at = resume(edit today, output, origin)
+  now = if origin.is_rehearsal { saved_at } else { live_clock(today).now() }
+  line = accepted_line(news.tell(edit today, told))
+  var outbox = Outbox { folder: output, origin, vans_listed: today.ledger.vans_loaded }
+  outbox.save_between_runs(today, now)
+  line
+}
+
 fn run(options: Options) {
+  given = options.news()
   (input, output) = (options.input.path(), options.output.path())
   storm_text = read_input(input, "storm.json")
   roster_text = read_input(input, "clients.csv")
@@ -68,22 +130,15 @@ fn run(options: Options) {
   clients = roster.parse(roster_text) catch e { fail Refusal { message: "clients.csv: {e}" } }
   script = stand_in.parse(script_text) catch e { fail Refusal { message: "stand-ins.csv: {e}" } }
 
-  io.make_folders(output)
-  _lock = io.lock("{output}/", 0s) catch io.Error { reason: :busy, .. } {
-    fail Refusal { message: "another run is using {output.display()}" }
-  }
-
   origin = Origin.new(storm_text, roster_text, is_rehearsal: options.rehearse is not none)
-  earlier = progress.load(output, origin) catch e {
-    fail Refusal { message: "can't use {output.display()}: {e}" }
-  }
-
   var today = Day.new(plan, clients)
-  if earlier is some(saved) and not today.resume(saved.ledger, saved.leads) {
-    fail Refusal { message: "can't use {output.display()}: its progress.bin doesn't fit this day" }
+  if given is some(told) {
+    return io.write_stdout("{give(today, output, origin, told)}\n")
   }
 
-  clock = start_clock(today, options.rehearse, earlier?.saved_at else today.storm.calls_open())
+  _lock = lock_folder(output)
+  saved_at = resume(edit today, output, origin)
+  clock = options.rehearse.map(speed => DayClock.rehearsing(saved_at, speed)) else live_clock(today)
   outbox = Outbox { folder: output, origin, vans_listed: today.ledger.vans_loaded }
   with Households = script {
     with Phone = stand_in.Lines { clock } {

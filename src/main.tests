@@ -230,9 +230,9 @@ test "a folder that belongs to another run is left alone" with scenarios {
   })
 }
 
-test "progress with more boxes than the storm has is refused, even if its checksum is right"
+test "progress with more vans than the storm has is refused, even if its checksum is right"
     with scenarios {
-  richer = storm.parse(sample_day.plan_with(boxes: 9, rooms: [2, 2]))
+  richer = storm.parse(sample_day.plan_with_third_van())
   origin = Origin.new(sample_day.plan, sample_day.header + clients, is_rehearsal: false)
   today = Day.new(richer, roster.parse(sample_day.header + clients))
   body = bytes.encode(progress.Progress.of(today, origin, 9h, vans_listed: 0))

@@ -18,6 +18,10 @@ pub fn plan_with(boxes: Size, rooms: [Size; 2], lines: Int = 2) -> Text {
     .replace(`"15:00", "room": 2`, "\"15:00\", \"room\": {rooms[1]}")
 }
 
+pub fn plan_with_third_van() -> Text {
+  plan.replace("]}", `, {"name": "Extra", "leaves": "13:00", "room": 2}]}`)
+}
+
 pub fn with_vans_held(settings: Str) -> Text {
   settings.replace(`"lines"`, `"hold_vans": true, "lines"`)
 }

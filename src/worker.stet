@@ -124,18 +124,29 @@ fn make_calls(lines: Int, plan: Storm, clock: DayClock) {
 // The output folder, and what this run last saved in it.
 pub data Outbox { folder: Path, origin: Origin, vans_listed: Size, saved: Map<Sheet, Text> = Map() }
 
+// Returns false if the sheet was already saved with this text.
+fn Outbox.put(edit self, sheet: Sheet, take text: Text) -> Bool {
+  if @saved.get(sheet) == text { return false }
+  as_cleanup(() => io.save("{@folder}/{sheet.file_name()}", text))
+  @saved[sheet] = text
+  true
+}
+
+// Saves news that was given while no run was going. That makes no van's list.
+pub fn Outbox.save_between_runs(edit self, today: Day, now: DayTime) {
+  Progress.of(today, @origin, now, @vans_listed).save(@folder)
+  for sheet in [Sheet.confirmed, Sheet.follow_ups] {
+    _ = @put(sheet, lists.text(sheet, today, now))
+  }
+}
+
 // The progress goes first, so that a restart never contradicts a list that someone may have read.
 fn Outbox.save(edit self, clock: DayClock) {
   today = Board.take_unsaved() else return
   now = clock.now()
   as_cleanup(() => Progress.of(today, @origin, now, @vans_listed).save(@folder))
   for sheet in lists.sheets(today.ledger) {
-    text = lists.text(sheet, today, now)
-    if @saved.get(sheet) == text { continue }
-    as_cleanup(() => io.save("{@folder}/{sheet.file_name()}", text))
-    @saved[sheet] = text
-
-    if sheet is :van(van) {
+    if @put(sheet, lists.text(sheet, today, now)) and sheet is :van(van) {
       // Once this is recorded, the van keeps its boxes even if its list is taken away.
       is_new = van == @vans_listed
       if is_new {

@@ -1,0 +1,38 @@
+// What the coordinator can tell us during the day, and what we reply.
+import ./day { Day }
+import ./storm
+
+pub type News =
+  | boxes(total: Size)
+  | room(van_number: Int, boxes: Size)  // Vans are numbered from 1, as their lists are.
+
+pub type Reply = accepted(line: Text) | refused(reason: Text)
+
+pub fn tell(edit today: Day, news: News) -> Reply {
+  claim if result is :refused(_) { identical(today, old today) }
+
+  match news {
+    :boxes(total) => tell_boxes(edit today, total)
+    :room(van_number, boxes) => tell_room(edit today, van_number, boxes)
+  }
+}
+
+fn tell_boxes(edit today: Day, total: Size) -> Reply {
+  if not today.set_stock(total) {
+    promised = today.ledger.stock - today.ledger.boxes_left()
+    return :refused("we have already promised {promised.with_noun("box", "boxes")}")
+  }
+
+  :accepted("{total.with_noun("box", "boxes")}, {today.ledger.boxes_left().with_commas()} left")
+}
+
+fn tell_room(edit today: Day, van_number: Int, boxes: Size) -> Reply {
+  if not (1 <= van_number <= today.storm.vans.size) {
+    return :refused("there is no van {van_number}")
+  }
+
+  van = van_number - 1
+  leaves = storm.clock_text(today.storm.vans[van].departure())
+  if not today.set_room(van, boxes) { return :refused("the {leaves} van already has its list") }
+  :accepted("the {leaves} van has room for {boxes.with_noun("box", "boxes")}")
+}

@@ -1,0 +1,116 @@
+// These tests give news to the real main, on a simulated machine whose clock starts at 09:00.
+import csv
+import server/scenarios { CommandResult, main_host, read_file, remove_file, run_command }
+import ./main as program
+import ./sample_day
+
+// Client a is at 555-0100, b at 555-0101 and so on, and `calls` has each phone's script.
+fn with_day(calls: [Str], plan: Str = sample_day.plan, scene: fn()) {
+  var rows: Text = sample_day.header, phones = "phone,speaks,seconds_to_answer,calls\n"
+  for at, script in calls {
+    id = "abcdefghij"[at..at + 1]
+    rows.add("{id},{id.upper_ascii()},Elm St,555-010{at},,,,\n")
+    phones.add("555-010{at},en,5,{script}\n")
+  }
+
+  with_inputs(plan, rows, phones, scene)
+}
+
+fn with_inputs(plan: Str, rows: Str, phones: Str, scene: fn()) {
+  files: [(Str, [u8])] = [
+    ("in/storm.json", plan.bytes),
+    ("in/clients.csv", rows.bytes),
+    ("in/stand-ins.csv", phones.bytes),
+  ]
+  scenarios.run(program.main, autostart: false, files: files, scene)
+}
+
+const rehearsal = "in out --rehearse 600"
+
+// Each row's id, and the first two of the list's own columns.
+fn rows_on(name: Str) -> List<Text> {
+  text = read_file("out/{name}.csv") else return []
+  csv.rows(text, ',')[1..].map(row => "{row[0]} {row[5]} {row[6]}")
+}
+
+fn ids_on(name: Str) -> List<Text> { rows_on(name).map(row => row.cut(' ').0) }
+
+fn expect_told(arguments: Str, line: Str) {
+  expect run_command(arguments) == CommandResult { stdout: "{line}\n" }
+}
+
+// Every file, and the output's folders.
+fn whole_disk() -> (Map<Text, List<u8>>, Set<Text>) {
+  main_host().edit_disk(disk => {
+    (disk.files, Set.of(disk.folders.keys().filter(name => name.starts_with("out"))))
+  })
+}
+
+fn expect_refused(arguments: Str, reason: Str) {
+  before = whole_disk()
+  ran = run_command(arguments)
+  expect ran.exit_code == 2 and ran.stdout == "" and ran.stderr.contains(reason)
+  expect whole_disk() == before
+}
+
+test "the vans go by the boxes and the room that were told before the run" with scenarios {
+  with_day(["0 #", "0 #", "1 #", "2 #"], scene: () => {
+    expect_told("{rehearsal} --boxes 1", "1 box, 1 left")
+    expect_told("{rehearsal} --boxes 3", "3 boxes, 3 left")
+    expect_told("{rehearsal} --van 1 --room 1", "the 11:00 van has room for 1 box")
+    expect ids_on("follow-ups").size == 4 and read_file("out/deliveries-1.csv") is none
+
+    expect run_command(rehearsal).exit_code == 0
+    expect ids_on("deliveries-1") == ["a"] and ids_on("deliveries-2") == ["b", "c"]
+  })
+}
+
+test "after the last van, the total can't go below what's promised, and no list is made"
+    with scenarios {
+  with_day(["0 #", "0 #", "0 #"], scene: () => {
+    expect run_command(rehearsal).exit_code == 0
+    remove_file("out/deliveries-1.csv")
+    expect_refused("{rehearsal} --boxes 1", "already")
+    expect_refused("{rehearsal} --van {each(1, 2)} --room 5", "already")
+    expect_told("{rehearsal} --boxes 2", "2 boxes, 0 left")
+    expect_told("{rehearsal} --boxes 12", "12 boxes, 10 left")
+    expect rows_on("follow-ups") == ["c 3 visit"] and read_file("out/deliveries-1.csv") is none
+  })
+}
+
+test "news that makes no sense is refused, and leaves no folder behind" with scenarios {
+  with_day(["0 #"], scene: () => {
+    for (options, reason) in [
+      ("--van 0 --room 1", "no van 0"),
+      ("--van 3 --room 1", "no van 3"),
+      ("--van 1 --room -1", "--room"),
+      ("--boxes many", "--boxes"),
+      ("--van 1", "one piece of news"),
+      ("--room 1", "one piece of news"),
+      ("--boxes 1 --van 1 --room 1", "one piece of news"),
+      ("--boxes 1 --boxes 2", "one piece of news"),
+    ] {
+      expect_refused("{rehearsal} {options}", reason)
+    }
+  })
+}
+
+test "a held van that has broken down leaves its box for the next" with scenarios {
+  plan = `
+    {"date": "2027-01-08", "calls_start": "09:00", "boxes": 3, "lines": 1, "answer_seconds": 2,
+     "retry_minutes": [], "hold_vans": true, "vans": [
+      {"name": "Late van", "leaves": "09:22", "room": 2},
+      {"name": "Early van", "leaves": "09:21", "room": 2}]}
+    `
+  rows = sample_day.header + "101,Ann,12 Elm St,202-555-0101,English,,,\n"
+  with_inputs(plan, rows, "phone,speaks,seconds_to_answer,calls\n202-555-0101,en,1,0 #\n", () => {
+    expect_told("in out --rehearse 30 --van 1 --room 0", "the 09:21 van has room for 0 boxes")
+    expect run_command("in out --rehearse 30") == CommandResult {
+      stdout: "Calls run from 09:00 to 09:02 on 2027-01-08.\n"
+        + "09:00 line 1: 2025550101, 1 client: finished\n"
+        + "09:01 the 09:21 van takes 0 boxes: see deliveries-1.csv\n"
+        + "09:02 the 09:22 van takes 1 box: see deliveries-2.csv\n"
+        + "1 client: 0 confirmed, 1 with a delivery, 0 to follow up. 2 boxes left.\n",
+    }
+  })
+}
