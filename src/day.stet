@@ -3,7 +3,7 @@ import ./call { Answer, Call, Report }
 import ./ledger { Ledger, Standing }
 import ./roster { Client }
 import ./schedule { Lead, Schedule, Step }
-import ./storm { DayTime, Storm }
+import ./storm { DayTime, Days, Storm }
 
 pub type Day {
   pub readonly storm: Storm,
@@ -20,13 +20,19 @@ pub type Day {
   claim every method except [resume, set_stock] { @ledger.stock == old @ledger.stock }
   claim every method except [resume, set_room] { @ledger.rooms == old @ledger.rooms }
 
-  // Once we've heard from someone, the only thing that can change is that they're given a box.
+  // A hand answer is weighed against any shortage from a call that's under way.
+  claim every client, answer in @shortages_in_calls {
+    if @ledger.hand_answers.get(client) is some(hand) { hand.pressed == answer.days_of_food }
+  }
+
+  // Once a call has heard from someone, what it found never changes, except that they get a box.
   claim every method except [resume] {
-    every client, was in old @ledger.standings {
+    every client in 0..@clients.size {
+      was = (old @ledger).by_phone(client)
       was is :unheard
-        or @ledger.standings[client] == was
+        or @ledger.by_phone(client) == was
         or (was is :short(days)
-          and @ledger.standings[client] is :delivery(served, _)
+          and @ledger.by_phone(client) is :delivery(served, _)
           and served == days)
     }
   }
@@ -56,6 +62,7 @@ pub fn Day.resume(edit self, take book: Ledger, take leads: List<List<Lead>>) ->
     and book.standings.size == @clients.size
   if not is_same_day or not @schedule.fits(leads) { return false }
   @ledger = book
+  @shortages_in_calls.clear()
   @schedule.resume(leads)
   true
 }
@@ -63,6 +70,11 @@ pub fn Day.resume(edit self, take book: Ledger, take leads: List<List<Lead>>) ->
 pub fn Day.set_stock(edit self, total: Size) -> Bool { @ledger.set_stock(total) }
 
 pub fn Day.set_room(edit self, van: Size, room: Size) -> Bool { @ledger.set_room(van, room) }
+
+// With no days, the hand answer is withdrawn. Returns false if the client already has a box.
+pub fn Day.set_hand_answer(edit self, client: Size, days: Days?) -> Bool {
+  @ledger.set_hand_answer(client, days, pressed: @shortages_in_calls.get(client)?.days_of_food)
+}
 
 pub fn Day.next_step(edit self, now: DayTime) -> Step {
   // A call starts before the last van has to be loaded, and is about unheard clients, once each.
@@ -73,6 +85,11 @@ pub fn Day.next_step(edit self, now: DayTime) -> Step {
       and every person in next.people { @ledger.standings.get(person.client) == Standing.unheard }
   }
 
+  // No new call asks about someone with a hand answer.
+  claim if result is :make(next) {
+    every person in next.people { not @ledger.hand_answers.has(person.client) }
+  }
+
   // A line doesn't stop while there's still someone to try.
   claim if result is :stop {
     every client in 0..@clients.size { not @is_calling(client, now) }
@@ -81,23 +98,25 @@ pub fn Day.next_step(edit self, now: DayTime) -> Step {
   @schedule.next_step(now, @ledger.standings, @storm)
 }
 
-// The call may yet correct this, so it stays out of the ledger.
+// The call may yet correct this, so it stays out of the ledger, unless there's a hand answer.
 pub fn Day.note_shortage(edit self, answer: Answer) {
   @shortages_in_calls[answer.person.client] = answer
+  @ledger.note_shortage(answer)
 }
 
 // The ledger as it would be if the calls that are under way were cut off now.
 pub fn Day.ledger_if_cut_off(self) -> Ledger {
   // It confirms nobody new, and changes nobody whom we've heard from.
   claim result.standings.size == @ledger.standings.size
-  claim every client, was in @ledger.standings {
-    result.standings[client] == was or (was is :unheard and result.standings[client] is :short(_))
+  claim every client in 0..@clients.size {
+    was = @ledger.by_phone(client)
+    result.by_phone(client) == was or (was is :unheard and result.by_phone(client) is :short(_))
   }
 
   // It has heard from everyone whose shortage was noted.
   claim every answer in @shortages_in_calls.values() {
     if answer.days_of_food < @storm.closure_days {
-      result.standings[answer.person.client] is not :unheard
+      result.by_phone(answer.person.client) is not :unheard
     }
   }
 
@@ -108,8 +127,9 @@ pub fn Day.ledger_if_cut_off(self) -> Ledger {
 
 pub fn Day.end_call(edit self, ended: Call, report: Report, now: DayTime) {
   // Only a finished call confirms anyone, and only by their own answer.
-  claim every client, standing in @ledger.standings {
-    if standing is :confirmed(_, _) and standing != (old @ledger.standings)[client] {
+  claim every client in 0..@clients.size {
+    standing = @ledger.by_phone(client)
+    if standing is :confirmed(_, _) and standing != (old @ledger).by_phone(client) {
       report.ending is :finished and any answer in report.answers {
         answer.person.client == client and answer.days_of_food >= @storm.closure_days
       }
@@ -119,13 +139,15 @@ pub fn Day.end_call(edit self, ended: Call, report: Report, now: DayTime) {
   // Each person's answer is recorded as they gave it, whatever the others in the call said.
   claim if report.has_one_answer_each() {
     every answer in report.answers {
-      if (old @ledger.standings).get(answer.person.client) == Standing.unheard {
-        standing = @ledger.standings[answer.person.client]
+      if (old @ledger).by_phone(answer.person.client) is :unheard {
+        standing = @ledger.by_phone(answer.person.client)
         if answer.days_of_food < @storm.closure_days {
           standing is :short(days) and answer.days_of_food + days == @storm.closure_days
         } else {
           report.ending is not :finished
-            or standing == :confirmed(answer.days_of_food, answer.person.role)
+            or (standing is :confirmed(days, source)
+              and days == answer.days_of_food
+              and source.is_role(answer.person.role))
         }
       }
     }

@@ -105,3 +105,70 @@ test "the limit is the end of the second in which half of the loading time is le
   expect today.load_van_if_due(now) and today.load_van_if_due(now)
   expect today.ledger.standings == [:delivery(3, van)]
 }
+
+test "between a call and a hand answer, the fewer days stand, whichever came first" {
+  (by_phone, by_hand, expected) = each(
+    (1, 7, Standing.short(2)),
+    (2, 0, Standing.short(3)),
+    (5, 2, Standing.short(1)),
+    (5, 4, Standing.confirmed(4, :coordinator)),
+    (5, 5, Standing.confirmed(5, :own)),
+    (5, 6, Standing.confirmed(5, :own)),
+  )
+  is_hand_first = each(true, false)
+  var today = sample_day.of_size(1)
+  :make(made) = today.next_step(9h) else panic("a call is due")
+  if is_hand_first { expect today.set_hand_answer(0, by_hand) }
+  answers = [Answer { person: made.people[0], days_of_food: by_phone }]
+  today.end_call(made, Report { ending: :finished, answers }, 9h)
+  if not is_hand_first { expect today.set_hand_answer(0, by_hand) }
+  expect today.ledger.standings == [expected]
+}
+
+test "replacing or withdrawing a hand answer goes back as far as the call's answer" {
+  var today = sample_day.of_size(1)
+  play_call(edit today, 9h, :finished, [2])
+  expect today.set_hand_answer(0, 0) and today.ledger.standings == [:short(3)]
+  expect today.set_hand_answer(0, each(some(9), none)) and today.ledger.standings == [:short(1)]
+}
+
+test "a shortage counts against a hand answer as soon as it's pressed, until the call corrects it" {
+  is_hand_first = each(true, false)
+  var today = sample_day.of_size(1)
+  :make(made) = today.next_step(9h) else panic("a call is due")
+  if is_hand_first { expect today.set_hand_answer(0, 7) }
+  today.note_shortage(Answer { person: made.people[0], days_of_food: 0 })
+  if not is_hand_first { expect today.set_hand_answer(0, 7) }
+  expect today.ledger.standings == [:short(3)]
+
+  answers = [Answer { person: made.people[0], days_of_food: 8 }]
+  today.end_call(made, Report { ending: :finished, answers }, 9h)
+  expect today.ledger.standings == [:confirmed(7, :coordinator)]
+}
+
+test "a call that ends after a box is promised only counts if that box is taken back" {
+  var today = sample_day.of_size(1)
+  :make(made) = today.next_step(10h + 39m) else panic("a call is due")
+  expect today.set_hand_answer(0, 2) and today.load_van_if_due(10h + 40m)
+  answers = [Answer { person: made.people[0], days_of_food: 0 }]
+  today.end_call(made, Report { ending: :finished, answers }, 10h + 41m)
+  expect not today.set_hand_answer(0, each(some(0), none))
+  expect today.ledger.standings == [:delivery(1, 0)]
+
+  var book = today.ledger
+  book.unload_last_van()
+  expect book.standings == [:short(3)]
+}
+
+test "a call leaves out a housemate who has a hand answer, until it's withdrawn" {
+  var today = sample_day.with_roster("a,Al,Elm St,555-0101,,,,\nb,Bo,Elm St,555-0101,,,,\n")
+  play_call(edit today, 9h, :voicemail)
+  expect today.set_hand_answer(0, 5)
+  play_call(edit today, 12h, :finished, [4])
+  expect today.ledger.standings == [:confirmed(5, :coordinator), :confirmed(4, :own)]
+  expect today.next_step(12h) == :stop
+
+  expect today.set_hand_answer(0, none)
+  for now in [12h, 13h + 10m, 14h + 10m] { play_call(edit today, now, :voicemail) }
+  expect today.next_step(14h + 30m) == :stop
+}

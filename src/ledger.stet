@@ -6,14 +6,63 @@ import ./storm { ClosureDays, Days, Storm }
 
 pub type DaysShort = Int where 1 <= it <= 9
 
+pub type Source = own | backup | coordinator
+
+fn Source.of(role: Role) -> Source {
+  match role {
+    :own => :own
+    :backup => :backup
+  }
+}
+
 pub type Standing =
   | unheard
-  | confirmed(days_of_food: Days, said_by: Role)
+  | confirmed(days_of_food: Days, said_by: Source)
   | short(DaysShort)
   | delivery(days_short: DaysShort, van: Size)
 
 pub fn Standing.is_on_van(self, van: Int) -> Bool {
   self is :delivery(_, its_van) and its_van == van
+}
+
+pub fn Standing.days_short(self) -> Int {
+  match self {
+    :short(days) | :delivery(days, _) => days
+    :unheard | :confirmed(_, _) => 0
+  }
+}
+
+// What the coordinator found. What the calls found is kept beside it, since it may be replaced.
+pub data HandAnswer {
+  days_of_food: Days,
+  by_phone: Standing,     // where the client would stand without it, going by the calls that ended
+  pressed: Days? = none,  // the days of food in a shortage that a call under way may yet correct
+}
+
+fn HandAnswer.standing(self, closure_days: ClosureDays) -> Standing {
+  // It never lessens a shortage that was pressed in a call, whether or not that call has ended.
+  claim result.days_short() >= @by_phone.days_short()
+  claim if @by_phone is :unheard and @pressed is some(food) {
+    result.days_short() >= closure_days - food
+  }
+
+  // Nor is its own shortage lessened, and none is made up.
+  claim result.days_short() >= closure_days - @days_of_food
+  claim match result {
+    :short(days) => days + @days_of_food == closure_days
+      or days == @by_phone.days_short()
+      or (@by_phone is :unheard and @pressed is some(food) and days + food == closure_days)
+    :confirmed(days, source) => days <= @days_of_food
+      and (result == @by_phone or (days == @days_of_food and source is :coordinator))
+    :unheard | :delivery(_, _) => false
+  }
+
+  pressed = if @by_phone is :unheard { @pressed } else { none }
+  food = min(@days_of_food, pressed else @days_of_food)
+  short = max(closure_days - food, @by_phone.days_short())
+  if short > 0 { return :short(short) }
+  if @by_phone is :confirmed(days, _) and days <= @days_of_food { return @by_phone }
+  :confirmed(@days_of_food, :coordinator)
 }
 
 pub type Ledger {
@@ -22,6 +71,7 @@ pub type Ledger {
   pub readonly rooms: List<Size>,  // how many boxes each van can take, in leaving order
   pub readonly vans_loaded: Size = 0,
   pub readonly standings: List<Standing>,  // one for each client, in the roster's order
+  pub readonly hand_answers: Map<Size, HandAnswer> = Map(),  // by client
 }
   // No more boxes are promised than there are, or than a van can carry.
   claim @standings.count(each => each is :delivery(_, _)) <= @stock
@@ -37,6 +87,17 @@ pub type Ledger {
   // Nobody is short of more days than the closure has.
   claim every each in @standings {
     if each is :short(days) | :delivery(days, _) { days <= @closure_days }
+  }
+
+  // Until they have a box, someone with a hand answer stands by that and their calls together.
+  claim every client, hand in @hand_answers {
+    client < @standings.size
+      and (@standings[client] is :delivery(_, _)
+        or @standings[client] == hand.standing(@closure_days))
+  }
+
+  claim every _, hand in @hand_answers {
+    hand.by_phone is not :delivery(_, _) and hand.by_phone.days_short() <= @closure_days
   }
 
 pub Ledger is Bytes
@@ -57,16 +118,27 @@ pub fn Ledger.new(client_count: Size, storm: Storm) -> Ledger {
 // A shortage is believed at once, but "I have enough" only counts in a finished call.
 fn standing_after(answer: Answer, ending: Ending, closure_days: ClosureDays) -> Standing {
   if answer.days_of_food < closure_days { return :short(closure_days - answer.days_of_food) }
-  if ending is :finished { :confirmed(answer.days_of_food, answer.person.role) } else { :unheard }
+  if ending is not :finished { return :unheard }
+  :confirmed(answer.days_of_food, Source.of(answer.person.role))
+}
+
+pub spec fn Source.is_role(self, role: Role) -> Bool {
+  (self is :own and role is :own) or (self is :backup and role is :backup)
+}
+
+// Where a client stands if any hand answer is left out.
+pub spec fn Ledger.by_phone(self, client: Int) -> Standing {
+  if Size.of(client) is some(at) and @hand_answers.get(at) is some(hand) { return hand.by_phone }
+  @standings.get(client) else Standing.unheard
 }
 
 spec fn is_supported(standing: Standing, client: Int, report: Report, closure_days: Int) -> Bool {
   any answer in report.answers {
     answer.person.client == client and match standing {
-      :confirmed(days, role) => report.ending is :finished
+      :confirmed(days, source) => report.ending is :finished
         and days == answer.days_of_food
         and days >= closure_days
-        and role == answer.person.role
+        and source.is_role(answer.person.role)
       :short(days) => answer.days_of_food + days == closure_days
       else => false
     }
@@ -78,24 +150,73 @@ pub fn Ledger.record(edit self, report: Report) {
 
   // Only a client whom we hadn't heard from can change, and only by an answer about them. To be
   // confirmed, they need food for the whole closure, and the call has to have finished.
-  claim every client, standing in @standings {
-    standing == (old @standings)[client]
-      or ((old @standings)[client] is :unheard
-        and is_supported(standing, client, report, @closure_days))
+  claim every client in 0..@standings.size {
+    @by_phone(client) == (old self).by_phone(client)
+      or ((old self).by_phone(client) is :unheard
+        and is_supported(@by_phone(client), client, report, @closure_days))
   }
 
   // No shortage is overlooked, and no answer in a finished call.
   claim every answer in report.answers {
     if answer.days_of_food < @closure_days or report.ending is :finished {
-      @standings[answer.person.client] is not :unheard
+      @by_phone(answer.person.client) is not :unheard
     }
   }
 
   for answer in report.answers {
-    if @standings[answer.person.client] is :unheard {
-      @standings[answer.person.client] = standing_after(answer, report.ending, @closure_days)
+    client = answer.person.client
+    heard = standing_after(answer, report.ending, @closure_days)
+    if @hand_answers.get(client) is some(hand) {
+      if hand.by_phone is :unheard {
+        @put_hand_answer(client, HandAnswer { ..hand, by_phone: heard })
+      }
+    } else if @standings[client] is :unheard {
+      @standings[client] = heard
     }
   }
+}
+
+// Someone who has a box stays as their van's list has them.
+fn Ledger.put_hand_answer(edit self, client: Size, hand: HandAnswer) {
+  proved require hand.by_phone is not :delivery(_, _)
+  proved require hand.by_phone.days_short() <= @closure_days
+
+  @hand_answers[client] = hand
+  if @standings[client] is not :delivery(_, _) { @standings[client] = hand.standing(@closure_days) }
+}
+
+// A shortage counts against a hand answer at once, or that could mark someone as fine who has just
+// said that they aren't. Anyone else stays unheard until their call ends.
+pub fn Ledger.note_shortage(edit self, answer: Answer) {
+  hand = @hand_answers.get(answer.person.client) else return
+  @put_hand_answer(answer.person.client, HandAnswer { ..hand, pressed: answer.days_of_food })
+}
+
+// Gives, replaces or withdraws a client's hand answer. Returns false if they already have a box.
+pub fn Ledger.set_hand_answer(edit self, client: Size, days: Days?, pressed: Days?) -> Bool {
+  require client < @standings.size
+  claim result == ((old @standings)[client] is not :delivery(_, _))
+  claim if result {
+    @hand_answers.get(client)?.days_of_food == days
+  } else {
+    identical(self, old self)
+  }
+
+  // It changes nobody else, and nothing that a call found.
+  claim @standings.size == old @standings.size and every other, was in old @standings {
+    @by_phone(other) == (old self).by_phone(other) and (other == client or @standings[other] == was)
+  }
+
+  if @standings[client] is :delivery(_, _) { return false }
+  by_phone = @hand_answers.get(client)?.by_phone else @standings[client]
+  if days is some(days_of_food) {
+    @put_hand_answer(client, HandAnswer { days_of_food, by_phone, pressed })
+  } else {
+    @hand_answers.swap_remove(client)
+    @standings[client] = by_phone
+  }
+
+  true
 }
 
 pub fn Ledger.boxes_left(self) -> Size {
@@ -246,12 +367,16 @@ pub fn Ledger.unload_last_van(edit self) {
   claim every client, standing in @standings {
     standing == (old @standings)[client]
       or (standing is :short(days) and (old @standings)[client] == :delivery(days, @vans_loaded))
+      or (@hand_answers.has(client) and (old @standings)[client].is_on_van(@vans_loaded))
   }
+
+  claim identical(@hand_answers, old @hand_answers)
 
   last = @vans_loaded - 1
   for client in 0..@standings.size {
     if @standings[client] is :delivery(days, van) and van == last {
-      @standings[client] = :short(days)
+      @standings[client] =
+        @hand_answers.get(client).map(hand => hand.standing(@closure_days)) else :short(days)
     }
   }
 

@@ -1,7 +1,7 @@
 // What the coordinator receives.
 import csv
 import ./day { Day }
-import ./ledger { Ledger, Standing }
+import ./ledger { Ledger, Source, Standing }
 import ./roster { Role }
 import ./storm { DayTime }
 
@@ -80,7 +80,7 @@ data Outlook { in_line: Set<Size>, uses_every_box: Bool }
 fn Outlook.of(book: Ledger) -> Outlook {
   boxes = book.boxes_to_come()
   var short = clients_on(:follow_ups, book).filter(client => book.standings[client] is :short(_))
-  short.sort_by(client => -days_short(book.standings[client]))
+  short.sort_by(client => -book.standings[client].days_short())
   Outlook { in_line: Set.of(short.first_items(boxes)), uses_every_box: boxes == book.boxes_left() }
 }
 
@@ -118,11 +118,10 @@ fn follow_up_reason(today: Day, outlook: Outlook, client: Size, its_need: Need) 
   "short of food, and no van could take a box"
 }
 
-fn days_short(standing: Standing) -> Int {
-  match standing {
-    :short(days) | :delivery(days, _) => days
-    :unheard | :confirmed(_, _) => 0
-  }
+table said_by(source: Source) -> Str {
+  :own         => "household"
+  :backup      => "backup"
+  :coordinator => "coordinator"
 }
 
 fn own_columns(sheet: Sheet) -> List<Text> {
@@ -136,7 +135,7 @@ fn own_columns(sheet: Sheet) -> List<Text> {
 fn own_cells(today: Day, outlook: Outlook, index: Size, now: DayTime) -> List<Text> {
   client = today.clients[index]
   match today.ledger.standings[index] {
-    :confirmed(days, role) => ["{days}", if role is :own { "household" } else { "backup" }]
+    :confirmed(days, source) => ["{days}", said_by(source)]
     :delivery(days, number) => {
       van = today.storm.vans[number]
       ["{days}", "1", van.name, storm.clock_text(van.departure())]
@@ -157,7 +156,7 @@ pub fn text(sheet: Sheet, today: Day, now: DayTime) -> Text {
   var clients = clients_on(sheet, today.ledger)
   if sheet is :follow_ups {
     clients.sort_by(
-      index => (-days_short(today.ledger.standings[index]), Int(need(today, outlook, index, now)))
+      index => (-today.ledger.standings[index].days_short(), Int(need(today, outlook, index, now)))
     )
   }
 

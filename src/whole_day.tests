@@ -62,7 +62,9 @@ fn World.heard(self, member: Member, rounds: Int) -> Standing {
       food = reach.says else continue
       if round < first or reach.language == @not_understood[reach.phone] { continue }
       if food < 3 { return :short(3 - food) }
-      if manner is :confirms { return :confirmed(food, role) }
+      if manner is :confirms {
+        return :confirmed(food, if role is :own { :own } else { :backup })
+      }
     }
   }
 
