@@ -33,8 +33,8 @@ fn sheet_for(standing: Standing) -> Sheet {
   }
 }
 
-// Clients only ever leave the follow-up list. So if the sheets are saved in this order, everyone is
-// on one of them even after a crash.
+// If the sheets are saved in this order, nobody leaves the follow-up list before they're on
+// another.
 pub fn sheets(book: Ledger) -> List<Sheet> {
   claim every standing in book.standings { result.has(sheet_for(standing)) }
   claim result.last() == Sheet.follow_ups
@@ -170,6 +170,20 @@ pub fn text(sheet: Sheet, today: Day, now: DayTime) -> Text {
   }
 
   "\u{feff}{out.take_text()}"
+}
+
+// The `later` text of a sheet, followed by the rows of those whom only the `earlier` one has.
+// Returns none if there are none, or if someone has damaged the earlier file.
+pub fn with_leavers(later: Str, earlier: Str) -> Text? {
+  if later == earlier { return none }
+  (rows, earlier_rows) = (csv.rows(later, ','), csv.rows(earlier, ',')) catch _ { return none }
+  ids = Set.of(rows.map(row => row[0]))
+  leavers = earlier_rows.filter(row => not ids.has(row[0]))
+  if leavers.is_empty() { return none }
+
+  var both: Text = later
+  for row in leavers { csv.add_exact_row(edit both, row, ',') }
+  both
 }
 
 pub fn summary(book: Ledger) -> Text {

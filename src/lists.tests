@@ -83,3 +83,17 @@ test "if no more shortages are found, just those who were told to wait get a box
     expect (needs == "no box yet") == (standing is :delivery(_, _))
   }
 }
+
+test "those who are leaving a sheet keep their rows, exactly as they were" {
+  var today = sample_day.with_roster(
+    "=a,\"Al, \"\"Sr\"\"\",\"Elm St\nFlat 2\",,,,,\nb,Bo,Elm St,,,,,\nc,Cy,Elm St,,,,,\n"
+  )
+  expect today.set_hand_answer(0, 5) and today.set_hand_answer(1, 5)
+  earlier = text(:confirmed, today, 9h)
+  expect today.set_hand_answer(0, 0) and today.set_hand_answer(1, 6) and today.set_hand_answer(2, 5)
+  later = text(:confirmed, today, 9h)
+
+  expect with_leavers(later, earlier) is some(both)
+    and csv.rows(both, ',') == csv.rows(later, ',') + [csv.rows(earlier, ',')[1]]
+  expect with_leavers(later, each("", "\n\n", "\"damaged")) is none
+}

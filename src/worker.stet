@@ -125,19 +125,40 @@ fn make_calls(lines: Int, plan: Storm, clock: DayClock) {
 pub data Outbox { folder: Path, origin: Origin, vans_listed: Size, saved: Map<Sheet, Text> = Map() }
 
 // Returns false if the sheet was already saved with this text.
-fn Outbox.put(edit self, sheet: Sheet, take text: Text) -> Bool {
+fn Outbox.write(edit self, sheet: Sheet, take text: Text) -> Bool {
   if @saved.get(sheet) == text { return false }
   as_cleanup(() => io.save("{@folder}/{sheet.file_name()}", text))
   @saved[sheet] = text
   true
 }
 
+fn Outbox.last_saved(self, sheet: Sheet) -> Text {
+  if @saved.get(sheet) is some(text) { return text }
+  found = as_cleanup(
+    () => io.read("{@folder}/{sheet.file_name()}")
+  ) catch io.Error { reason: :missing, .. } {
+    return ""
+  }
+
+  found.utf8_lossy()
+}
+
+// Someone who is no longer confirmed stays on that list until they're on the follow-up list, so
+// that everyone is listed even after a crash. Returns false if the sheet hasn't changed.
+fn Outbox.put(edit self, sheet: Sheet, today: Day, now: DayTime) -> Bool {
+  text = lists.text(sheet, today, now)
+  if sheet is :confirmed and lists.with_leavers(text, @last_saved(sheet)) is some(both) {
+    _ = @write(:confirmed, both)
+    _ = @write(:follow_ups, lists.text(:follow_ups, today, now))
+  }
+
+  @write(sheet, text)
+}
+
 // Saves news that was given while no run was going. That makes no van's list.
 pub fn Outbox.save_between_runs(edit self, today: Day, now: DayTime) {
   Progress.of(today, @origin, now, @vans_listed).save(@folder)
-  for sheet in [Sheet.confirmed, Sheet.follow_ups] {
-    _ = @put(sheet, lists.text(sheet, today, now))
-  }
+  for sheet in [Sheet.confirmed, Sheet.follow_ups] { _ = @put(sheet, today, now) }
 }
 
 // The progress goes first, so that a restart never contradicts a list that someone may have read.
@@ -146,7 +167,7 @@ fn Outbox.save(edit self, clock: DayClock) {
   now = clock.now()
   as_cleanup(() => Progress.of(today, @origin, now, @vans_listed).save(@folder))
   for sheet in lists.sheets(today.ledger) {
-    if @put(sheet, lists.text(sheet, today, now)) and sheet is :van(van) {
+    if @put(sheet, today, now) and sheet is :van(van) {
       // Once this is recorded, the van keeps its boxes even if its list is taken away.
       is_new = van == @vans_listed
       if is_new {
