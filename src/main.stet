@@ -1,4 +1,5 @@
-// stormcalls INPUT OUTPUT [--rehearse SPEED] [--boxes N | --van N --room R]
+// stormcalls INPUT OUTPUT [--rehearse SPEED] [--client ID --food DAYS | --boxes N | --van N --room
+// R]
 import cli
 import io
 import sockets
@@ -12,24 +13,28 @@ import ./news { News, Reply }
 import ./progress { Origin }
 import ./roster
 import ./stand_in { Households }
-import ./storm { DayTime }
+import ./storm { DayTime, Days }
 import ./worker { Outbox }
 import ./ledger
 
 // Phones every client before a storm closure, and lists who needs a box or a visit.
 data Options {
-  input: cli.File,    // the folder with storm.json, clients.csv and stand-ins.csv
-  output: cli.File,   // the folder for the lists
-  rehearse: Speed?,   // ignore the real time, and play the day SPEED times as fast
-  boxes: List<Size>,  // news: the day's total of boxes, counting those already promised
-  van: List<Int>,     // news: the van whose list is deliveries-N.csv, with --room
-  room: List<Size>,   // how many boxes that van can take
+  input: cli.File,     // the folder with storm.json, clients.csv and stand-ins.csv
+  output: cli.File,    // the folder for the lists
+  rehearse: Speed?,    // ignore the real time, and play the day SPEED times as fast
+  client: List<Text>,  // news: the client whom a hand answer is about, with --food
+  food: List<Text>,    // their days of food, from 0 to 9, or unknown to withdraw the answer
+  boxes: List<Size>,   // news: the day's total of boxes, counting those already promised
+  van: List<Int>,      // news: the van whose list is deliveries-N.csv, with --room
+  room: List<Size>,    // how many boxes that van can take
 }
 
 Options is cli.Cli {
   input as "INPUT",
   output as "OUTPUT",
   rehearse as "--rehearse SPEED",
+  client as "--client ID",
+  food as "--food DAYS",
   boxes as "--boxes N",
   van as "--van N",
   room as "--room R"
@@ -46,13 +51,22 @@ claim never uses ledger.Ledger.unload_last_van except [progress.load]
 // The user has to mend something before any call can be made, or any news is taken.
 type Refusal { message: Text }
 
+fn parse_food(text: Str) -> Days? {
+  if text == "unknown" { return none }
+  if text.to_int() is some(number) and Days.of(number) is some(days) { return days }
+  fail Refusal { message: "--food has to be a number from 0 to 9, or unknown" }
+}
+
 // These options are lists so that giving one twice is refused, and doesn't drop the first.
 fn Options.news(self) -> News? {
-  match (@boxes[..], @van[..], @room[..]) {
-    ([], [], []) => none
-    ([total], [], []) => :boxes(total)
-    ([], [number], [room]) => :room(number, room)
-    else => fail Refusal { message: "give one piece of news: --boxes, or --van with --room" }
+  match (@client[..], @food[..], @boxes[..], @van[..], @room[..]) {
+    ([], [], [], [], []) => none
+    ([id], [days], [], [], []) => :food(id, parse_food(days))
+    ([], [], [total], [], []) => :boxes(total)
+    ([], [], [], [number], [room]) => :room(number, room)
+    else => fail Refusal {
+      message: "give one piece of news: --client with --food, --boxes, or --van with --room",
+    }
   }
 }
 

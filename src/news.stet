@@ -1,8 +1,10 @@
 // What the coordinator can tell us during the day, and what we reply.
+import printf
 import ./day { Day }
-import ./storm
+import ./storm { Days }
 
 pub type News =
+  | food(id: Text, days: Days?)  // With no days, it withdraws the client's hand answer.
   | boxes(total: Size)
   | room(van_number: Int, boxes: Size)  // Vans are numbered from 1, as their lists are.
 
@@ -12,9 +14,23 @@ pub fn tell(edit today: Day, news: News) -> Reply {
   claim if result is :refused(_) { identical(today, old today) }
 
   match news {
+    :food(id, days) => tell_food(edit today, id, days)
     :boxes(total) => tell_boxes(edit today, total)
     :room(van_number, boxes) => tell_room(edit today, van_number, boxes)
   }
+}
+
+fn tell_food(edit today: Day, id: Str, days: Days?) -> Reply {
+  client = today.clients.find_where(each => each.id == id)
+    else return :refused("there is no client {printf.replace_control_chars(id)}")
+  name = printf.replace_control_chars(today.clients[client].name)
+  if not today.set_hand_answer(client, days) { return :refused("{name} already has a box") }
+
+  :accepted(match today.ledger.standings[client] {
+    :unheard => "{name}: unknown"
+    :confirmed(_, _) => "{name}: confirmed"
+    :short(short) | :delivery(short, _) => "{name}: {short.with_noun("day")} short"
+  })
 }
 
 fn tell_boxes(edit today: Day, total: Size) -> Reply {

@@ -81,6 +81,13 @@ test "after the last van, the total can't go below what's promised, and no list 
 test "news that makes no sense is refused, and leaves no folder behind" with scenarios {
   with_day(["0 #"], scene: () => {
     for (options, reason) in [
+      ("--client z --food 1", "no client z"),
+      ("--client a --food 10", "--food"),
+      ("--client a --food -1", "--food"),
+      ("--client a --food some", "--food"),
+      ("--client a", "one piece of news"),
+      ("--food 1", "one piece of news"),
+      ("--client a --food 1 --boxes 1", "one piece of news"),
       ("--van 0 --room 1", "no van 0"),
       ("--van 3 --room 1", "no van 3"),
       ("--van 1 --room -1", "--room"),
@@ -112,5 +119,90 @@ test "a held van that has broken down leaves its box for the next" with scenario
         + "09:02 the 09:22 van takes 1 box: see deliveries-2.csv\n"
         + "1 client: 0 confirmed, 1 with a delivery, 0 to follow up. 2 boxes left.\n",
     }
+  })
+}
+
+test "two households are told about by hand, before the run and after the last van" with scenarios {
+  plan = `
+    {"date": "2027-01-08", "calls_start": "09:00", "boxes": 1, "lines": 1, "answer_seconds": 2,
+     "retry_minutes": [], "vans": [{"name": "Van", "leaves": "13:00", "room": 5}]}
+    `
+  rows = sample_day.header + `
+    101,Ann,12 Elm St,202-555-0101,English,,,
+    102,Rosa,12 Elm St,202-555-0101,Spanish,,,
+    103,Bea,4 Mill Ln,202-555-0102,English,,,
+    104,Tom,4 Mill Ln,202-555-0102,English,,,
+    `
+  phones = `
+    phone,speaks,seconds_to_answer,calls
+    202-555-0101,en,1,0 #
+    202-555-0102,en,1,2 5 #
+    `
+  usual = "in out --rehearse 10"
+  with_inputs(plan, rows, phones, () => {
+    expect_told("{usual} --client 102 --food 1", "Rosa: 2 days short")
+    expect_told("{usual} --boxes 2", "2 boxes, 2 left")
+    expect run_command(usual) == CommandResult {
+      stdout: "Calls run from 09:00 to 12:40 on 2027-01-08.\n"
+        + "09:00 line 1: 2025550101, 1 client: finished\n"
+        + "09:00 line 1: 2025550102, 2 clients: finished\n"
+        + "09:00 the 13:00 van takes 2 boxes: see deliveries-1.csv\n"
+        + "4 clients: 1 confirmed, 2 with a delivery, 1 to follow up. 0 boxes left.\n",
+    }
+
+    expect_told("{usual} --client 103 --food 7", "Bea: 1 day short")
+    expect_told("{usual} --client 104 --food 0", "Tom: 3 days short")
+    expect ids_on("deliveries-1") == ["101", "102"] and ids_on("confirmed").is_empty()
+    expect rows_on("follow-ups") == ["104 3 visit", "103 1 visit"]
+    expect_refused("{usual} --boxes 1", "already")
+    expect_refused("{usual} --client 102 --food {each("0", "9", "unknown")}", "already")
+  })
+}
+
+test "a typing mistake can be mended or withdrawn, and the list says who confirmed" with scenarios {
+  with_day(["5 #", "voicemail"], scene: () => {
+    expect run_command(rehearsal).exit_code == 0
+    for (options, line, confirmed) in [
+      ("--client a --food 0", "A: 3 days short", ""),
+      ("--client a --food 4", "A: confirmed", "a 4 coordinator"),
+      ("--client a --food 5", "A: confirmed", "a 5 household"),
+      ("--client a --food unknown", "A: confirmed", "a 5 household"),
+      ("--client b --food unknown", "B: unknown", "a 5 household"),
+      ("--client b --food 3", "B: confirmed", "a 5 household, b 3 coordinator"),
+      ("--client b --food unknown", "B: unknown", "a 5 household"),
+    ] {
+      expect_told("{rehearsal} {options}", line)
+      expect rows_on("confirmed").join(", ") == confirmed
+      expect (ids_on("confirmed") + ids_on("follow-ups")).sorted() == ["a", "b"]
+    }
+  })
+}
+
+test "whatever fails as clients change lists both ways, everyone stays on one" with scenarios {
+  set_time_limit(120s)
+  with_day(["5 #", "5 #", "5 #"], scene: () => {
+    expect_told("{rehearsal} --client a --food 5", "A: confirmed")
+    (first, second) = simulate(() => {
+      first = run_command("{rehearsal} --client b --food 5")
+      expect Set.of(ids_on("confirmed") + ids_on("follow-ups")).size == 3
+      (first, run_command("{rehearsal} --client a --food 0"))
+    })
+
+    expect Set.of(ids_on("confirmed") + ids_on("follow-ups")).size == 3
+    main_host().power_loss()
+    expect_told("{rehearsal} --boxes 2", "2 boxes, 2 left")
+    expect (ids_on("confirmed") + ids_on("follow-ups")).sorted() == ["a", "b", "c"]
+    if first.exit_code == 0 { expect ids_on("confirmed").has("b") }
+    if second.exit_code == 0 { expect rows_on("follow-ups").has("a 3 no box yet") }
+  })
+}
+
+test "news doesn't move a stopped rehearsal's clock" with scenarios {
+  with_day(["5 #"], scene: () => {
+    for _ in 0..5 {
+      expect_told("in out --rehearse 3600 --boxes 1", "1 box, 1 left")
+    }
+
+    expect run_command("in out --rehearse 1").stdout.contains("09:00 line")
   })
 }
