@@ -184,13 +184,20 @@ fn Day.still_calling(self, now: DayTime) -> Size {
 
 pub fn Day.has_van_to_load(self) -> Bool { @ledger.vans_loaded < @storm.vans.size }
 
+fn Day.are_calls_over(self, now: DayTime) -> Bool {
+  not @schedule.has_call_under_way() and @still_calling(now) == 0
+}
+
+// Someone whose hand answer was withdrawn may still have tries left after the last van's list.
+pub fn Day.is_over(self, now: DayTime) -> Bool { not @has_van_to_load() and @are_calls_over(now) }
+
 // The last van waits for the calls that are being cut off, since they may have found a shortage.
 // If the calls are over early, a van only waits if it's held for the coordinator's news.
 fn Day.is_next_van_due(self, now: DayTime) -> Bool {
   loading_time = @storm.loading_time(@storm.vans[@ledger.vans_loaded])
   if loading_time <= now and loading_time < @storm.calls_close() { return true }
   if @storm.hold_vans and now < loading_time { return false }
-  not @schedule.has_call_under_way() and @still_calling(now) == 0
+  @are_calls_over(now)
 }
 
 // The next van's loading time has come. Only a van that leaves last has an excuse, which is a call

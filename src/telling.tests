@@ -1,6 +1,8 @@
 // These tests give news to the real main, on a simulated machine whose clock starts at 09:00.
 import csv
-import server/scenarios { CommandResult, main_host, read_file, remove_file, run_command }
+import server/scenarios {
+  CommandResult, main_host, read_file, remove_file, run_command, start_command, wait,
+}
 import ./main as program
 import ./sample_day
 
@@ -204,5 +206,35 @@ test "news doesn't move a stopped rehearsal's clock" with scenarios {
     }
 
     expect run_command("in out --rehearse 1").stdout.contains("09:00 line")
+  })
+}
+
+test "someone who is unknown again after the last van is called, with the lists kept up to date"
+    with scenarios {
+  with_day(["voicemail; 0 #", "voicemail"], scene: () => {
+    for id in ["a", "b"] {
+      expect run_command("in out --client {id} --food 5").exit_code == 0
+    }
+
+    expect not run_command("in out").stdout.contains("line")
+    expect_told("in out --client a --food unknown", "A: unknown")
+    expect_told("in out --client b --food unknown", "B: unknown")
+
+    process = start_command("in out")
+    wait(3h)
+    expect rows_on("follow-ups") == ["a 3 visit", "b unknown not reached yet"]
+    expect process.wait_for_exit(3h) == 0 and process.stdout().count("5550101") == 4
+    expect rows_on("follow-ups") == ["a 3 visit", "b unknown visit"]
+  })
+}
+
+test "if the calls close first, that person is then listed for a visit" with scenarios {
+  with_day(["voicemail"], scene: () => {
+    expect_told("in out --client a --food 5", "A: confirmed")
+    expect run_command("in out").exit_code == 0
+    wait(5h + 35m)
+    expect_told("in out --client a --food unknown", "A: unknown")
+    expect start_command("in out").wait_for_exit(6m) == 0
+    expect rows_on("follow-ups") == ["a unknown visit"]
   })
 }

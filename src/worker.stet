@@ -26,6 +26,7 @@ shared port Board = Desk {
   note_shortage,
   end_call,
   load_due_vans,
+  finish_if_over,
   take_unsaved,
   has_unsaved,
   announce,
@@ -62,6 +63,13 @@ fn Desk.load_due_vans(edit self, now: DayTime) -> Size {
 
   while @today.load_van_if_due(now) { @is_saved = false }
   @today.ledger.vans_loaded
+}
+
+// The lists are then saved once more, since whoever was still being called now needs a visit.
+fn Desk.finish_if_over(edit self, now: DayTime) -> Bool {
+  if not @today.is_over(now) { return false }
+  @is_saved = false
+  true
 }
 
 fn Desk.has_unsaved(self) -> Bool { not @is_saved }
@@ -108,7 +116,7 @@ fn work_line(line: Int, plan: Storm, clock: DayClock) {
         if report.ending is :line_fault { _ = clock.sleep(rest_after_fault) }
       }
       :wait_until(due) => _ = changed.wait(clock.next_look(due))
-      :stop => return
+      :stop => _ = changed.wait()  // News may yet give us someone to call.
     }
   }
 }
@@ -183,13 +191,15 @@ fn Outbox.save(edit self, clock: DayClock) {
   }
 }
 
-// Returns when the last van's list has been saved, or when the task is canceled.
-fn load_vans(edit outbox: Outbox, plan: Storm, clock: DayClock) {
+// Returns when the last van's list is saved and the calls are over, or when the task is canceled.
+fn keep_lists(edit outbox: Outbox, plan: Storm, clock: DayClock) {
   while not tasks.is_canceled() {
     loaded = Board.load_due_vans(clock.now())
+    is_over = Board.finish_if_over(clock.now())
     outbox.save(clock)
+    if is_over { return }
 
-    due = plan.loading_time(plan.vans.get(loaded) else return)
+    due = plan.vans.get(loaded).map(van => plan.loading_time(van)) else plan.calls_close()
     _ = tasks.sleep(min(save_interval, clock.next_look(due)))
     _ = changed.wait_until(clock.next_look(due), () => Board.has_unsaved())
   }
@@ -210,9 +220,12 @@ pub fn run(take today: Day, clock: DayClock, take outbox: Outbox, take opening: 
     (ended, _) = tasks.all(
       () => {
         outbox.save(clock)  // Nobody is phoned unless the lists can be saved.
-        _ = tasks.all(
-          () => load_vans(edit outbox, plan, clock),
-          () => make_calls(lines, plan, clock),
+        tasks.cancel_when(
+          () => keep_lists(edit outbox, plan, clock),
+          () => {
+            make_calls(lines, plan, clock)
+            _ = tasks.sleep(forever)  // The last van is loaded after the calls close.
+          },
         )
         outbox.save(clock)
         Board.close()
