@@ -8,6 +8,7 @@ import zone
 import ./call { Phone }
 import ./day { Day }
 import ./day_clock { DayClock, Speed }
+import ./inbox { Inbox, Letter }
 import ./lists
 import ./news { News, Reply }
 import ./progress { Origin }
@@ -51,6 +52,8 @@ claim never uses ledger.Ledger.unload_last_van except [progress.load]
 // The user has to mend something before any call can be made, or any news is taken.
 type Refusal { message: Text }
 
+type NoReply {}
+
 fn parse_food(text: Str) -> Days? {
   if text == "unknown" { return none }
   if text.to_int() is some(number) and Days.of(number) is some(days) { return days }
@@ -91,13 +94,6 @@ fn closing_lines(ended: Day) -> Text {
   "Stopped before the last van was loaded. Run the same command to go on.\n{summary}"
 }
 
-fn lock_folder(output: Path) -> io.Lock {
-  io.make_folders(output)
-  io.lock("{output}/", 0s) catch io.Error { reason: :busy, .. } {
-    fail Refusal { message: "another run is using {output.display()}" }
-  }
-}
-
 // Goes on from what's saved in the folder, and returns the time at which that was saved.
 fn resume(edit today: Day, output: Path, origin: Origin) -> DayTime {
   earlier = progress.load(output, origin) catch e {
@@ -119,19 +115,30 @@ fn accepted_line(reply: Reply) -> Text {
   }
 }
 
-// Returns the line to print, once the news is saved.
-fn give(take today: Day, output: Path, origin: Origin, told: News) -> Text {
-  // News that even a fresh day refuses mustn't leave a new folder behind.
-  var trial = copy today
-  _ = accepted_line(news.tell(edit trial, told))
+// The caller has the folder's lock.
+fn give_between_runs(take today: Day, output: Path, origin: Origin, told: News) -> Text {
+  claim if succeeds { Outbox.save_between_runs returned _ }
 
-  _lock = lock_folder(output)
   saved_at = resume(edit today, output, origin)
   now = if origin.is_rehearsal { saved_at } else { live_clock(today).now() }
   line = accepted_line(news.tell(edit today, told))
   var outbox = Outbox { folder: output, origin, vans_listed: today.ledger.vans_loaded }
   outbox.save_between_runs(today, now)
   line
+}
+
+// Returns the line to print, once the news is saved.
+fn give(take today: Day, output: Path, origin: Origin, told: News) -> Text {
+  // News that even a fresh day refuses mustn't leave a new folder behind.
+  var trial = copy today
+  _ = accepted_line(news.tell(edit trial, told))
+
+  outcome = inbox.send(output, Letter { origin, news: told })
+  match outcome {
+    :replied(reply) => accepted_line(reply)
+    :no_run(_) => give_between_runs(today, output, origin, told)
+    :no_reply => fail NoReply {}
+  }
 }
 
 fn run(options: Options) {
@@ -150,13 +157,16 @@ fn run(options: Options) {
     return io.write_stdout("{give(today, output, origin, told)}\n")
   }
 
-  _lock = lock_folder(output)
+  lock = inbox.lock_folder(output)
+    else fail Refusal { message: "another run is using {output.display()}" }
+
   saved_at = resume(edit today, output, origin)
   clock = options.rehearse.map(speed => DayClock.rehearsing(saved_at, speed)) else live_clock(today)
   outbox = Outbox { folder: output, origin, vans_listed: today.ledger.vans_loaded }
+  mail = Inbox.open(output, lock)
   with Households = script {
     with Phone = stand_in.Lines { clock } {
-      ended = worker.run(today, clock, outbox, opening_line(today, clock))
+      ended = worker.run(today, clock, mail, outbox, opening_line(today, clock))
       as_cleanup(() => io.write_stdout(closing_lines(ended)))
     }
   }
@@ -166,6 +176,7 @@ fn run_and_report(options: Options) -> u8 {
   run(options) catch failure {
     return match failure {
       Refusal(refusal) => io.report(2, "stormcalls: {system.unquoted_line(refusal.message)}")
+      NoReply(_) => io.report(1, "stormcalls: the run didn't reply, so give this news again")
       io.Error(e) => io.report(1, "stormcalls: {e}")
     }
   }

@@ -1,4 +1,5 @@
 // What the coordinator can tell us during the day, and what we reply.
+import json { Json }
 import printf
 import ./day { Day }
 import ./storm { Days }
@@ -9,6 +10,8 @@ pub type News =
   | room(van_number: Int, boxes: Size)  // Vans are numbered from 1, as their lists are.
 
 pub type Reply = accepted(line: Text) | refused(reason: Text)
+
+pub Reply is Json
 
 pub fn tell(edit today: Day, news: News) -> Reply {
   claim if result is :refused(_) { identical(today, old today) }

@@ -34,6 +34,16 @@ pub fn Origin.new(storm_text: Str, roster_text: Str, is_rehearsal: Bool) -> Orig
   }
 }
 
+pub fn Origin.check_same(self, other: Origin) {
+  if @is_rehearsal != other.is_rehearsal {
+    fail error.other("a rehearsal and a real day can't share a folder")
+  }
+
+  if self != other {
+    fail error.other("it was made from another storm.json or clients.csv")
+  }
+}
+
 pub fn Progress.of(today: Day, origin: Origin, now: DayTime, vans_listed: Size) -> Progress {
   Progress {
     origin,
@@ -63,13 +73,7 @@ pub fn load(folder: Path, origin: Origin) -> Progress? {
   }
 
   var found = decode(saved) else fail error.other("its progress.bin is damaged")
-  if found.origin.is_rehearsal != origin.is_rehearsal {
-    fail error.other("a rehearsal and a real day can't share a folder")
-  }
-
-  if found.origin != origin {
-    fail error.other("it was made from another storm.json or clients.csv")
-  }
+  found.origin.check_same(origin)
 
   // If the run stopped before a van's list was saved, no driver knows of those boxes, and the van
   // may have left by now.

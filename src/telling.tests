@@ -238,3 +238,42 @@ test "if the calls close first, that person is then listed for a visit" with sce
     expect rows_on("follow-ups") == ["a unknown visit"]
   })
 }
+
+const held = sample_day.with_vans_held(sample_day.plan)
+
+fn expect_told_in_time(options: Str, line: Str) {
+  began = Clock.monotonic()
+  expect_told("in out {options}", line)
+  expect Clock.monotonic() - began < 5s
+}
+
+test "a run takes news of each kind, prints it, and loads the vans by it" with scenarios {
+  with_day(["0 #", "5 #", "voicemail"], held, () => {
+    process = start_command("in out")
+    wait(30m)
+    expect_told_in_time("--client b --food 1", "B: 2 days short")
+    expect_told_in_time("--client c --food 2", "C: 1 day short")
+    expect_told_in_time("--boxes 3", "3 boxes, 3 left")
+    expect_told_in_time("--van 1 --room 1", "the 11:00 van has room for 1 box")
+    expect rows_on("follow-ups") == ["a 3 no box yet", "b 2 no box yet", "c 1 no box yet"]
+    expect ids_on("confirmed").is_empty()
+
+    wait(2h)
+    for options in ["--client a --food 9", "--van 1 --room 2", "--boxes 0"] {
+      expect_refused("in out {options}", "already")
+    }
+
+    expect_refused("in out", "another run is using out")
+    expect_refused("{rehearsal} --boxes 9", "a rehearsal and a real day can't share a folder")
+    expect process.wait_for_exit(4h) == 0
+    expect process.stdout().lines()[4..] == [
+      "09:30 told: B: 2 days short",
+      "09:30 told: C: 1 day short",
+      "09:30 told: 3 boxes, 3 left",
+      "09:30 told: the 11:00 van has room for 1 box",
+      "10:40 the 11:00 van takes 1 box: see deliveries-1.csv",
+      "14:40 the 15:00 van takes 2 boxes: see deliveries-2.csv",
+      "3 clients: 0 confirmed, 3 with a delivery, 0 to follow up. 0 boxes left.",
+    ]
+  })
+}

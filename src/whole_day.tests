@@ -1,10 +1,12 @@
 // Runs drawn days through the worker, and compares them with a model of SPEC.md and NOTES.md. Five
 // clients draw their own and their backups' numbers from four phones, so most days share some.
+import io
 import sim
 import system { FakeDisk, FakeStdout }
 import ./call { Phone }
 import ./day { Day }
 import ./day_clock { DayClock }
+import ./inbox { Inbox }
 import ./language { Language }
 import ./ledger { Standing }
 import ./progress { Origin }
@@ -191,7 +193,8 @@ fn expect_as_modeled(world: World) {
   clock = DayClock.rehearsing(9h, 60)
   with Phone = Town { world, clock } {
     outbox = Outbox { folder: ".", origin: Origin.new("", "", true), vans_listed: 0 }
-    expect worker.run(world.day(), clock, outbox, "").ledger.standings == world.outcome()
+    mail = Inbox.open(".", io.lock("./"))
+    expect worker.run(world.day(), clock, mail, outbox, "").ledger.standings == world.outcome()
     expect clock.now() < 14h + 41m
 
     for phone in 0..4 {

@@ -1,17 +1,22 @@
-// Runs the day: a task for each phone line, one that loads the vans and saves the lists, and one
-// that prints what happens.
+// Runs the day: a task for each phone line, one that takes the coordinator's news, loads the vans
+// and saves the lists, and one that prints what happens.
 import io
 import tasks
 import ./call { Answer, Call, Report }
 import ./day { Day }
 import ./day_clock { DayClock }
+import ./inbox { Inbox, Letter }
 import ./lists { Sheet }
+import ./news { News, Reply }
 import ./progress { Origin, Progress }
 import ./schedule { Step }
 import ./storm { DayTime, Storm }
 
-// The lists are saved at most this often, unless a van is due.
+// The lists are saved at most this often, unless a van is due or there's news.
 const save_interval = 1s
+
+// How often an idle run looks in its inbox.
+const news_interval = 1s
 
 // How long a line that has failed stays out of use, so that it doesn't take every waiting call.
 const rest_after_fault = 1m
@@ -25,6 +30,7 @@ shared port Board = Desk {
   next_step,
   note_shortage,
   end_call,
+  tell,
   load_due_vans,
   finish_if_over,
   take_unsaved,
@@ -52,6 +58,18 @@ fn Desk.end_call(edit self, ended: Call, report: Report, now: DayTime) {
   @today.end_call(ended, report, now)
   @is_saved = false
   changed.wake_all()
+}
+
+fn Desk.tell(edit self, told: News) -> Reply {
+  claim if result is :accepted(_) { not @is_saved }
+
+  reply = news.tell(edit @today, told)
+  if reply is :accepted(_) {
+    @is_saved = false
+    changed.wake_all()
+  }
+
+  reply
 }
 
 // Returns how many vans have been loaded in all.
@@ -191,17 +209,45 @@ fn Outbox.save(edit self, clock: DayClock) {
   }
 }
 
+fn reply_to(letter: Letter, outbox: Outbox) -> Reply {
+  outbox.origin.check_same(letter.origin) catch e {
+    return :refused("can't use {outbox.folder.display()}: {e}")
+  }
+
+  Board.tell(letter.news)
+}
+
+// This runs between the vans' saves, so news is never refused for a box that a crash could undo.
+fn take_news(mail: Inbox, edit outbox: Outbox, clock: DayClock) {
+  // Nobody hears back until their news is saved.
+  claim before Inbox.reply(_, _, _) { Outbox.save returned _ }
+  claim before Board.tell(_) { Outbox.save never called }
+
+  replies = mail.take_letters().map(((name, letter)) => (name, reply_to(letter, outbox)))
+  if replies.is_empty() { return }
+  outbox.save(clock)
+  for (name, reply) in replies {
+    if reply is :accepted(line) { Board.announce(clock.now(), "told: {line}") }
+    mail.reply(name, reply)
+  }
+}
+
 // Returns when the last van's list is saved and the calls are over, or when the task is canceled.
-fn keep_lists(edit outbox: Outbox, plan: Storm, clock: DayClock) {
+fn keep_lists(mail: Inbox, edit outbox: Outbox, plan: Storm, clock: DayClock) {
   while not tasks.is_canceled() {
+    take_news(mail, edit outbox, clock)
     loaded = Board.load_due_vans(clock.now())
     is_over = Board.finish_if_over(clock.now())
+    has_changed = Board.has_unsaved()
     outbox.save(clock)
     if is_over { return }
 
     due = plan.vans.get(loaded).map(van => plan.loading_time(van)) else plan.calls_close()
-    _ = tasks.sleep(min(save_interval, clock.next_look(due)))
-    _ = changed.wait_until(clock.next_look(due), () => Board.has_unsaved())
+    if has_changed {
+      _ = tasks.sleep(min(save_interval, clock.next_look(due)))
+    } else {
+      _ = changed.wait_until(min(news_interval, clock.next_look(due)), () => Board.has_unsaved())
+    }
   }
 }
 
@@ -213,7 +259,13 @@ fn print_output() {
 }
 
 // Prints `opening` first, and returns the day as it was last saved.
-pub fn run(take today: Day, clock: DayClock, take outbox: Outbox, take opening: Text) -> Day {
+pub fn run(
+  take today: Day,
+  clock: DayClock,
+  take mail: Inbox,
+  take outbox: Outbox,
+  take opening: Text,
+) -> Day {
   plan = copy today.storm
   lines = min(plan.lines, today.clients.size)
   with Board = Desk { today, output: opening } {
@@ -221,13 +273,14 @@ pub fn run(take today: Day, clock: DayClock, take outbox: Outbox, take opening: 
       () => {
         outbox.save(clock)  // Nobody is phoned unless the lists can be saved.
         tasks.cancel_when(
-          () => keep_lists(edit outbox, plan, clock),
+          () => keep_lists(mail, edit outbox, plan, clock),
           () => {
             make_calls(lines, plan, clock)
             _ = tasks.sleep(forever)  // The last van is loaded after the calls close.
           },
         )
         outbox.save(clock)
+        mail.close()  // News mustn't wait for someone to read our output.
         Board.close()
       },
       () => print_output(),

@@ -35,7 +35,13 @@ with Phone = Exchange {},
 
 fn run_day() -> Day {
   outbox = Outbox { folder: ".", origin: Origin.new("", "", true), vans_listed: 0 }
-  run(sample_day.of_size(4), DayClock.rehearsing(9h, 600), outbox, "")
+  run(
+    sample_day.of_size(4),
+    DayClock.rehearsing(9h, 600),
+    Inbox.open(".", io.lock("./")),
+    outbox,
+    "",
+  )
 }
 
 test "the lines work at the same time, on different numbers" {
