@@ -277,3 +277,123 @@ test "a run takes news of each kind, prints it, and loads the vans by it" with s
     ]
   })
 }
+
+test "lines that had nobody left to call go back to someone who is unknown again" with scenarios {
+  with_day(["voicemail; 0 #"], held, () => {
+    process = start_command("in out")
+    wait(1m)
+    expect_told_in_time("--client a --food 5", "A: confirmed")
+    wait(3h)
+    expect process.stdout().count("5550100") == 1
+    expect_told_in_time("--client a --food unknown", "A: unknown")
+    expect process.wait_for_exit(3h) == 0 and ids_on("deliveries-2") == ["a"]
+  })
+}
+
+test "a shortage in a call that's under way outweighs a hand answer, even if the run is killed"
+    with scenarios {
+  with_day(["0 _ #"], held, () => {
+    process = start_command("in out")
+    if each(true, false) {
+      wait(1s)
+      expect_told_in_time("--client a --food 7", "A: confirmed")
+      wait(20s)  // The 0 is pressed after 15 s, and the call goes on for a minute.
+    } else {
+      wait(20s)
+      expect_told_in_time("--client a --food 7", "A: 3 days short")
+    }
+
+    expect rows_on("follow-ups") == ["a 3 no box yet"] and ids_on("confirmed").is_empty()
+    expect not process.stdout().contains("line")
+    process.signal(:kill)
+    expect_told_in_time("--client a --food unknown", "A: 3 days short")
+  })
+}
+
+test "several people give news at once, whether a run is starting, going, ending or not there"
+    with scenarios {
+  with_day(["voicemail"; 4], held, () => {
+    moment = each("no run", "starting", "going", "ending", "killed")
+    run = if moment is "no run" | "starting" { none } else { some(start_command("in out")) }
+    wait(1500ms)
+    told = [
+      ("--client a --food 0", "A: 3 days short"),
+      ("--client b --food 2", "B: 1 day short"),
+      ("--client c --food 9", "C: confirmed"),
+      ("--boxes 1", "1 box, 1 left"),
+    ]
+    givers = told.map(((options, _)) => start_command("in out {options}"))
+    late_run = if moment == "starting" { some(start_command("in out")) } else { none }
+    wait(200ms)
+    if run is some(process) and moment != "going" {
+      process.signal(if moment == "killed" { :kill } else { :term })
+    }
+
+    for at, giver in givers {
+      expect giver.wait_for_exit(4s) == 0 and giver.stdout() == "{told[at].1}\n"
+    }
+
+    expect rows_on("follow-ups") == ["a 3 no box yet", "b 1 visit", "d unknown not reached yet"]
+    expect ids_on("confirmed") == ["c"]
+    if late_run is some(process) { expect process.wait_for_exit(6h) == 0 }
+  })
+}
+
+test "two commands at once both have their news saved" with scenarios {
+  with_day(["5 #", "5 #"], scene: () => {
+    scenarios.check_concurrent("{rehearsal} --client a --food 1", "{rehearsal} --client b --food 5")
+  })
+}
+
+test "a letter whose sender has died never undoes later news" with scenarios {
+  with_day(["voicemail"], held, () => {
+    process = start_command("in out")
+    wait(1m + 200ms)
+    sender = start_command("in out --client a --food 9")
+    wait(100ms)
+    sender.signal(:kill)
+    is_run_killed = each(true, false)
+    if is_run_killed { process.signal(:kill) }
+    expect_told_in_time("--client a --food 0", "A: 3 days short")
+
+    last = if is_run_killed { start_command("in out") } else { process }
+    expect last.wait_for_exit(6h) == 0 and ids_on("deliveries-1") == ["a"]
+    expect last.stdout().contains("told: A: confirmed") == not is_run_killed
+  })
+}
+
+test "whatever fails while news is given to a run, what was accepted decides the vans' lists"
+    with scenarios {
+  set_time_limit(120s)
+  with_day(["5 #", "0 #", "2 #"], held, () => {
+    usual = "in out --rehearse 60"
+    (has_answer, has_boxes, has_room) = simulate(() => {
+      process = start_command(usual)
+      wait(2s)
+      givers = ["--client a --food 1", "--boxes 3", "--van 1 --room 0"].map(
+        options => start_command("{usual} {options}")
+      )
+      is_accepted = givers.map(giver => giver.wait_for_exit(1m) == 0)
+      process.signal(:kill)
+      (is_accepted[0], is_accepted[1], is_accepted[2])
+    })
+
+    main_host().power_loss()
+    if read_file("out/follow-ups.csv") is not none {
+      expect Set.of(ids_on("confirmed") + ids_on("follow-ups")).size == 3
+    }
+
+    if has_answer {
+      expect ids_on("follow-ups").has("a") and not ids_on("confirmed").has("a")
+    }
+
+    ran = run_command(rehearsal)
+    expect ran.exit_code == 0
+    served = ids_on("deliveries-1") + ids_on("deliveries-2")
+    if has_answer { expect served.has("a") }
+    if has_room { expect ids_on("deliveries-1").is_empty() }
+    if has_boxes {
+      expect ran.stdout.contains(" {(3 - served.size).with_noun("box", "boxes")} left")
+    }
+  })
+}
