@@ -1,4 +1,5 @@
 // These tests give news to the real main, on a simulated machine whose clock starts at 09:00.
+import codec
 import csv
 import server/scenarios {
   CommandResult, main_host, read_file, remove_file, run_command, start_command, wait,
@@ -395,5 +396,26 @@ test "whatever fails while news is given to a run, what was accepted decides the
     if has_boxes {
       expect ran.stdout.contains(" {(3 - served.size).with_noun("box", "boxes")} left")
     }
+  })
+}
+
+// The build from before there was news wrote this, at the end of the day below.
+const old_progress = `
+  brt9C9FzY6cb+BXRKlxTm7Yy6J2l24oz5X/w2zy6FCCFMRQwQy+/8PJC9BxIRwWvB4MGoMXAmuhYIG7dkmIsQWI4HRmb
+  9E4sbNCRVFkFI+X1lAIDWur760jYWCCJOercSeU2ns/q97k04rG8mXu3zevRCb22VUc6yTeFEQEBhT5AmUGAmK+fvugD
+  AWPCkMMDAMKuVwXAcJTCrlcEwKoKAUEFY6EFF2F2a+yOO7anvoSME98w5j2UgQBBQcCqCsDhmEc1NTUwMTAwwELbARzY
+  RcGvB6EFF2F2a+yOO7anvoSME98w5j2UgQFBQsBwlMDhmEc1NTUwMTAxwELbARz4YcGvB6EFF2F2a+yOO7anvoSME98w
+  5j2UgQJBQ8CqCsDhmEc1NTUwMTAywELbARygX8GvBw==
+  `
+
+test "a folder from before there was news takes it" with scenarios {
+  plan = `{"date": "2027-03-01", "calls_start": "09:00", "boxes": 1, "retry_minutes": [], `
+    + `"vans": [{"name": "Van", "leaves": "13:00", "room": 5}]}`
+  rows = "a,A,Elm St,555-0100,,,,\nb,B,Elm St,,,Jo,555-0101,\nc,C,Elm St,555-0102,,,,\n"
+  with_inputs(plan, sample_day.header + rows, "phone,speaks,seconds_to_answer,calls\n", () => {
+    saved = codec.from_base64(old_progress.replace("\n", "")) else panic("it's base64")
+    scenarios.write_file("out/progress.bin", saved)
+    expect_told("{rehearsal} --boxes 2", "2 boxes, 1 left")
+    expect rows_on("confirmed") == ["b 5 backup", "c 4 household"]
   })
 }
