@@ -20,14 +20,14 @@ import ./ledger
 
 // Phones every client before a storm closure, and lists who needs a box or a visit.
 data Options {
-  input: cli.File,     // the folder with storm.json, clients.csv and stand-ins.csv
-  output: cli.File,    // the folder for the lists
-  rehearse: Speed?,    // ignore the real time, and play the day SPEED times as fast
-  client: List<Text>,  // news: the client whom a hand answer is about, with --food
-  food: List<Text>,    // their days of food, from 0 to 9, or unknown to withdraw the answer
-  boxes: List<Size>,   // news: the day's total of boxes, counting those already promised
-  van: List<Int>,      // news: the van whose list is deliveries-N.csv, with --room
-  room: List<Size>,    // how many boxes that van can take
+  input: cli.File,        // the folder with storm.json, clients.csv and stand-ins.csv
+  output: cli.File,       // the folder for the lists
+  rehearse: List<Speed>,  // ignore the real time, and play the day SPEED times as fast
+  client: Text?,          // news: the client whom a hand answer is about, with --food
+  food: Text?,            // their days of food, from 0 to 9, or unknown to withdraw the answer
+  boxes: Size?,           // news: the day's total of boxes, counting those already promised
+  van: Int?,              // news: the van whose list is deliveries-N.csv, with --room
+  room: Size?,            // how many boxes that van can take
 }
 
 Options is cli.Cli {
@@ -60,13 +60,12 @@ fn parse_food(text: Str) -> Days? {
   fail Refusal { message: "--food has to be a number from 0 to 9, or unknown" }
 }
 
-// These options are lists so that giving one twice is refused, and doesn't drop the first.
 fn Options.news(self) -> News? {
-  match (@client[..], @food[..], @boxes[..], @van[..], @room[..]) {
-    ([], [], [], [], []) => none
-    ([id], [days], [], [], []) => :food(id, parse_food(days))
-    ([], [], [total], [], []) => :boxes(total)
-    ([], [], [], [number], [room]) => :room(number, room)
+  match (@client, @food, @boxes, @van, @room) {
+    (none, none, none, none, none) => none
+    (some(id), some(days), none, none, none) => :food(id, parse_food(days))
+    (none, none, some(total), none, none) => :boxes(total)
+    (none, none, none, some(number), some(room)) => :room(number, room)
     else => fail Refusal {
       message: "give one piece of news: --client with --food, --boxes, or --van with --room",
     }
@@ -142,7 +141,7 @@ fn give(take today: Day, output: Path, origin: Origin, told: News) -> Text {
 }
 
 fn run(options: Options) {
-  given = options.news()
+  (given, speed) = (options.news(), options.rehearse.last())
   (input, output) = (options.input.path(), options.output.path())
   storm_text = read_input(input, "storm.json")
   roster_text = read_input(input, "clients.csv")
@@ -151,7 +150,7 @@ fn run(options: Options) {
   clients = roster.parse(roster_text) catch e { fail Refusal { message: "clients.csv: {e}" } }
   script = stand_in.parse(script_text) catch e { fail Refusal { message: "stand-ins.csv: {e}" } }
 
-  origin = Origin.new(storm_text, roster_text, is_rehearsal: options.rehearse is not none)
+  origin = Origin.new(storm_text, roster_text, is_rehearsal: speed is not none)
   var today = Day.new(plan, clients)
   if given is some(told) {
     return io.write_stdout("{give(today, output, origin, told)}\n")
@@ -161,7 +160,7 @@ fn run(options: Options) {
     else fail Refusal { message: "another run is using {output.display()}" }
 
   saved_at = resume(edit today, output, origin)
-  clock = options.rehearse.map(speed => DayClock.rehearsing(saved_at, speed)) else live_clock(today)
+  clock = speed.map(times => DayClock.rehearsing(saved_at, times)) else live_clock(today)
   outbox = Outbox { folder: output, origin, vans_listed: today.ledger.vans_loaded }
   mail = Inbox.open(output, lock)
   with Households = script {
@@ -185,7 +184,8 @@ fn run_and_report(options: Options) -> u8 {
 }
 
 fn main() -> u8 {
-  options = cli.read<Options>("stormcalls") catch e { return cli.report(e) }
+  // If the last of two pieces of news won, the first would be lost without a word.
+  options = cli.read<Options>("stormcalls", reject_repeats: true) catch e { return cli.report(e) }
 
   // A signal ends the calls that are under way, and the lists are then saved once more.
   (exit_code, received) =

@@ -98,7 +98,8 @@ test "news that makes no sense is refused, and leaves no folder behind" with sce
       ("--van 1", "one piece of news"),
       ("--room 1", "one piece of news"),
       ("--boxes 1 --van 1 --room 1", "one piece of news"),
-      ("--boxes 1 --boxes 2", "one piece of news"),
+      ("--client a --food 0 --client a --food 5", "twice"),
+      ("--boxes 1 --boxes 2", "twice"),
     ] {
       expect_refused("{rehearsal} {options}", reason)
     }
