@@ -20,6 +20,9 @@ pub type Day {
   claim every method except [resume, set_stock] { @ledger.stock == old @ledger.stock }
   claim every method except [resume, set_room] { @ledger.rooms == old @ledger.rooms }
 
+  // No call or van changes a hand answer.
+  claim every method except [resume, set_hand_answer] { @ledger.has_hand_answers_of(old @ledger) }
+
   // A hand answer is weighed against any shortage from a call that's under way.
   claim every client, answer in @shortages_in_calls {
     if @ledger.hand_answers.get(client) is some(hand) { hand.pressed == answer.days_of_food }
@@ -112,6 +115,10 @@ pub fn Day.ledger_if_cut_off(self) -> Ledger {
     was = @ledger.by_phone(client)
     result.by_phone(client) == was or (was is :unheard and result.by_phone(client) is :short(_))
   }
+
+  // It leaves out no news.
+  claim result.stock == @ledger.stock and result.rooms == @ledger.rooms
+  claim result.has_hand_answers_of(@ledger)
 
   // It has heard from everyone whose shortage was noted.
   claim every answer in @shortages_in_calls.values() {

@@ -132,6 +132,12 @@ pub spec fn Ledger.by_phone(self, client: Int) -> Standing {
   @standings.get(client) else Standing.unheard
 }
 
+pub spec fn Ledger.has_hand_answers_of(self, other: Ledger) -> Bool {
+  every client: Size {
+    @hand_answers.get(client)?.days_of_food == other.hand_answers.get(client)?.days_of_food
+  }
+}
+
 spec fn is_supported(standing: Standing, client: Int, report: Report, closure_days: Int) -> Bool {
   any answer in report.answers {
     answer.person.client == client and match standing {
@@ -146,7 +152,7 @@ spec fn is_supported(standing: Standing, client: Int, report: Report, closure_da
 }
 
 pub fn Ledger.record(edit self, report: Report) {
-  claim @standings.size == old @standings.size
+  claim @standings.size == old @standings.size and @has_hand_answers_of(old self)
 
   // Only a client whom we hadn't heard from can change, and only by an answer about them. To be
   // confirmed, they need food for the whole closure, and the call has to have finished.
@@ -240,6 +246,7 @@ pub fn Ledger.set_room(edit self, van: Size, room: Size) -> Bool {
   require van < @rooms.size
   claim result == (van >= old @vans_loaded)
   claim if result { @rooms[van] == room } else { identical(self, old self) }
+  claim every other, was in old @rooms { other == van or @rooms.get(other) == was }
 
   if van < @vans_loaded { return false }
   @rooms[van] = room

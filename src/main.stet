@@ -1,5 +1,5 @@
-// stormcalls INPUT OUTPUT [--rehearse SPEED] [--client ID --food DAYS | --boxes N | --van N --room
-// R]
+// stormcalls INPUT OUTPUT [--rehearse SPEED] [NEWS]
+// NEWS is one of --client ID --food DAYS, --boxes N, or --van N --room R.
 import cli
 import io
 import sockets

@@ -16,6 +16,17 @@ pub Reply is Json
 pub fn tell(edit today: Day, news: News) -> Reply {
   claim if result is :refused(_) { identical(today, old today) }
 
+  // News that's accepted is in the ledger, which is what the vans are loaded from.
+  claim if result is :accepted(_) {
+    match news {
+      :food(id, days) => any at, client in today.clients {
+        client.id == id and today.ledger.hand_answers.get(at)?.days_of_food == days
+      }
+      :boxes(total) => today.ledger.stock == total
+      :room(van_number, boxes) => today.ledger.rooms.get(van_number - 1) == boxes
+    }
+  }
+
   match news {
     :food(id, days) => tell_food(edit today, id, days)
     :boxes(total) => tell_boxes(edit today, total)
