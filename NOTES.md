@@ -45,5 +45,6 @@ None.
 - A crash while the lists are being saved may leave someone on two of them, until the next run or news.
 - A run stops if it can't save its lists. It goes on if it only can't print.
 - After the first run or news, a folder only works with exactly the same storm.json and clients.csv, and a rehearsal can't go on as a real day. The stand-ins' scripts start over with each run.
+- An option of news that's given twice is refused.
 - News doesn't move a stopped rehearsal's clock.
 - A rehearsal's clock keeps running while the program works, so a huge roster at a high speed makes fewer calls than the real day would, and may miss a van.

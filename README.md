@@ -7,7 +7,26 @@ Before a storm closes a meal service, `stormcalls` phones every client to ask ho
 
 That plays the demo's day in about 12 seconds. Without `--rehearse`, it keeps to the real date and local time. If it's stopped, the same command goes on from where it was, and says of a van that has its list that it "was already given" its boxes. To start over, use a new output folder.
 
-It exits with 0 when the last van has its list, with 1 if something couldn't be saved or printed, and with 2 if it refused to start.
+A run exits with 0 when the last van has its list and the calls are over, with 1 if something couldn't be saved or printed, and with 2 if it refused to start.
+
+## Giving it news
+Add one of these to the day's usual command, before, during or after a run. It saves the news, prints one line and exits, and makes no call and no van's list.
+
+| Options | Meaning | It prints |
+|-|-|-|
+| `--client ID --food DAYS` | What a hand call found, from 0 to 9 days. A later one replaces it, and `--food unknown` withdraws it | `Rosa: confirmed`, `Rosa: 2 days short` or `Rosa: unknown` |
+| `--boxes N` | The day's total, counting those already promised | `12 boxes, 9 left` |
+| `--van N --room R` | The room of the van whose list is deliveries-N.csv, which may be 0. Calls close when they did before | `the 13:00 van has room for 4 boxes` |
+
+    tmp/main demo tmp/lists --rehearse 1800 --client 108 --food 1
+
+Where a hand answer and a call differ, the fewer days stand, even if that call is still going. No new call asks about someone with a hand answer. If they become unknown again while no run is going, give the usual command to have them called.
+
+- **Exit 0** means that the news is saved, and that confirmed.csv and follow-ups.csv show it. A run that's going prints it too, as in `10:42 told: Rosa: confirmed`.
+- **Exit 1** means that it may not be saved, and is safe to give again. That includes a run that didn't reply within five seconds. It usually takes under one, but a rehearsal of 20,000 clients on 2,000 lines can be too busy.
+- **Exit 2** means that it was refused, and nothing changed. That's for a mistake in the options, a client who already has a box, a van that already has its list, or a total below the boxes already promised.
+
+Several people may give news at once. Nothing else changes during the day, so leave storm.json and clients.csv as they are after the first run or news.
 
 ## What it reads
 The input folder has three files, as demo/ does.
@@ -45,10 +64,10 @@ The lists are kept up to date all day.
 | File | Who's on it |
 |-|-|
 | deliveries-1.csv, deliveries-2.csv … | Those who get a box, for each van in leaving order. A van's list doesn't change once it appears |
-| confirmed.csv | Those who have enough food, and whether the household or a backup said so |
+| confirmed.csv | Those who have enough food, and whether the household, a backup or the coordinator said so |
 | follow-ups.csv | Everyone else, with the reason, and the most days short first. `needs` is `visit`, or during the day `no box yet` or `not reached yet` |
 
-progress.bin is the program's own record.
+progress.bin is the program's own record, and news reaches a run through the folder .news-inbox.
 
 ## What's proved
 The numbers are those of the rules in NOTES.md. The proofs are about steps that return, so they don't rule out a crash.
@@ -60,40 +79,50 @@ The numbers are those of the rules in NOTES.md. The proofs are about steps that 
 - Someone only goes unanswered after two chances, unless they're skipped. Nobody is skipped unless someone with their language has gone unanswered in that call.
 - Whoever presses a shortage is reported as short, unless the same call finishes with another number for them.
 - Each call's report is handed in as it is. It confirms a client only if the call finished and their own answer covers the closure, and it records every shortage of a client we hadn't heard from.
-- While a run lasts, nothing changes for someone we've heard from, except that someone short gets a box.
+- While a run lasts, what a call found about someone never changes, except that someone short gets a box.
 
 These stop at the phone line and at the disk. The prompts' wording isn't proved. That it takes two people running to skip the rest, and that the call goes on past them, is only tested. That a shortage is saved while its call is still going is only tested, and a crash may forget a key that was pressed in its last second, or one that couldn't be saved.
 
 **Whom to call (3, 6)**
 - Every number that can be phoned about a client is on the schedule, in the language that was read for it.
-- A call is made for every unheard client whose own phone it is, once each, if they have a try left and aren't within ten minutes of the last. It's only for unheard clients who can be reached at that number. A call that ends early may not get to them all.
+- A call is made for every unheard client whose own phone it is, once each, if they have a try left and aren't within ten minutes of the last. It's only for unheard clients who can be reached at that number, and never for someone with a hand answer. A call that ends early may not get to them all.
 - No number is on two lines at once, and nobody is asked about on two.
-- A free line is never told to wait while a call that it could make is due, or to wait past a try's planned time. It's told to stop only when calls have closed, or nobody unheard has a try left.
+- A free line is never told to wait while a call that it could make is due, or to wait past a try's planned time. It's told that there's no work only when calls have closed, or nobody unheard has a try left.
 - A try is only used up by a call about that client at that number. A number that's out of service is given up for everyone.
 - Calls close at the last van's loading time, and none is chosen after that.
 
 These are about each step of the schedule. That it's given the right time and told how each call ended is only tested. So are which of several due calls goes first, how early a retry may be, and that the lines get through them all.
 
 **Boxes and vans (4, 5, 6)**
-- The program's record never has more boxes promised than the storm has, or than one of its vans has room for. A box only goes to someone who is short and has none.
-- A van never leaves behind someone known to be more days short than someone it serves. A shortage counts as known once its call has ended.
+- The program's record never has more boxes promised than its total, or than a van has room for. Those start as storm.json has them, and only news changes them during a run. A box only goes to someone who is short and has none.
+- A van never leaves behind someone known to be more days short than someone it serves. A shortage counts as known once its call has ended, or at once for someone with a hand answer.
 - A van that's in time and has room holds back at most one box for each unheard client. It holds back none from someone with no food, and the last van holds back none at all.
-- Whenever the worker looks, it loads every van whose loading time has come, and none sooner unless the calls are over. Only a van that leaves last may wait, for calls that are being cut off.
+- Whenever the worker looks, it loads every van whose loading time has come, and none sooner unless the calls are over and `hold_vans` is off. Only a van that leaves last may wait, for calls that are being cut off.
 - A van gets no boxes if less than half of its loading time is left when its list is made, by the clock's whole seconds.
 
 That the worker looks in time, cuts calls off and saves the van's list is only tested, and the clock isn't read again if that save is slow. Holding back enough boxes is only tested too, and so is that after a restart the record agrees with the lists that drivers already have.
+
+**News (9, 10)**
+- Until they have a box, someone with a hand answer is as short as the worse of that and their call's answer, counting a shortage from a call that's under way. Giving, replacing or withdrawing one changes nobody else, and nothing that a call found.
+- News that's accepted goes into the record that vans are loaded from, and no call or van changes it. News that's refused changes nothing there.
+- News about a known client or van is refused just if the client has a box or the van has its list, and a total just if it's below the boxes promised.
+- News is only said to be accepted after a save has been made.
+
+That the save has the news in it and survives a crash is only tested. So are the options, the printed lines, whether a call or the coordinator is said to have confirmed someone, and how news reaches a run.
 
 **Lists (2)**
 - Each client is picked once, for exactly one list, and that's the follow-up list unless they're confirmed or have a box.
 
 ## What's checked at run time
-- Saved progress is refused unless its checksum and inputs match, and it has the same boxes, vans, closure and contacts as the day.
+- Saved progress is refused unless its checksum and inputs match, and it has the same number of vans, closure and contacts as the day, and promises no more than its own total and rooms.
 
 ## What's only tested
 - Reading the inputs, telling which numbers are the same, the needs and reasons on the follow-up list, and turning the lists into CSV.
 - Slow answers, the timing of retries, and that a shared phone rings just once in each round for those who live there.
 - The lines working at once, and going on after a signal, a crash or a failing disk. That includes remembering the boxes that were already promised, and taking back those of a van with no list.
+- That everyone stays on a list when a crash comes as they move between lists, and news from several people at once as a run starts, goes on or ends.
+- Drawn news, calls and restarts against a model.
 - Whole days against two models, one with backups, languages, shared numbers and two vans.
-- The demo and a roster of 5,000 with the built program. Those scripts have no set times to meet, so the timetable is only tested on a simulated clock.
+- The demo and a roster of 5,000, with and without news, with the built program. Those scripts have no set times to meet, so the timetable is only tested on a simulated clock.
 
 The prompts haven't been checked by native speakers.
