@@ -105,7 +105,7 @@ That the worker looks in time, cuts calls off and saves the van's list is only t
 **News (9, 10)**
 - Until they have a box, someone with a hand answer is as short as the worse of that and their call's answer, counting a shortage from a call that's under way. Giving, replacing or withdrawing one changes nobody else, and nothing that a call found.
 - News that's accepted goes into the record that vans are loaded from, and no call or van changes it. News that's refused changes nothing there.
-- News about a known client or van is refused just if the client has a box or the van has its list, and a total just if it's below the boxes promised.
+- News about a known client or van is only refused if the client has a box or the van has its list, and a total only if it's below the boxes promised. No news or call changes a delivery that's been promised.
 - News is only said to be accepted after a save has been made.
 
 That the save has the news in it and survives a crash is only tested. So are the options, the printed lines, whether a call or the coordinator is said to have confirmed someone, and how news reaches a run.

@@ -20,6 +20,13 @@ pub type Day {
   claim every method except [resume, set_stock] { @ledger.stock == old @ledger.stock }
   claim every method except [resume, set_room] { @ledger.rooms == old @ledger.rooms }
 
+  // Whatever a call or the coordinator says later, a van's list stays as it is.
+  claim every method except [resume] {
+    every client, was in old @ledger.standings {
+      if was is :delivery(_, _) { @ledger.standings[client] == was }
+    }
+  }
+
   // No call or van changes a hand answer.
   claim every method except [resume, set_hand_answer] { @ledger.has_hand_answers_of(old @ledger) }
 

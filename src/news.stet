@@ -16,6 +16,19 @@ pub Reply is Json
 pub fn tell(edit today: Day, news: News) -> Reply {
   claim if result is :refused(_) { identical(today, old today) }
 
+  // It's only refused if it's about nobody whom we know, or comes too late.
+  claim if result is :refused(_) {
+    match news {
+      :food(id, _) => (every client in today.clients { client.id != id })
+        or any at, client in today.clients {
+          client.id == id and today.ledger.standings[at] is :delivery(_, _)
+        }
+      :boxes(total) => total < today.ledger.standings.count(each => each is :delivery(_, _))
+      :room(van_number, _) =>
+        van_number <= today.ledger.vans_loaded or van_number > today.storm.vans.size
+    }
+  }
+
   // News that's accepted is in the ledger, which is what the vans are loaded from.
   claim if result is :accepted(_) {
     match news {
