@@ -1,7 +1,7 @@
 # Notes
 
 ## Open questions
-None.
+- Should a housemate get a box while someone who is more days short is left behind? Say that there are two boxes, Ann has no food, Tom lives with her and is one day short, and Bea, elsewhere, is two days short. The ticket on homes would serve Ann and Tom, but that breaks rule 5, which it doesn't mention. Rule 5 is kept, so Ann and Bea get the boxes. Likewise, if an early van holds Bea's box back, Tom's waits too, and that home may get two stops.
 
 ## Rules that must always hold
 1. Nobody is marked as fine because of voicemail, silence or a half-finished call.
@@ -14,6 +14,8 @@ None.
 8. Silence about one person never confirms them, never cancels their shortage, and never gives them someone else's answer.
 9. News that was accepted is never lost, even in a crash, and every van's list made afterward goes by it.
 10. No hand answer ever cancels or lessens a shortage that was pressed in a call.
+11. Living with someone who is short never gets a confirmed or unknown client a box.
+12. A van's saved list never changes, even if a housemate turns out to be short later.
 
 ## Other rules
 - One box feeds one person for the whole closure, so days of shortfall decide who gets a box, and not how many.
@@ -32,8 +34,11 @@ None.
 - A call is half finished if they hang up, if no question in a pass got a digit or `*`, after two silences or wrong keys at the closing question, or if the answers are rejected three times.
 - Someone unanswered in the last pass isn't confirmed by that call, and keeps a shortage that they pressed earlier. Otherwise it counts for them as a half-finished call, in their tries and in follow-ups.csv.
 - An early van leaves one box behind for each client who is still being called, as far as later vans have room. It never holds one back from someone with no food at all.
-- Between clients who are equally short, the roster's order decides, even within a household.
-- Someone short is listed for a visit as soon as those ahead of them would use up the boxes or the vans' room.
+- Clients share a home if their addresses are the same, apart from capitals, spaces at either end and repeated spaces. A tab, a line break or a no-break space counts as a space, and it doesn't matter whether an accented letter is stored as one character or two.
+- A van picks the most days short first, and then by the roster's order. After each one it takes their housemates who are short and have no box, in that same order. For rule 5, a housemate only goes once everyone who is more days short has a box.
+- A home that doesn't fit is split, and never passed over. Whoever is left has no head start on a later van.
+- An early van doesn't hold back the box of a housemate of someone it serves, unless it holds one back from someone more days short. That box counts among those that it can spare, and once they're used up it begins no other home.
+- Someone short is listed for a visit as soon as the vans to come wouldn't take their box, going by who is short and who is still being called now.
 - A van's loading time is judged when its list is made, by the clock's whole seconds. So 10:50:00.9 is still ten minutes before 11:00.
 - If the calls are over early, all the remaining vans get their lists at once, unless `hold_vans` is set.
 - Only hand answers, the total of boxes and a van's room change during the day.
