@@ -7,6 +7,9 @@ import ./language { Language }
 // A phone number's digits. Two ways of writing one number give the same value.
 pub type Number = Text where it.size >= 7
 
+// Homes are numbered as they first appear on the roster.
+pub type Home = Size
+
 pub type Role = own | backup
 
 // Someone who can answer for a client: the client themselves, or their backup contact.
@@ -16,6 +19,7 @@ pub data Client {
   id: Text,
   name: Text,
   address: Text,
+  home: Home,
   phone: Text,
   language: Text,
   backup_name: Text,
@@ -86,11 +90,15 @@ fn contact(phone: Str, language: Str) -> Contact? {
   }
 }
 
-fn Row.client(self) -> Client {
+// Only capitals and spacing are ignored, so 12 Elm St and 12 Elm Street are two homes.
+fn address_key(address: Str) -> Text { unicode.name_key(unicode.words(address).join(" ")) }
+
+fn Row.client(self, home: Home) -> Client {
   Client {
     id: @id,
     name: @name,
     address: @address,
+    home,
     phone: @phone,
     language: @language,
     backup_name: @backup_name,
@@ -111,6 +119,7 @@ pub fn Client.contact(self, role: Role) -> read Contact? {
 // A client whom we can't phone is kept, since they need a visit more than anyone.
 pub fn parse(text: Str) -> List<Client> {
   var reader = csv.named_reader(text, ','), clients = List<Client>(), ids = Set<Text>()
+  var homes = Map<Text, Home>()
   reader.rename_columns(name => trim(name).lower_ascii().replace(" ", "_"))
   while reader.next() {
     if reader.row.all(cell => cell.is_blank()) { continue }
@@ -123,7 +132,8 @@ pub fn parse(text: Str) -> List<Client> {
       fail error.other("line {reader.line}: this id is already in use")
     }
 
-    clients.push(row.client())
+    home = homes.get_or_insert(address_key(row.address), homes.size)
+    clients.push(row.client(home))
   }
 
   if clients.is_empty() { fail error.other("there are no clients") }

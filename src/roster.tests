@@ -74,3 +74,21 @@ test "invisible characters around any cell change nothing" {
   padded = plain.split(',').map(cell => "\"{mark}{cell}{mark}\"").join(",")
   expect parse(header + padded) == parse(header + plain)
 }
+
+// All of these clients share a phone.
+fn homes_at(addresses: [Str]) -> List<Home> {
+  var text: Text = header
+  for id, address in addresses { text.add("{id},Al,\"{address}\",555-0101,,,,\n") }
+  parse(text).map(client => client.home)
+}
+
+test "addresses that only differ in capitals and spacing are one home" {
+  same = each("12 Elm St", "12  elm ST", "  12 Elm   St ", "12\u{a0}Elm \t St")
+  expect homes_at(["12 Elm St", "4 Mill Ln", same, "5 Mill Ln"]) == [0, 1, 0, 2]
+  expect homes_at(["2 rue Émile", each("2 RUE émile", "2 rue E\u{301}mile")]) == [0, 0]
+}
+
+test "nothing more is guessed from an address or a shared phone" {
+  other = each("12 Elm Street", "12 Elm St.", "12 ElmSt", "1 2 Elm St", "12 Élm St", "12 Elm St 2")
+  expect homes_at(["12 Elm St", other]) == [0, 1]
+}
