@@ -272,6 +272,7 @@ pub fn Day.load_van_if_due(edit self, now: DayTime) -> Bool {
 
   if not @has_van_to_load() or not @is_next_van_due(now) { return false }
   is_late = @storm.is_too_late_to_load(@storm.vans[@ledger.vans_loaded], now)
-  @ledger.load_next_van(if is_late { 0 } else { @ledger.boxes_to_spare(@still_calling(now)) })
+  spare = if is_late { 0 } else { @ledger.boxes_to_spare(@still_calling(now)) }
+  @ledger.load_next_van(@clients.map(client => client.home), spare)
   true
 }

@@ -1,7 +1,7 @@
 // Where each client stands, and who gets the boxes.
 import bytes { Bytes }
 import ./call { Answer, Ending, Report }
-import ./roster { Role }
+import ./roster { Home, Role }
 import ./storm { ClosureDays, Days, Storm }
 
 pub type DaysShort = Int where 1 <= it <= 9
@@ -298,12 +298,24 @@ spec fn all_on_van_lack(days: Int, standings: [Standing], van: Int) -> Bool {
   }
 }
 
-// Gives a box on the next van to each of the clients who are most days short, up to `limit` of
-// them. A tie goes to whoever is first on the roster.
-pub fn Ledger.load_next_van(edit self, limit: Size) {
-  require @vans_loaded < @rooms.size
+// The clients who are short and have no box, most days short first and then in the roster's order,
+// except that each is followed by their housemates.
+fn waiting_by_home(standings: [Standing], homes: [Home]) -> List<Size> {
+  var waiting = List.filled_by(standings.size, client => Size(client))
+  waiting.retain(client => standings[client] is :short(_))
+  waiting.sort_by_int(client => -standings[client].days_short())
+  waiting.group_by(client => homes[client]).values().flat_map(housemates => housemates)
+}
+
+// Gives boxes on the next van to the clients who are most days short. A tie goes by the order of
+// `waiting_by_home`. Once it has `spare` boxes, it only takes more for homes where it already
+// stops. `homes` has each client's home.
+pub fn Ledger.load_next_van(edit self, homes: [Home], spare: Size) {
+  require @vans_loaded < @rooms.size and homes.size == @standings.size
   claim @vans_loaded == old @vans_loaded + 1 and @standings.size == old @standings.size
-  claim @standings.count(each => each.is_on_van(old @vans_loaded)) <= limit
+  claim if spare == 0 {
+    @standings.count(each => each.is_on_van(old @vans_loaded)) == 0
+  }
 
   // Boxes only go to clients who are short and have none yet, and nobody else changes.
   claim every client, standing in @standings {
@@ -315,10 +327,10 @@ pub fn Ledger.load_next_van(edit self, limit: Size) {
   // Nobody who is left behind is more days short than someone on this van.
   claim is_neediest_first(@standings, old @vans_loaded)
 
-  // Someone is only left behind if the limit, the van or the stock has been used up.
+  // Someone is only left behind if the spare boxes, the van or the stock has been used up.
   claim if @standings.any(each => each is :short(_)) {
     @standings.count(each => each.is_on_van(old @vans_loaded))
-      == min(limit, min(@rooms[old @vans_loaded], (old self).boxes_left()))
+      >= min(spare, min(@rooms[old @vans_loaded], (old self).boxes_left()))
   }
 
   // Someone with no food is only left behind if every box went to someone else who has none.
@@ -334,34 +346,22 @@ pub fn Ledger.load_next_van(edit self, limit: Size) {
     == (old self).boxes_left()
 
   van = @vans_loaded
-  var boxes = min(limit, min(@rooms[van], @boxes_left()))
-  spec allowed = boxes
-  spec promised = boxes + @standings.count(each => each is :delivery(_, _))
+  capacity = min(@rooms[van], @boxes_left())
+  waiting = waiting_by_home(@standings, homes)
+  var boxes = 0, stops = Set<Home>(), has_left_someone = false
   @vans_loaded += 1
   for days in reverse 1..10 {
-    // The proof of the stock's claim is slow without this and its twin below.
-    invariant boxes + @standings.count(each => each is :delivery(_, _)) == promised
-    invariant boxes + @standings.count(each => each.is_on_van(van)) == allowed
-    invariant is_neediest_first(@standings, van) and all_on_van_lack(days, @standings, van)
+    // Not even a housemate gets a box while someone who is more days short goes without.
+    if has_left_someone { break }
 
-    // While there are boxes, everyone who was more days short has already been served.
-    invariant boxes == 0 or every each in @standings {
-      if each is :short(short) { short < days }
-    }
-
-    for client in 0..@standings.size {
-      invariant boxes + @standings.count(each => each is :delivery(_, _)) == promised
-      invariant boxes + @standings.count(each => each.is_on_van(van)) == allowed
-      invariant is_neediest_first(@standings, van) and all_on_van_lack(days, @standings, van)
-      invariant boxes == 0 or every each in @standings {
-        if each is :short(short) { short <= days }
-      }
-
-      invariant boxes == 0 or every earlier in 0..client { @standings[earlier] != :short(days) }
-
-      if boxes > 0 and @standings[client] == :short(days) {
+    for client in waiting {
+      if @standings[client] != :short(days) { continue }
+      if boxes < capacity and (boxes < spare or stops.has(homes[client])) {
         @standings[client] = :delivery(days, van)
-        boxes -= 1
+        stops.add(homes[client])
+        boxes += 1
+      } else {
+        has_left_someone = true
       }
     }
   }

@@ -1,4 +1,5 @@
 import ./call { Person }
+import ./van_model
 
 fn unheard(clients: Size, stock: Size = 0, take rooms: List<Size> = []) -> Ledger {
   Ledger { closure_days: 3, stock, rooms, standings: List.filled(clients, Standing.unheard) }
@@ -43,17 +44,21 @@ fn after_calls(food: [Days], stock: Size, take rooms: List<Size>) -> Ledger {
   ledger
 }
 
+fn Ledger.load_living_alone(edit self, spare: Size) {
+  @load_next_van(List.filled_by(@standings.size, client => Size(client)), spare)
+}
+
 test "boxes go by days of shortfall, and then by the roster" {
   var ledger = after_calls([2, 1, 5, 0, 1], stock: 2, rooms: [9])
-  ledger.load_next_van(9)
+  ledger.load_living_alone(9)
   expect ledger.standings
     == [:short(1), :delivery(2, 0), :confirmed(5, :own), :delivery(3, 0), :short(2)]
 }
 
 test "whoever doesn't fit on one van goes on the next" {
   var ledger = after_calls([2, 0, 1], stock: 9, rooms: [1, 1])
-  ledger.load_next_van(9)
-  ledger.load_next_van(9)
+  ledger.load_living_alone(9)
+  ledger.load_living_alone(9)
   expect ledger.standings == [:short(1), :delivery(3, 0), :delivery(2, 1)]
   expect ledger.boxes_left() == 7
 }
@@ -76,13 +81,95 @@ test "with room on the vans, answering late never costs a box to someone better 
 ) {
   var ledger = unheard(early.size + late.size, stock % 8, [8, 8])
   for client, days in early { ledger.record(report(:finished, [(client, days)])) }
-  ledger.load_next_van(ledger.boxes_to_spare(late.size))
+  ledger.load_living_alone(ledger.boxes_to_spare(late.size))
   for at, days in late { ledger.record(report(:finished, [(early.size + at, days)])) }
-  ledger.load_next_van(ledger.boxes_to_spare(0))
+  ledger.load_living_alone(ledger.boxes_to_spare(0))
 
   for waiting in ledger.standings {
     :short(days) = waiting else continue
     expect ledger.boxes_left() == 0
     expect not ledger.standings.any(each => each is :delivery(served, _) and served < days)
+  }
+}
+
+test "a housemate goes before someone else who is just as short" {
+  var ledger = after_calls([0, 2, 2], stock: 2, rooms: [9])
+  ledger.load_next_van([0, 1, 0], spare: 2)
+  expect ledger.standings == [:delivery(3, 0), :short(1), :delivery(1, 0)]
+}
+
+test "a housemate doesn't take the last box or place from someone who is more days short" {
+  (stock, room) = each((2, 9), (9, 2))
+  var ledger = after_calls([0, 2, 1], stock, [room])
+  ledger.load_next_van([0, 0, 1], spare: stock)
+  expect ledger.standings == [:delivery(3, 0), :short(1), :delivery(2, 0)]
+}
+
+test "a housemate's box is only held back along with that of someone more days short" {
+  (spare, expected) = each(
+    (1, [Standing.delivery(3, 0), :short(1), :short(2)]),
+    (2, [Standing.delivery(3, 0), :delivery(1, 0), :delivery(2, 0)]),
+  )
+  var ledger = after_calls([0, 2, 1], stock: 3, rooms: [9, 9])
+  ledger.load_next_van([0, 0, 1], spare)
+  expect ledger.standings == expected
+}
+
+test "a housemate's box counts among those that can be spared" {
+  var ledger = after_calls([0, 2, 2, 2], stock: 9, rooms: [9, 9])
+  ledger.load_next_van([0, 1, 0, 0], spare: each(1, 2, 3))
+  expect ledger.standings == [:delivery(3, 0), :short(1), :delivery(1, 0), :delivery(1, 0)]
+}
+
+test "a home that doesn't fit is split, and whoever is left has no head start" {
+  var ledger = after_calls([2, 0, 2], stock: 9, rooms: [1, 1])
+  for _ in 0..2 { ledger.load_next_van([0, 1, 1], spare: 8) }
+  expect ledger.standings == [:delivery(1, 1), :delivery(3, 0), :short(1)]
+}
+
+type Few = Int where 0 <= it <= 3
+data Resident { home: Few, food: Few? }
+
+// Whom a van would serve if it took housemates straight away, whoever that left behind.
+fn home_by_home(standings: [Standing], homes: [Home], capacity: Int, spare: Int) -> List<Standing> {
+  everyone = List.filled_by(standings.size, client => client)
+  line = [3, 2, 1].flat_map(days => everyone.filter(client => standings[client] == :short(days)))
+  var after = copy standings, boxes = 0
+  for picked in line {
+    if boxes >= spare { break }
+    for client in line.filter(each => homes[each] == homes[picked]) {
+      if boxes < capacity and after[client] is :short(days) {
+        after[client] = :delivery(days, 0)
+        boxes += 1
+      }
+    }
+  }
+
+  after
+}
+
+test "a van goes home by home, unless that would leave behind someone more days short" (
+  residents: [Resident; 7],
+) {
+  homes = residents.map(resident => Size(resident.home))
+  for room in 0..=7 {
+    var before = unheard(7, stock: 6, rooms: [room])
+    for client, resident in residents {
+      if resident.food is some(days) { before.record(report(:finished, [(client, days)])) }
+    }
+
+    for spare in 0..=6 {
+      var ledger = copy before, modeled = copy before.standings
+      ledger.load_next_van(homes, spare)
+      _ = van_model.load(edit modeled, homes, van: 0, capacity: min(room, 6), spare: spare)
+      expect ledger.standings == modeled
+
+      plain = home_by_home(before.standings, homes, min(room, 6), spare)
+      passes_someone_over = plain.any(served => {
+        served is :delivery(days, _) and plain.any(left => left is :short(more) and more > days)
+      })
+
+      expect (ledger.standings == plain) == not passes_someone_over
+    }
   }
 }

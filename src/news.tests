@@ -1,7 +1,9 @@
 // Plays drawn news, calls and restarts, and compares the day with a model of NOTES.md.
 import ./call { Answer, Call, Report }
 import ./ledger { Standing }
+import ./roster { Home }
 import ./sample_day
+import ./van_model
 
 type Who = Int where 0 <= it <= 2
 type Few = Int where 0 <= it <= 4
@@ -35,7 +37,18 @@ fn Known.standing(self) -> Standing {
   :confirmed(food, if @by_phone == food { :own } else { :coordinator })
 }
 
-data Model { known: List<Known>, total: Int, rooms: List<Int>, vans_loaded: Int = 0 }
+data Model {
+  known: List<Known>,
+  homes: List<Home>,
+  total: Int,
+  rooms: List<Int>,
+  vans_loaded: Int = 0,
+}
+
+fn Model.fresh_day(self) -> Day {
+  rows = List.filled_by(3, id => "{id},Client {id},{@homes[id]} Elm St,555-010{id},,,,\n")
+  sample_day.with_roster(rows.join(""))
+}
 
 fn Model.promised(self) -> Int { @known.count(each => each.box is not none) }
 
@@ -43,13 +56,11 @@ fn Model.promised(self) -> Int { @known.count(each => each.box is not none) }
 fn Model.load_van(edit self, held_back: Int) {
   left = @total - @promised()
   without_food = @known.count(each => each.standing() == :short(3))
-  var boxes = min(min(@rooms[@vans_loaded], left), max(left - held_back, without_food))
-  for days in [3, 2, 1] {
-    for edit each in @known {
-      if boxes == 0 or each.standing() != :short(days) { continue }
-      each.box = :delivery(days, @vans_loaded)
-      boxes -= 1
-    }
+  (capacity, spare) = (min(@rooms[@vans_loaded], left), max(left - held_back, without_food))
+  var standings = @known.map(each => each.standing())
+  _ = van_model.load(edit standings, @homes, @vans_loaded, capacity, spare)
+  for who, standing in standings {
+    if standing is :delivery(_, _) { @known[who].box = standing }
   }
 
   @vans_loaded += 1
@@ -112,7 +123,7 @@ fn play(edit today: Day, edit model: Model, event: Event) {
     }
     :restart => {
       (book, leads) = (today.ledger_if_cut_off(), copy today.schedule.leads)
-      today = sample_day.of_size(3)
+      today = model.fresh_day()
       expect today.resume(book, leads)
       for edit each in model.known {
         each = Known {
@@ -127,9 +138,11 @@ fn play(edit today: Day, edit model: Model, event: Event) {
 
 test "whatever the order of news, calls and restarts, everyone stands as the model says" (
   events: List<Event>,
+  house_numbers: [Who; 3],
 ) {
-  var today = sample_day.of_size(3)
-  var model = Model { known: List.filled(3, Known {}), total: 2, rooms: [2, 2] }
+  homes = house_numbers.map(number => Size(number))
+  var model = Model { known: List.filled(3, Known {}), homes, total: 2, rooms: [2, 2] }
+  var today = model.fresh_day()
   for event in [Event.dial] + events {
     play(edit today, edit model, event)
     expect today.ledger.standings == model.known.map(each => each.standing())

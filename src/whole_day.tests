@@ -14,6 +14,7 @@ import ./prompts { Phrase }
 import ./roster { Role }
 import ./sample_day
 import ./storm { DayTime }
+import ./van_model
 import ./worker { Outbox }
 
 type Food = Int where 0 <= it <= 4
@@ -35,6 +36,7 @@ data World {
   phones: [Service; 4],
   not_understood: [Language?; 4] = [none; 4],  // a language that only gets silence at each phone
   members: [Member; 5],
+  homes: [Few; 5] = [0, 1, 2, 3, 4],  // by member
   boxes: Few,
   rooms: [Few; 2],
   lines: LineCount,
@@ -73,20 +75,6 @@ fn World.heard(self, member: Member, rounds: Int) -> Standing {
   :unheard
 }
 
-// Returns how many boxes went on the van.
-fn serve_neediest(edit standings: List<Standing>, van: Size, boxes: Int) -> Int {
-  var served = 0
-  for days in [3, 2, 1] {
-    for edit standing in standings {
-      if served == boxes or standing != :short(days) { continue }
-      standing = :delivery(days, van)
-      served += 1
-    }
-  }
-
-  served
-}
-
 // The first van is loaded after one round, and the second after all four.
 fn World.outcome(self) -> List<Standing> {
   var standings = @members.map(member => @heard(member, rounds: 1))
@@ -97,13 +85,14 @@ fn World.outcome(self) -> List<Standing> {
 
   without_food = standings.count(standing => standing == :short(3))
   spared = min(@boxes, max(@boxes - min(still_calling, @rooms[1]), without_food))
-  early = serve_neediest(edit standings, 0, min(spared, @rooms[0]))
+  homes = @homes.map(home => Size(home))
+  early = van_model.load(edit standings, homes, 0, min(@boxes, @rooms[0]), spared)
 
   for client, member in @members {
     if standings[client] is :unheard { standings[client] = @heard(member, rounds: 4) }
   }
 
-  _ = serve_neediest(edit standings, 1, min(@boxes - early, @rooms[1]))
+  _ = van_model.load(edit standings, homes, 1, min(@boxes - early, @rooms[1]), @boxes - early)
   standings
 }
 
@@ -124,7 +113,7 @@ fn cells(reach: Reach?) -> Text {
 fn World.day(self) -> Day {
   var rows: Text = sample_day.header
   for id, member in @members {
-    rows.add("{id},Client {id},Elm St,{cells(member.own)},Jo,{cells(member.backup)}\n")
+    rows.add("{id},Client {id},{@homes[id]} Elm St,{cells(member.own)},Jo,{cells(member.backup)}\n")
   }
 
   plan = sample_day.plan_with(boxes: @boxes, rooms: [@rooms[0], @rooms[1]], lines: @lines)
