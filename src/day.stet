@@ -276,3 +276,22 @@ pub fn Day.load_van_if_due(edit self, now: DayTime) -> Bool {
   @ledger.load_next_van(@clients.map(client => client.home), spare)
   true
 }
+
+// Who will still get a box, if everyone stands as they do now and no van is missed. That depends on
+// where each van splits a home, so the vans are loaded in turn, on a copy of the ledger.
+pub fn Day.clients_in_line(self, now: DayTime) -> Set<Size> {
+  homes = @clients.map(client => client.home)
+  calling_now = @still_calling(now)
+  var book = copy @ledger
+  for van in @storm.vans[@ledger.vans_loaded..] {
+    still_calling = if @storm.loading_time(van) < @storm.calls_close() { calling_now } else { 0 }
+    book.load_next_van(homes, book.boxes_to_spare(still_calling))
+  }
+
+  var in_line = Set<Size>()
+  for client, standing in book.standings {
+    if standing != @ledger.standings[client] { in_line.add(client) }
+  }
+
+  in_line
+}

@@ -75,13 +75,13 @@ table Need    | words: Str {
 }
 
 // Who will still get a box, unless someone else turns out to be worse off or a van is missed.
-data Outlook { in_line: Set<Size>, uses_every_box: Bool }
+data Outlook { in_line: Set<Size> = Set(), uses_every_box: Bool = false }
 
-fn Outlook.of(book: Ledger) -> Outlook {
-  boxes = book.boxes_to_come()
-  var short = clients_on(:follow_ups, book).filter(client => book.standings[client] is :short(_))
-  short.sort_by(client => -book.standings[client].days_short())
-  Outlook { in_line: Set.of(short.first_items(boxes)), uses_every_box: boxes == book.boxes_left() }
+fn Outlook.of(today: Day, now: DayTime) -> Outlook {
+  Outlook {
+    in_line: today.clients_in_line(now),
+    uses_every_box: today.ledger.boxes_to_come() == today.ledger.boxes_left(),
+  }
 }
 
 fn need(today: Day, outlook: Outlook, client: Size, now: DayTime) -> Need {
@@ -152,7 +152,7 @@ fn own_cells(today: Day, outlook: Outlook, index: Size, now: DayTime) -> List<Te
 // The sheet as CSV. Follow-ups have the most urgent first, and other sheets keep the roster's
 // order.
 pub fn text(sheet: Sheet, today: Day, now: DayTime) -> Text {
-  outlook = Outlook.of(today.ledger)
+  outlook = if sheet is :follow_ups { Outlook.of(today, now) } else { Outlook {} }
   var clients = clients_on(sheet, today.ledger)
   if sheet is :follow_ups {
     clients.sort_by(

@@ -62,16 +62,47 @@ test "nobody is said to be waiting for a van that has no room" {
     == "1|3|visit|short of food, and no van could take a box||"
 }
 
+test "a housemate waits for a van, and the one whom they go ahead of needs a visit" {
+  var today = sample_day.living_at([12, 4, 12])
+  for food in [0, 2, 2] { play_call(edit today, 9h, :finished, [food]) }
+  expect rows(:follow_ups, today, 9h)[1..] == [
+    "1|1|visit|short of food, and no box is left||",
+    "2|1|no box yet|short of food, and waiting for a van||",
+  ]
+
+  // Now the home will be split, and the next van will start again from the roster's order.
+  expect today.set_room(0, 1)
+  expect rows(:follow_ups, today, 9h)[1..] == [
+    "2|1|visit|short of food, and no box is left||",
+    "1|1|no box yet|short of food, and waiting for a van||",
+  ]
+}
+
+test "who is told to wait allows for the boxes that an early van will hold back" {
+  plan = storm.parse(sample_day.plan_with(boxes: 3, rooms: [3, 3]))
+  var today = Day.new(plan, sample_day.living_at([12, 1, 2, 12, 3, 4]).clients)
+  for food in [0, 1, 2, 2] { play_call(edit today, 9h, :finished, [food]) }
+  expect rows(:follow_ups, today, 9h)[2..4] == [
+    "3|1|visit|short of food, and no box is left||",
+    "2|1|no box yet|short of food, and waiting for a van||",
+  ]
+
+  expect today.load_van_if_due(10h + 40m) and today.load_van_if_due(14h + 40m)
+  expect today.ledger.standings[..4]
+    == [:delivery(3, 0), :delivery(2, 1), :delivery(1, 1), :short(1)]
+}
+
 type Few = Int where 0 <= it <= 4
 
 test "if no more shortages are found, just those who were told to wait get a box" (
   food: [Few; 5],
+  house_numbers: [Few; 6],
   boxes: Few,
   rooms: [Few; 2],
   is_early_van_loaded: Bool,
 ) {
   plan = storm.parse(sample_day.plan_with(boxes: boxes, rooms: [rooms[0], rooms[1]]))
-  var today = Day.new(plan, sample_day.of_size(6).clients)
+  var today = Day.new(plan, sample_day.living_at(house_numbers.map(number => Size(number))).clients)
   for days in food { play_call(edit today, 9h, :finished, [days]) }
   if is_early_van_loaded { expect today.load_van_if_due(10h + 40m) }
   listed = csv.rows(text(:follow_ups, today, 10h + 40m), ',')[1..].map(row => (row[0], row[6]))

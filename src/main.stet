@@ -43,10 +43,11 @@ Options is cli.Cli {
 
 // The claims about calls and vans can't be bypassed. Only a line phones anyone or hands in a
 // report, and only the day changes the ledger, apart from taking back a van that has no list.
+// `clients_in_line` only loads vans on a copy, which it drops.
 claim never uses Phone except [call.make]
 claim never uses call.make except [worker.work_line]
 claim never uses Day.end_call except [worker.work_line]
-claim never uses ledger.Ledger.load_next_van except [Day.load_van_if_due]
+claim never uses ledger.Ledger.load_next_van except [Day.load_van_if_due, Day.clients_in_line]
 claim never uses ledger.Ledger.unload_last_van except [progress.load]
 
 // The user has to mend something before any call can be made, or any news is taken.

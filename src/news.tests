@@ -45,11 +45,6 @@ data Model {
   vans_loaded: Int = 0,
 }
 
-fn Model.fresh_day(self) -> Day {
-  rows = List.filled_by(3, id => "{id},Client {id},{@homes[id]} Elm St,555-010{id},,,,\n")
-  sample_day.with_roster(rows.join(""))
-}
-
 fn Model.promised(self) -> Int { @known.count(each => each.box is not none) }
 
 // The neediest get the van's boxes, apart from any that an early van leaves for the unheard.
@@ -123,7 +118,7 @@ fn play(edit today: Day, edit model: Model, event: Event) {
     }
     :restart => {
       (book, leads) = (today.ledger_if_cut_off(), copy today.schedule.leads)
-      today = model.fresh_day()
+      today = sample_day.living_at(model.homes)
       expect today.resume(book, leads)
       for edit each in model.known {
         each = Known {
@@ -142,7 +137,7 @@ test "whatever the order of news, calls and restarts, everyone stands as the mod
 ) {
   homes = house_numbers.map(number => Size(number))
   var model = Model { known: List.filled(3, Known {}), homes, total: 2, rooms: [2, 2] }
-  var today = model.fresh_day()
+  var today = sample_day.living_at(model.homes)
   for event in [Event.dial] + events {
     play(edit today, edit model, event)
     expect today.ledger.standings == model.known.map(each => each.standing())

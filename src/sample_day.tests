@@ -29,10 +29,16 @@ pub fn with_vans_held(settings: Str) -> Text {
 pub const header = "id,name,address,phone,language,backup_name,backup_phone,backup_language\n"
 
 // Each of these clients has a phone of their own.
-pub fn of_size(clients: Size) -> Day {
-  rows = List.filled_by(clients, id => "{id},Client {id},{id} Elm St,555-010{id},,,,\n")
-  with_roster(rows.join(""))
+pub fn living_at(house_numbers: [Size]) -> Day {
+  var rows = ""
+  for id, number in house_numbers {
+    rows.add("{id},Client {id},{number} Elm St,555-010{id},,,,\n")
+  }
+
+  with_roster(rows)
 }
+
+pub fn of_size(clients: Size) -> Day { living_at(List.filled_by(clients, id => Size(id))) }
 
 pub fn with_roster(rows: Str) -> Day { Day.new(storm.parse(plan), roster.parse(header + rows)) }
 
