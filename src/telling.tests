@@ -7,7 +7,8 @@ import server/scenarios {
 import ./main as program
 import ./sample_day
 
-// Client a is at 555-0100, b at 555-0101 and so on, and `calls` has each phone's script.
+// Client a is at 555-0100, b at 555-0101 and so on, and `calls` has each phone's script. They all
+// share a home.
 fn with_day(calls: [Str], plan: Str = sample_day.plan, scene: fn()) {
   var rows: Text = sample_day.header, phones = "phone,speaks,seconds_to_answer,calls\n"
   for at, script in calls {
@@ -418,5 +419,129 @@ test "a folder from before there was news takes it" with scenarios {
     scenarios.write_file("out/progress.bin", saved)
     expect_told("{rehearsal} --boxes 2", "2 boxes, 1 left")
     expect rows_on("confirmed") == ["b 5 backup", "c 4 household"]
+  })
+}
+
+const one_van = `
+  {"date": "2027-01-08", "calls_start": "09:00", "boxes": 2, "lines": 1, "answer_seconds": 2,
+   "retry_minutes": [], "vans": [{"name": "Van", "leaves": "13:00", "room": 5}]}
+  `
+
+fn with_homes(plan: Str, rows: Str, phones: Str, scene: fn()) {
+  with_inputs(
+    plan,
+    sample_day.header + rows,
+    "phone,speaks,seconds_to_answer,calls\n{phones}",
+    scene,
+  )
+}
+
+test "an address makes a home, however it's spaced, and a shared phone doesn't" with scenarios {
+  rows = `
+    101,Ann,12 Elm St,202-555-0101,English,,,
+    102,Bea,4 Mill Ln,202-555-0101,English,,,
+    103,Tom,12  elm ST,202-555-0102,English,,,
+    `
+  with_homes(one_van, rows, "202-555-0101,en,1,1 1 #\n202-555-0102,en,1,1 #\n", () => {
+    expect run_command("in out --rehearse 10") == CommandResult {
+      stdout: "Calls run from 09:00 to 12:40 on 2027-01-08.\n"
+        + "09:00 line 1: 2025550101, 2 clients: finished\n"
+        + "09:00 line 1: 2025550102, 1 client: finished\n"
+        + "09:00 the 13:00 van takes 2 boxes: see deliveries-1.csv\n"
+        + "3 clients: 0 confirmed, 2 with a delivery, 1 to follow up. 0 boxes left.\n",
+    }
+
+    expect ids_on("deliveries-1") == ["101", "103"]
+    expect_refused("in out --rehearse 10 --client 103 --food unknown", "already")
+    expect_told("in out --rehearse 10 --client 102 --food unknown", "Bea: 2 days short")
+  })
+}
+
+test "an early van doesn't hold a housemate's box for someone who is being called" with scenarios {
+  plan = `
+    {"date": "2027-01-08", "calls_start": "09:00", "boxes": 2, "lines": 1, "answer_seconds": 2,
+     "retry_minutes": [], "ring_seconds": 80, "hold_vans": true, "vans": [
+      {"name": "Early van", "leaves": "09:21", "room": 5},
+      {"name": "Late van", "leaves": "09:22", "room": 5}]}
+    `
+  rows = `
+    101,Ann,12 Elm St,202-555-0101,English,,,
+    102,Tom,12 Elm St,202-555-0101,English,,,
+    103,Bea,4 Mill Ln,202-555-0102,English,,,
+    `
+  with_homes(plan, rows, "202-555-0101,en,1,0 2 #\n202-555-0102,en,1,no answer\n", () => {
+    expect run_command("in out --rehearse 30") == CommandResult {
+      stdout: "Calls run from 09:00 to 09:02 on 2027-01-08.\n"
+        + "09:00 line 1: 2025550101, 2 clients: finished\n"
+        + "09:01 the 09:21 van takes 2 boxes: see deliveries-1.csv\n"
+        + "09:01 line 1: 2025550102, 1 client: no answer\n"
+        + "09:02 the 09:22 van takes 0 boxes: see deliveries-2.csv\n"
+        + "3 clients: 0 confirmed, 2 with a delivery, 1 to follow up. 0 boxes left.\n",
+    }
+
+    expect rows_on("deliveries-1") == ["101 3 1", "102 1 1"]
+  })
+}
+
+test "a housemate who has food gets no box, and a street that's spelled out is another home"
+    with scenarios {
+  rows = `
+    101,Ann,12 Elm St,202-555-0101,English,,,
+    102,Rosa,12 Elm St,202-555-0101,English,,,
+    103,Bea,4 Mill Ln,202-555-0101,English,,,
+    104,Tom,12 Elm Street,202-555-0101,English,,,
+    `
+  with_homes(one_van, rows, "202-555-0101,en,1,0 5 2 2 #\n", () => {
+    expect run_command("in out --rehearse 10") == CommandResult {
+      stdout: "Calls run from 09:00 to 12:40 on 2027-01-08.\n"
+        + "09:00 line 1: 2025550101, 4 clients: finished\n"
+        + "09:00 the 13:00 van takes 2 boxes: see deliveries-1.csv\n"
+        + "4 clients: 1 confirmed, 2 with a delivery, 1 to follow up. 0 boxes left.\n",
+    }
+
+    expect ids_on("deliveries-1") == ["101", "103"]
+    expect_refused("in out --rehearse 10 --client 103 --food unknown", "already")
+  })
+}
+
+test "a home that doesn't fit sends its neediest, who are listed in the roster's order"
+    with scenarios {
+  plan = one_van.replace(`"boxes": 2`, `"boxes": 5`).replace(`"room": 5`, `"room": 2`)
+  rows = `
+    101,Bea,4 Mill Ln,202-555-0101,English,,,
+    102,Rosa,12 Elm St,202-555-0101,English,,,
+    103,Tom,12 Elm St,202-555-0101,English,,,
+    104,Ann,12 Elm St,202-555-0101,English,,,
+    `
+  with_homes(plan, rows, "202-555-0101,en,1,1 2 1 0 #\n", () => {
+    expect run_command("in out --rehearse 10") == CommandResult {
+      stdout: "Calls run from 09:00 to 12:40 on 2027-01-08.\n"
+        + "09:00 line 1: 2025550101, 4 clients: finished\n"
+        + "09:00 the 13:00 van takes 2 boxes: see deliveries-1.csv\n"
+        + "4 clients: 0 confirmed, 2 with a delivery, 2 to follow up. 3 boxes left.\n",
+    }
+
+    expect ids_on("deliveries-1") == ["103", "104"]
+    expect_refused("in out --rehearse 10 --client 103 --food unknown", "already")
+  })
+}
+
+test "a housemate's hand answer only gets them on a van whose list isn't saved yet" with scenarios {
+  plan = sample_day.plan_with(boxes: 4, rooms: [9, 9])
+  with_day(["0 #", "voicemail", "5 #", "voicemail; 1 #", "voicemail", "voicemail"], plan, () => {
+    first = start_command("in out")
+    wait(30m)
+    expect_told_in_time("--client b --food 2", "B: 1 day short")
+    wait(75m)
+    expect ids_on("deliveries-1") == ["a", "b"]
+    saved = read_file("out/deliveries-1.csv")
+
+    is_killed = each(true, false)
+    if is_killed { first.signal(:kill) }
+    expect_told_in_time("--client c --food 0", "C: 3 days short")
+    last = if is_killed { start_command("in out") } else { first }
+    expect last.wait_for_exit(6h) == 0
+    expect read_file("out/deliveries-1.csv") == saved
+    expect ids_on("deliveries-2") == ["c", "d"] and ids_on("follow-ups") == ["e", "f"]
   })
 }
