@@ -255,6 +255,19 @@ pub fn Day.load_van_if_due(edit self, now: DayTime) -> Bool {
     ledger.is_neediest_first(@ledger.standings, old @ledger.vans_loaded)
   }
 
+  // While it has room and there are boxes, it only splits a home for someone who is more days
+  // short.
+  claim if result and @ledger.boxes_left() > 0 {
+    van = old @ledger.vans_loaded
+    @ledger.standings.count(each => each.is_on_van(van)) == @ledger.rooms[van]
+      or ledger.keeps_homes_together(@ledger.standings, @clients.map(client => client.home), van)
+  }
+
+  // Whomever they live with, someone who is confirmed or unknown stays so.
+  claim every client, was in old @ledger.standings {
+    if was is :confirmed(_, _) | :unheard { @ledger.standings[client] == was }
+  }
+
   // A van that's in time, and has room, only leaves someone behind to keep a box for a client we
   // haven't heard from. The last van keeps none, and none is kept from someone with no food.
   claim if result and (old self).is_in_time_to_load(now) {

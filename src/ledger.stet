@@ -1,4 +1,6 @@
 // Where each client stands, and who gets the boxes.
+part proofs/ledger
+
 import bytes { Bytes }
 import ./call { Answer, Ending, Report }
 import ./roster { Home, Role }
@@ -292,19 +294,47 @@ pub spec fn is_neediest_first(standings: [Standing], van: Int) -> Bool {
   }
 }
 
-spec fn all_on_van_lack(days: Int, standings: [Standing], van: Int) -> Bool {
-  every each in standings {
-    if each is :delivery(short, its_van) { its_van != van or short >= days }
+// The van only leaves behind a housemate of someone it serves if it also leaves someone needier.
+pub spec fn keeps_homes_together(standings: [Standing], homes: [Home], van: Int) -> Bool {
+  every served, delivery in standings {
+    every waiting, standing in standings {
+      if delivery.is_on_van(van)
+          and standing is :short(days)
+          and homes.get(served) == homes.get(waiting) {
+        any other in standings { other is :short(more) and more > days }
+      }
+    }
+  }
+}
+
+spec fn only_stops_at(stops: Set<Home>, standings: [Standing], homes: [Home], van: Int) -> Bool {
+  every client, standing in standings {
+    if standing.is_on_van(van) { homes.get(client) is some(home) and stops.has(home) }
   }
 }
 
 // The clients who are short and have no box, most days short first and then in the roster's order,
 // except that each is followed by their housemates.
 fn waiting_by_home(standings: [Standing], homes: [Home]) -> List<Size> {
-  var waiting = List.filled_by(standings.size, client => Size(client))
-  waiting.retain(client => standings[client] is :short(_))
+  require homes.size == standings.size
+  claim every client, standing in standings {
+    if standing is :short(_) { result.has(client) }
+  }
+
+  everyone = List.filled_by(standings.size, client => Size(client))
+  prove every client, _ in standings { everyone[client] == client }
+  var waiting = everyone.filter(client => standings[client] is :short(_))
   waiting.sort_by_int(client => -standings[client].days_short())
-  waiting.group_by(client => homes[client]).values().flat_map(housemates => housemates)
+  prove every client, standing in standings {
+    if standing is :short(_) { waiting.has(client) }
+  }
+
+  by_home = waiting.group_by(client => homes[client])
+  prove every client in waiting {
+    by_home.get(homes[client]) is some(housemates) and housemates.has(client)
+  }
+
+  by_home.values().flat_map(housemates => housemates)
 }
 
 // Gives boxes on the next van to the clients who are most days short. A tie goes by the order of
@@ -313,6 +343,12 @@ fn waiting_by_home(standings: [Standing], homes: [Home]) -> List<Size> {
 pub fn Ledger.load_next_van(edit self, homes: [Home], spare: Size) {
   require @vans_loaded < @rooms.size and homes.size == @standings.size
   claim @vans_loaded == old @vans_loaded + 1 and @standings.size == old @standings.size
+
+  // It stops at no more homes than it can spare boxes.
+  claim any doors: Set<Home> {
+    doors.size <= spare and only_stops_at(doors, @standings, homes, old @vans_loaded)
+  }
+
   claim if spare == 0 {
     @standings.count(each => each.is_on_van(old @vans_loaded)) == 0
   }
@@ -326,6 +362,11 @@ pub fn Ledger.load_next_van(edit self, homes: [Home], spare: Size) {
 
   // Nobody who is left behind is more days short than someone on this van.
   claim is_neediest_first(@standings, old @vans_loaded)
+
+  // Otherwise a home is only split if the van or the stock has been used up.
+  claim keeps_homes_together(@standings, homes, old @vans_loaded)
+    or @standings.count(each => each.is_on_van(old @vans_loaded))
+      == min(@rooms[old @vans_loaded], (old self).boxes_left())
 
   // Someone is only left behind if the spare boxes, the van or the stock has been used up.
   claim if @standings.any(each => each is :short(_)) {
@@ -348,13 +389,32 @@ pub fn Ledger.load_next_van(edit self, homes: [Home], spare: Size) {
   van = @vans_loaded
   capacity = min(@rooms[van], @boxes_left())
   waiting = waiting_by_home(@standings, homes)
-  var boxes = 0, stops = Set<Home>(), has_left_someone = false
+  var boxes = 0, stops = Set<Home>()
+  spec promised = @standings.count(each => each is :delivery(_, _))
   @vans_loaded += 1
   for days in reverse 1..10 {
-    // Not even a housemate gets a box while someone who is more days short goes without.
-    if has_left_someone { break }
+    invariant @standings.count(each => each is :delivery(_, _)) == promised + boxes
+    invariant @standings.count(each => each.is_on_van(van)) == boxes and boxes <= capacity
+    invariant is_neediest_first(@standings, van) and all_on_van_lack(days, @standings, van)
+    invariant stops.size <= min(boxes, spare) and only_stops_at(stops, @standings, homes, van)
+    invariant none_waiting_lack(days, @standings)
 
-    for client in waiting {
+    var has_left_someone = false
+    for at, client in waiting {
+      invariant @standings.count(each => each is :delivery(_, _)) == promised + boxes
+      invariant @standings.count(each => each.is_on_van(van)) == boxes and boxes <= capacity
+      invariant is_neediest_first(@standings, van) and all_on_van_lack(days, @standings, van)
+      invariant stops.size <= min(boxes, spare) and only_stops_at(stops, @standings, homes, van)
+      invariant none_waiting_lack(days + 1, @standings)
+      invariant if has_left_someone { boxes >= min(capacity, spare) }
+      invariant has_left_someone
+        == any earlier in 0..at { @standings.get(waiting[earlier]) == Standing.short(days) }
+      invariant boxes == capacity or every earlier in 0..at {
+        if @standings.get(waiting[earlier]) == Standing.short(days) {
+          not stops.has(homes[waiting[earlier]])
+        }
+      }
+
       if @standings[client] != :short(days) { continue }
       if boxes < capacity and (boxes < spare or stops.has(homes[client])) {
         @standings[client] = :delivery(days, van)
@@ -364,6 +424,13 @@ pub fn Ledger.load_next_van(edit self, homes: [Home], spare: Size) {
         has_left_someone = true
       }
     }
+
+    prove every client, standing in @standings {
+      if standing is :short(_) { waiting.has(client) }
+    }
+
+    // Not even a housemate gets a box while someone who is more days short goes without.
+    if has_left_someone { break }
   }
 }
 
