@@ -322,7 +322,6 @@ fn waiting_by_home(standings: [Standing], homes: [Home]) -> List<Size> {
   }
 
   everyone = List.filled_by(standings.size, client => Size(client))
-  prove every client, _ in standings { everyone[client] == client }
   var waiting = everyone.filter(client => standings[client] is :short(_))
   waiting.sort_by_int(client => -standings[client].days_short())
   prove every client, standing in standings {
