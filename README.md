@@ -1,6 +1,6 @@
 # Storm Day Meal Calls
 
-Before a storm closes a meal service, `stormcalls` phones every client to ask how many days of food they have. It gives emergency boxes to those who are most days short, and lists everyone who still needs a visit. Its phone lines are stand-ins that follow a script, so it dials nobody.
+Before a storm closes a meal service, `stormcalls` phones every client to ask how many days of food they have. It gives emergency boxes to those who are most days short, keeps a home's boxes on one van where it can, and lists everyone who still needs a visit. Its phone lines are stand-ins that follow a script, so it dials nobody.
 
     stet build
     tmp/main demo tmp/lists --rehearse 1800
@@ -27,6 +27,14 @@ Where a hand answer and a call differ, the fewer days stand, even if that call i
 - **Exit 2** means that it was refused, and nothing changed. That's for a mistake in the options, a client who already has a box, a van that already has its list, or a total below the boxes already promised.
 
 Several people may give news at once. Nothing else changes during the day, so leave storm.json and clients.csv as they are after the first run or news.
+
+## Who goes on which van
+A van picks those who are most days short, and then goes by the roster's order. After each one it takes their housemates who are short and have no box, so that one stop will do.
+
+- **Clients share a home only if their addresses are the same,** ignoring capitals, spaces at either end and repeated spaces. Nothing more is guessed: `12 Elm St` and `12 Elm Street` are two homes, and a shared phone doesn't make one.
+- **A housemate never gets a box while someone more days short is left behind.** If Ann has no food, Tom lives with her and is one day short, and Bea, elsewhere, is two days short, then two boxes go to Ann and Bea.
+- A home that doesn't fit in the van or the boxes left is split, and never passed over. Whoever is left waits like anyone else.
+- An early van holds boxes back for clients who are still being called. It only holds a housemate's if it holds one from someone more days short. A housemate's box counts among those that it can spare, and once they're used up it begins no other home.
 
 ## What it reads
 The input folder has three files, as demo/ does.
@@ -67,6 +75,8 @@ The lists are kept up to date all day.
 | confirmed.csv | Those who have enough food, and whether the household, a backup or the coordinator said so |
 | follow-ups.csv | Everyone else, with the reason, and the most days short first. `needs` is `visit`, or during the day `no box yet` or `not reached yet` |
 
+`no box yet` means that a van will take their box if everyone stands as they do now, so it can change as calls end and news comes in.
+
 progress.bin is the program's own record, and news reaches a run through the folder .news-inbox.
 
 ## What's proved
@@ -93,14 +103,15 @@ These stop at the phone line and at the disk. The prompts' wording isn't proved.
 
 These are about each step of the schedule. That it's given the right time and told how each call ended is only tested. So are which of several due calls goes first, how early a retry may be, and that the lines get through them all.
 
-**Boxes and vans (4, 5, 6)**
-- The program's record never has more boxes promised than its total, or than a van has room for. Those start as storm.json has them, and only news changes them during a run. A box only goes to someone who is short and has none.
+**Boxes and vans (4, 5, 6, 11, 12)**
+- The program's record never has more boxes promised than its total, or than a van has room for. Those start as storm.json has them, and only news changes them during a run. A box only goes to someone who is short and has none, whomever they live with, and it goes on the van that's being loaded.
 - A van never leaves behind someone known to be more days short than someone it serves. A shortage counts as known once its call has ended, or at once for someone with a hand answer.
+- A van only leaves behind a short housemate of someone it serves if it's full, the boxes have run out, or it also leaves someone who is more days short than that housemate. It stops at no more homes than it can spare boxes.
 - A van that's in time and has room holds back at most one box for each unheard client. It holds back none from someone with no food, and the last van holds back none at all.
 - Whenever the worker looks, it loads every van whose loading time has come, and none sooner unless the calls are over and `hold_vans` is off. Only a van that leaves last may wait, for calls that are being cut off.
 - A van gets no boxes if less than half of its loading time is left when its list is made, by the clock's whole seconds.
 
-That the worker looks in time, cuts calls off and saves the van's list is only tested, and the clock isn't read again if that save is slow. Holding back enough boxes is only tested too, and so is that after a restart the record agrees with the lists that drivers already have.
+That the worker looks in time, cuts calls off and saves the van's list is only tested, and the clock isn't read again if that save is slow. Holding back enough boxes is only tested too, and so is that after a restart the record agrees with the lists that drivers already have. So are who goes first among those who are equally short, and that a housemate's box uses up one that could be spared.
 
 **News (9, 10)**
 - Until they have a box, someone with a hand answer is as short as the worse of that and their call's answer, counting a shortage from a call that's under way. Giving, replacing or withdrawing one changes nobody else, and nothing that a call found.
@@ -117,12 +128,12 @@ That the save has the news in it and survives a crash is only tested. So are the
 - Saved progress is refused unless its checksum and inputs match, and it has the same number of vans, closure and contacts as the day, and promises no more than its own total and rooms.
 
 ## What's only tested
-- Reading the inputs, telling which numbers are the same, the needs and reasons on the follow-up list, and turning the lists into CSV.
+- Reading the inputs, telling which numbers and addresses are the same, the needs and reasons on the follow-up list, and turning the lists into CSV.
 - Slow answers, the timing of retries, and that a shared phone rings just once in each round for those who live there.
 - The lines working at once, and going on after a signal, a crash or a failing disk. That includes remembering the boxes that were already promised, and taking back those of a van with no list.
 - That everyone stays on a list when a crash comes as they move between lists, and news from several people at once as a run starts, goes on or ends.
 - Drawn news, calls and restarts against a model.
-- Whole days against two models, one with backups, languages, shared numbers and two vans.
+- Whole days against two models, one with backups, languages, shared numbers, shared homes and two vans.
 - The demo and a roster of 5,000, with and without news, with the built program. Those scripts have no set times to meet, so the timetable is only tested on a simulated clock.
 
 The prompts haven't been checked by native speakers.

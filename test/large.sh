@@ -14,13 +14,14 @@ cat > city/storm.json <<END
   {"name": "Last", "leaves": "23:59", "room": 500}]}
 END
 
-# A fifth of the clients behave in each of these ways.
+# A fifth of the clients behave in each of these ways. Each home has two of each kind, who are far
+# apart on the roster.
 awk 'BEGIN {
   split("5 #|0 #|voicemail; 2 #|voicemail|5", calls, "|")
   print "id,name,address,phone,language,backup_name,backup_phone,backup_language" > "city/clients.csv"
   print "phone,speaks,seconds_to_answer,calls" > "city/stand-ins.csv"
   for (id = 0; id < 5000; id++) {
-    printf "%d,Client %d,%d Elm St,202555%04d,,,,\n", id, id, id, id > "city/clients.csv"
+    printf "%d,Client %d,%d Elm St,202555%04d,,,,\n", id, id, id % 2500 / 5, id > "city/clients.csv"
     printf "202555%04d,en,10,%s\n", id, calls[id % 5 + 1] > "city/stand-ins.csv"
   }
 }'
@@ -37,3 +38,8 @@ expected='5,000 clients: 1,000 confirmed, 900 with a delivery, 3,100 to follow u
 tail -q -n +2 lists/*.csv | cut -d, -f1 | tr -d '"' | sort -n > listed
 seq 0 4999 | diff - listed
 [ "$(tail -q -n +2 lists/deliveries-*.csv | cut -d, -f6 | tr -d '"' | sort -u)" = 3 ]
+
+# The boxes go in pairs, so the vans make half as many stops.
+stops() { tail -n +2 "lists/deliveries-$1.csv" | cut -d, -f3 | sort -u | wc -l; }
+[ "$(stops 1)" -eq 250 ]
+[ "$(stops 2)" -eq 200 ]
