@@ -80,7 +80,7 @@ The lists are kept up to date all day.
 progress.bin is the program's own record, and news reaches a run through the folder .news-inbox.
 
 ## What's proved
-The numbers are those of the rules in NOTES.md. The proofs are about steps that return, so they don't rule out a crash.
+The numbers are those of the rules in NOTES.md. The proofs don't rule out a crash. A client is *unheard* until they're confirmed or known to be short, and the *record* is what the program keeps in memory and makes its lists from.
 
 **Answers (1, 3, 7, 8)**
 - A call only counts as finished if a person picked up and their last key was `#`. It then reports just the answers that were read back.
@@ -88,14 +88,14 @@ The numbers are those of the rules in NOTES.md. The proofs are about steps that 
 - In a finished call, everyone has had a turn, and their last one decides. "I don't know", going unanswered and being skipped never count as enough food, and leave a shortage standing.
 - Someone only goes unanswered after two chances, unless they're skipped. Nobody is skipped unless someone with their language has gone unanswered in that call.
 - Whoever presses a shortage is reported as short, unless the same call finishes with another number for them.
-- Each call's report is handed in as it is. It confirms a client only if the call finished and their own answer covers the closure, and it records every shortage of a client we hadn't heard from.
+- When a call ends, its answers reach the record unchanged. It confirms a client only if it finished and their own answer covers the closure. Every shortage that it found for an unheard client is recorded.
 - While a run lasts, what a call found about someone never changes, except that someone short gets a box.
 
-These stop at the phone line and at the disk. The prompts' wording isn't proved. That it takes two people running to skip the rest, and that the call goes on past them, is only tested. That a shortage is saved while its call is still going is only tested, and a crash may forget a key that was pressed in its last second, or one that couldn't be saved.
+These stop at the phone line and at the disk. The prompts' wording isn't proved. That it takes two people running to skip the rest, and that the call goes on past them, is only tested. So is that a shortage is noted while its call is still going, both to be saved and to count against a hand answer. A crash may forget a key that was pressed in its last second, or one that couldn't be saved.
 
 **Whom to call (3, 6)**
 - Every number that can be phoned about a client is on the schedule, in the language that was read for it.
-- A call is made for every unheard client whose own phone it is, once each, if they have a try left and aren't within ten minutes of the last. It's only for unheard clients who can be reached at that number, and never for someone with a hand answer. A call that ends early may not get to them all.
+- When a number is dialed, the call is for every unheard client whose own phone it is, once each, if they have a try left and aren't within ten minutes of the last. It's only for unheard clients who can be reached at that number, and never for someone with a hand answer. A call that ends early may not get to them all.
 - No number is on two lines at once, and nobody is asked about on two.
 - A free line is never told to wait while a call that it could make is due, or to wait past a try's planned time. It's told that there's no work only when calls have closed, or nobody unheard has a try left.
 - A try is only used up by a call about that client at that number. A number that's out of service is given up for everyone.
@@ -104,19 +104,22 @@ These stop at the phone line and at the disk. The prompts' wording isn't proved.
 These are about each step of the schedule. That it's given the right time and told how each call ended is only tested. So are which of several due calls goes first, how early a retry may be, and that the lines get through them all.
 
 **Boxes and vans (4, 5, 6, 11, 12)**
-- The program's record never has more boxes promised than its total, or than a van has room for. Those start as storm.json has them, and only news changes them during a run. A box only goes to someone who is short and has none, whomever they live with, and it goes on the van that's being loaded.
-- A van never leaves behind someone known to be more days short than someone it serves. A shortage counts as known once its call has ended, or at once for someone with a hand answer.
-- A van only leaves behind a short housemate of someone it serves if it's full, the boxes have run out, or it also leaves someone who is more days short than that housemate. It stops at no more homes than it can spare boxes.
+- The program's record never has more boxes promised than its total, or than a van has room for. Those start as storm.json has them, and only news changes them during a run.
+- When a van is loaded, its boxes only go to those who are short and have none, whomever they live with.
+- While a run lasts, no news, call or later van changes a delivery that's been promised.
+- A van never leaves behind someone known to be more days short than someone it serves. A shortage counts as known once its call has ended, or as soon as it's noted for someone with a hand answer.
+- A van only leaves behind a short housemate of someone it serves if it's full, the boxes have run out, or it also leaves someone who is more days short than that housemate.
+- A van stops at no more homes than the number of boxes that it's told it can spare. That limits its stops and not its boxes, so housemates can use up every box that was to be held back.
 - A van that's in time and has room holds back at most one box for each unheard client. It holds back none from someone with no food, and the last van holds back none at all.
-- Whenever the worker looks, it loads every van whose loading time has come, and none sooner unless the calls are over and `hold_vans` is off. Only a van that leaves last may wait, for calls that are being cut off.
+- Whenever the program checks the vans, it loads every van whose loading time has come, and none sooner unless the calls are over and `hold_vans` is off. Only a van that leaves last may wait, for calls that are being cut off.
 - A van gets no boxes if less than half of its loading time is left when its list is made, by the clock's whole seconds.
 
-That the worker looks in time, cuts calls off and saves the van's list is only tested, and the clock isn't read again if that save is slow. Holding back enough boxes is only tested too, and so is that after a restart the record agrees with the lists that drivers already have. So are who goes first among those who are equally short, and that a housemate's box uses up one that could be spared.
+That the program checks in time, cuts calls off and saves the van's list is only tested, and the clock isn't read again if that save is slow. So are holding back enough boxes, counting a housemate's box among those that can be spared, and who goes first among those who are equally short. The rest of rule 12 is only tested too: that nobody is added to a van's list later, and that after a restart the record agrees with the lists that drivers already have.
 
 **News (9, 10)**
-- Until they have a box, someone with a hand answer is as short as the worse of that and their call's answer, counting a shortage from a call that's under way. Giving, replacing or withdrawing one changes nobody else, and nothing that a call found.
+- Until they have a box, someone with a hand answer is as short as the worse of that and their call's answer, counting a shortage that's been noted in a call under way. Giving, replacing or withdrawing one changes nobody else, and nothing that a call found.
 - News that's accepted goes into the record that vans are loaded from, and no call or van changes it. News that's refused changes nothing there.
-- News about a known client or van is only refused if the client has a box or the van has its list, and a total only if it's below the boxes promised. No news or call changes a delivery that's been promised.
+- News about a known client or van is only refused if the client has a box or the van has its list, and a total only if it's below the boxes promised.
 - News is only said to be accepted after a save has been made.
 
 That the save has the news in it and survives a crash is only tested. So are the options, the printed lines, whether a call or the coordinator is said to have confirmed someone, and how news reaches a run.
