@@ -9,7 +9,7 @@ import ./sample_day
 
 // Client a is at 555-0100, b at 555-0101 and so on, and `calls` has each phone's script. They all
 // share a home.
-fn with_day(calls: [Str], plan: Str = sample_day.plan, scene: fn()) {
+pub fn with_day(calls: [Str], plan: Str = sample_day.plan, scene: fn()) {
   var rows: Text = sample_day.header, phones = "phone,speaks,seconds_to_answer,calls\n"
   for at, script in calls {
     id = "abcdefghij"[at..at + 1]
@@ -29,28 +29,28 @@ fn with_inputs(plan: Str, rows: Str, phones: Str, scene: fn()) {
   scenarios.run(program.main, autostart: false, files: files, scene)
 }
 
-const rehearsal = "in out --rehearse 600"
+pub const rehearsal = "in out --rehearse 600"
 
 // Each row's id, and the first two of the list's own columns.
-fn rows_on(name: Str) -> List<Text> {
+pub fn rows_on(name: Str) -> List<Text> {
   text = read_file("out/{name}.csv") else return []
   csv.rows(text, ',')[1..].map(row => "{row[0]} {row[5]} {row[6]}")
 }
 
-fn ids_on(name: Str) -> List<Text> { rows_on(name).map(row => row.cut(' ').0) }
+pub fn ids_on(name: Str) -> List<Text> { rows_on(name).map(row => row.cut(' ').0) }
 
-fn expect_told(arguments: Str, line: Str) {
+pub fn expect_told(arguments: Str, line: Str) {
   expect run_command(arguments) == CommandResult { stdout: "{line}\n" }
 }
 
 // Every file, and the output's folders.
-fn whole_disk() -> (Map<Text, List<u8>>, Set<Text>) {
+pub fn whole_disk() -> (Map<Text, List<u8>>, Set<Text>) {
   main_host().edit_disk(disk => {
     (disk.files, Set.of(disk.folders.keys().filter(name => name.starts_with("out"))))
   })
 }
 
-fn expect_refused(arguments: Str, reason: Str) {
+pub fn expect_refused(arguments: Str, reason: Str) {
   before = whole_disk()
   ran = run_command(arguments)
   expect ran.exit_code == 2 and ran.stdout == "" and ran.stderr.contains(reason)
@@ -242,7 +242,7 @@ test "if the calls close first, that person is then listed for a visit" with sce
   })
 }
 
-const held = sample_day.with_vans_held(sample_day.plan)
+pub const held = sample_day.with_vans_held(sample_day.plan)
 
 fn expect_told_in_time(options: Str, line: Str) {
   began = Clock.monotonic()
@@ -422,12 +422,12 @@ test "a folder from before there was news takes it" with scenarios {
   })
 }
 
-const one_van = `
+pub const one_van = `
   {"date": "2027-01-08", "calls_start": "09:00", "boxes": 2, "lines": 1, "answer_seconds": 2,
    "retry_minutes": [], "vans": [{"name": "Van", "leaves": "13:00", "room": 5}]}
   `
 
-fn with_homes(plan: Str, rows: Str, phones: Str, scene: fn()) {
+pub fn with_homes(plan: Str, rows: Str, phones: Str, scene: fn()) {
   with_inputs(
     plan,
     sample_day.header + rows,
