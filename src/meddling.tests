@@ -1,11 +1,18 @@
 // These tests change the output folder behind the real main's back, on a simulated machine.
-import server/scenarios { read_file_bytes, run_command, write_file }
-import ./telling { expect_refused, expect_told, ids_on, one_van, rehearsal, with_homes }
+import server/scenarios {
+  main_host, read_file, read_file_bytes, remove_file, run_command, write_file,
+}
+import ./sample_day
+import ./telling { expect_refused, expect_told, ids_on, one_van, rehearsal, with_day, with_homes }
 
 fn with_one_box(scene: fn()) {
   rows = "101,Ann,12 Elm St,,,,,\n102,Bea,4 Mill Ln,,,,,\n"
   with_homes(one_van.replace(`"boxes": 2`, `"boxes": 1`), rows, "", scene)
 }
+
+const list_names: List<Text> = ["confirmed", "deliveries-1", "deliveries-2", "follow-ups"]
+
+fn listed_ids() -> List<Text> { list_names.flat_map(name => ids_on(name)).sorted() }
 
 fn saved_progress() -> List<u8> {
   read_file_bytes("out/progress.bin") else panic("it was saved")
@@ -33,5 +40,62 @@ test "a van's list that the progress doesn't know of stops a run and news" with 
     )
     expect_refused("in out --rehearse 10", "deliveries-1.csv")
     expect_refused("in out --rehearse 10 --client 101 --food 0", "deliveries-1.csv")
+  })
+}
+
+type Who = a | b | c
+type Food = Int where 0 <= it <= 3
+type ListCount = Int where 0 <= it <= 2
+
+// A hand answer, and then a run that stops once this many vans have their lists.
+data Round { who: Who, food: Food, lists_saved: ListCount }
+
+fn Round.play(self) {
+  told = run_command("{rehearsal} --client {@who.name} --food {@food}")
+  expect told.exit_code == 0 or told.stderr.contains("already has a box")
+
+  next = "out/deliveries-{@lists_saved + 1}.csv"
+  if read_file(next) is not none { return }
+  main_host().edit_disk(disk => disk.folders[next] = true)
+  expect run_command(rehearsal).exit_code == if @lists_saved == 2 { 0 } else { 1 }
+  _ = main_host().edit_disk(disk => disk.folders.swap_remove(next))
+}
+
+fn van_lists() -> List<Text> {
+  [1, 2].filter_map(van => read_file("out/deliveries-{van}.csv"))
+}
+
+test "whichever progress.bin is put back, a van's list is either kept or named in a refusal" (
+  before_copy: Round,
+  after_copy: [Round; 2],
+  is_news: Bool,
+) with scenarios {
+  set_time_limit(120s)
+  with_day(["2 #"; 3], sample_day.plan_with(boxes: 2, rooms: [1, 1]), () => {
+    before_copy.play()
+    (older, known) = (saved_progress(), van_lists())
+    for round in after_copy { round.play() }
+    given = van_lists()
+
+    write_file("out/progress.bin", older)
+    before = telling.whole_disk()
+    ran = run_command(if is_news { "{rehearsal} --boxes 3" } else { rehearsal })
+    expect van_lists().first_items(given.size) == given
+
+    // The copy knows of the lists that were there, and may know who was about to go on the others.
+    if ran.exit_code != 0 {
+      expect ran.exit_code == 2 and telling.whole_disk() == before
+      expect [1, 2][known.size..given.size].any(van => ran.stderr.contains("deliveries-{van}.csv"))
+    } else {
+      expect listed_ids() == ["a", "b", "c"]
+    }
+  })
+}
+
+test "with no progress.bin at all, a van's list is named too" with scenarios {
+  with_one_box(() => {
+    expect run_command(rehearsal).exit_code == 0
+    remove_file("out/progress.bin")
+    expect_refused(each(rehearsal, "{rehearsal} --boxes 2"), "deliveries-1.csv")
   })
 }
