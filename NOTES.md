@@ -16,6 +16,7 @@
 10. No hand answer ever cancels or lessens a shortage that was pressed in a call.
 11. Living with someone who is short never gets a confirmed or unknown client a box.
 12. A van's saved list never changes, even if a housemate turns out to be short later.
+13. No run gives a box on a van's saved list to someone else.
 
 ## Other rules
 - One box feeds one person for the whole closure, so days of shortfall decide who gets a box, and not how many.
@@ -50,6 +51,7 @@
 - A crash while the lists are being saved may leave someone on two of them, until the next run or news.
 - A run stops if it can't save its lists. It goes on if it only can't print.
 - After the first run or news, a folder only works with exactly the same storm.json and clients.csv, and a rehearsal can't go on as a real day. The stand-ins' scripts start over with each run.
+- If one of the day's vans has a list that progress.bin doesn't know of, a run, or news between runs, is refused, names that list and changes nothing. A list that was saved just before a crash is known if it's exactly what progress.bin was about to save.
 - An option of news that's given twice is refused.
 - News doesn't move a stopped rehearsal's clock.
 - A rehearsal's clock keeps running while the program works, so a huge roster at a high speed makes fewer calls than the real day would, and may miss a van.

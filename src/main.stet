@@ -1,6 +1,7 @@
 // stormcalls INPUT OUTPUT [--rehearse SPEED] [NEWS]
 // NEWS is one of --client ID --food DAYS, --boxes N, or --van N --room R.
 import cli
+import error
 import io
 import sockets
 import system
@@ -96,16 +97,17 @@ fn closing_lines(ended: Day) -> Text {
 
 // Goes on from what's saved in the folder, and returns the time at which that was saved.
 fn resume(edit today: Day, output: Path, origin: Origin) -> DayTime {
-  earlier = progress.load(output, origin) catch e {
+  {
+    saved = progress.load(output, origin) else return today.storm.calls_open()
+    if not today.resume(saved.ledger, saved.leads) {
+      fail error.other("its progress.bin doesn't fit this day")
+    }
+
+    progress.check_van_lists(output, today, saved.vans_listed, saved.saved_at)
+    saved.saved_at
+  } catch e {
     fail Refusal { message: "can't use {output.display()}: {e}" }
   }
-
-  saved = earlier else return today.storm.calls_open()
-  if not today.resume(saved.ledger, saved.leads) {
-    fail Refusal { message: "can't use {output.display()}: its progress.bin doesn't fit this day" }
-  }
-
-  saved.saved_at
 }
 
 fn accepted_line(reply: Reply) -> Text {

@@ -68,8 +68,9 @@ fn decode(saved: [u8]) -> Progress? {
 // Returns none if no run has used the folder.
 pub fn load(folder: Path, origin: Origin) -> Progress? {
   saved = io.read("{folder}/{file_name}") catch io.Error { reason: :missing, .. } {
-    if has_any_sheet(folder) { fail error.other("it has lists, but no progress.bin") }
-    return none
+    names = sheet_names(folder)
+    if names.is_empty() { return none }
+    fail error.other("it has lists, but no progress.bin: {names.join(", ")}")
   }
 
   var found = decode(saved) else fail error.other("its progress.bin is damaged")
@@ -85,10 +86,31 @@ pub fn load(folder: Path, origin: Origin) -> Progress? {
   found
 }
 
+// Fails if a van has a list that didn't come from the progress that `today` goes on from, since a
+// driver may have been given those boxes.
+pub fn check_van_lists(folder: Path, today: Day, vans_listed: Size, saved_at: DayTime) {
+  var unknown = List<Text>()
+  for van in vans_listed..today.storm.vans.size {
+    sheet = Sheet.van(van)
+    if not has_sheet(folder, sheet) { continue }
+
+    // A crash can come after a list is saved, and before that's recorded.
+    is_known = van < today.ledger.vans_loaded
+      and io.read("{folder}/{sheet.file_name()}") == lists.text(sheet, today, saved_at).bytes
+    if not is_known { unknown.push(sheet.file_name()) }
+  }
+
+  if not unknown.is_empty() {
+    fail error.other("its progress.bin doesn't know of {unknown.join(", ")}")
+  }
+}
+
 fn has_sheet(folder: Path, sheet: Sheet) -> Bool {
   io.stat("{folder}/{sheet.file_name()}")?.kind == :file
 }
 
-fn has_any_sheet(folder: Path) -> Bool {
-  io.list(folder).any(entry => entry.stat.kind is :file and lists.is_file_name(entry.name))
+fn sheet_names(folder: Path) -> List<Text> {
+  io.list(folder)
+    .filter(entry => entry.stat.kind is :file and lists.is_file_name(entry.name))
+    .map(entry => entry.name)
 }
