@@ -1,9 +1,11 @@
 // These tests change the output folder behind the real main's back, on a simulated machine.
 import server/scenarios {
-  main_host, read_file, read_file_bytes, remove_file, run_command, write_file,
+  main_host, read_file, read_file_bytes, remove_file, run_command, start_command, wait, write_file,
 }
 import ./sample_day
-import ./telling { expect_refused, expect_told, ids_on, one_van, rehearsal, with_day, with_homes }
+import ./telling {
+  expect_refused, expect_told, held, ids_on, one_van, rehearsal, rows_on, with_day, with_homes,
+}
 
 fn with_one_box(scene: fn()) {
   rows = "101,Ann,12 Elm St,,,,,\n102,Bea,4 Mill Ln,,,,,\n"
@@ -97,5 +99,19 @@ test "with no progress.bin at all, a van's list is named too" with scenarios {
     expect run_command(rehearsal).exit_code == 0
     remove_file("out/progress.bin")
     expect_refused(each(rehearsal, "{rehearsal} --boxes 2"), "deliveries-1.csv")
+  })
+}
+
+test "a list that's written back or removed during a run doesn't lose Ann" with scenarios {
+  path = each("out/follow-ups.csv", "out/confirmed.csv")
+  with_day(["5 #"], held.replace(`"boxes": 2`, `"boxes": 0`), () => {
+    run = start_command(rehearsal)
+    wait(3s)
+    older = read_file(path) else panic("it was saved")
+    expect_told("{rehearsal} --client a --food 0", "A: 3 days short")
+    if each(true, false) { write_file(path, older) } else { remove_file(path) }
+    expect_told("{rehearsal} --client a --food 0", "A: 3 days short")
+    expect run.wait_for_exit(1m) == 0 and read_file(path) is not none
+    expect rows_on("follow-ups") == ["a 3 visit"] and listed_ids() == ["a"]
   })
 }
