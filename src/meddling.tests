@@ -1,4 +1,5 @@
 // These tests change the output folder behind the real main's back, on a simulated machine.
+import io
 import server/scenarios {
   main_host, read_file, read_file_bytes, remove_file, run_command, start_command, wait, write_file,
 }
@@ -113,5 +114,64 @@ test "a list that's written back or removed during a run doesn't lose Ann" with 
     expect_told("{rehearsal} --client a --food 0", "A: 3 days short")
     expect run.wait_for_exit(1m) == 0 and read_file(path) is not none
     expect rows_on("follow-ups") == ["a 3 visit"] and listed_ids() == ["a"]
+  })
+}
+
+type ListIndex = Int where 0 <= it <= 3
+type Damage = removed | written_back | copy_of(ListIndex) | added_to(Text) | replaced(List<u8>)
+
+// What comes next, once the first van has its list and the lists have been meddled with.
+type Sequel = news_to_run | end_of_run | news_between_runs | new_run
+
+fn all_lists() -> List<List<u8>?> { list_names.map(name => read_file_bytes("out/{name}.csv")) }
+
+// Returns the lists as they are when the sequel has exited with 0.
+fn lists_after(damages: [(ListIndex, Damage)], sequel: Sequel) -> List<List<u8>?> {
+  run = start_command(rehearsal)
+  wait(3s)
+  older = all_lists()
+  expect_told("{rehearsal} --client b --food 1", "B: 2 days short")
+  wait(10s)
+  expect ids_on("deliveries-1") == ["a"]
+  if sequel is :news_between_runs | :new_run { run.signal(:kill) }
+
+  for (at, damage) in damages {
+    path = "out/{list_names[at]}.csv"
+    match damage {
+      :removed => if read_file_bytes(path) is not none { remove_file(path) }
+      :written_back => write_file(path, older[at] else [])
+      :copy_of(other) => write_file(path, all_lists()[other] else [])
+      :added_to(text) => write_file(path, concat([all_lists()[at] else [], text]))
+      :replaced(contents) => write_file(path, contents)
+    }
+  }
+
+  if sequel is :news_between_runs | :new_run and all_lists()[2] is not none {
+    expect_refused(rehearsal, "deliveries-2.csv")
+    remove_file("out/deliveries-2.csv")
+  }
+
+  match sequel {
+    :news_to_run | :news_between_runs => expect_told("{rehearsal} --boxes 2", "2 boxes, 1 left")
+    :end_of_run => expect run.wait_for_exit(1m) == 0
+    :new_run => expect run_command(rehearsal).exit_code == 0
+  }
+
+  expect listed_ids() == ["a", "b", "c", "d"] and run.stdout().count("the 11:00 van") == 1
+  found = all_lists()
+  _ = run.wait_for_exit(1m)
+  found
+}
+
+test "whatever is done to the lists, exit 0 leaves them as if nothing had been" (
+  damages: List<(ListIndex, Damage)>,
+  sequel: Sequel,
+) with scenarios {
+  set_time_limit(120s)
+  plan = sample_day.with_vans_held(sample_day.plan_with(boxes: 2, rooms: [1, 1]))
+  with_day(["0 #", "5 #", "5 #", "2 #"], plan, () => {
+    untouched = lists_after([], sequel)
+    main_host().run_function(() => io.remove_tree("out"))
+    expect lists_after(damages, sequel) == untouched
   })
 }
