@@ -17,6 +17,7 @@
 11. Living with someone who is short never gets a confirmed or unknown client a box.
 12. A van's saved list never changes, even if a housemate turns out to be short later.
 13. No run gives a box on a van's saved list to someone else.
+14. When news or a run exits with 0, every client is on exactly one list, whatever was done to the lists before.
 
 ## Other rules
 - One box feeds one person for the whole closure, so days of shortfall decide who gets a box, and not how many.
@@ -49,6 +50,8 @@
 - News is refused for a client who has a box, for a van that has its list, and for a total below the boxes promised.
 - Someone keeps their box, and the days on their van's list, whatever a call that was under way then finds.
 - A crash while the lists are being saved may leave someone on two of them, until the next run or news.
+- Each save puts back any list that was changed or removed, and a van's as it was saved. That includes news between runs.
+- If a list appears during a run for one of the day's vans that isn't loaded, it's taken for an edit, and the next save removes it.
 - A run stops if it can't save its lists. It goes on if it only can't print.
 - After the first run or news, a folder only works with exactly the same storm.json and clients.csv, and a rehearsal can't go on as a real day. The stand-ins' scripts start over with each run.
 - If one of the day's vans has a list that progress.bin doesn't know of, a run, or news between runs, is refused, names that list and changes nothing. A list that was saved just before a crash is known if it's exactly what progress.bin was about to save.

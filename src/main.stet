@@ -124,7 +124,7 @@ fn give_between_runs(take today: Day, output: Path, origin: Origin, told: News) 
   saved_at = resume(edit today, output, origin)
   now = if origin.is_rehearsal { saved_at } else { live_clock(today).now() }
   line = accepted_line(news.tell(edit today, told))
-  var outbox = Outbox { folder: output, origin, vans_listed: today.ledger.vans_loaded }
+  outbox = Outbox { folder: output, origin, vans_listed: today.ledger.vans_loaded }
   outbox.save_between_runs(today, now)
   line
 }

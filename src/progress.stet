@@ -105,7 +105,7 @@ pub fn check_van_lists(folder: Path, today: Day, vans_listed: Size, saved_at: Da
   }
 }
 
-fn has_sheet(folder: Path, sheet: Sheet) -> Bool {
+pub fn has_sheet(folder: Path, sheet: Sheet) -> Bool {
   io.stat("{folder}/{sheet.file_name()}")?.kind == :file
 }
 

@@ -69,7 +69,7 @@ test "the vans go by the boxes and the room that were told before the run" with 
   })
 }
 
-test "after the last van, the total can't go below what's promised, and no list is made"
+test "after the last van, the total can't go below what's promised, and no box is added"
     with scenarios {
   with_day(["0 #", "0 #", "0 #"], scene: () => {
     expect run_command(rehearsal).exit_code == 0
@@ -78,7 +78,7 @@ test "after the last van, the total can't go below what's promised, and no list 
     expect_refused("{rehearsal} --van {each(1, 2)} --room 5", "already")
     expect_told("{rehearsal} --boxes 2", "2 boxes, 0 left")
     expect_told("{rehearsal} --boxes 12", "12 boxes, 10 left")
-    expect rows_on("follow-ups") == ["c 3 visit"] and read_file("out/deliveries-1.csv") is none
+    expect rows_on("follow-ups") == ["c 3 visit"] and ids_on("deliveries-1") == ["a", "b"]
   })
 }
 

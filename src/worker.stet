@@ -147,44 +147,46 @@ fn make_calls(lines: Int, plan: Storm, clock: DayClock) {
   )
 }
 
-// The output folder, and what this run last saved in it.
-pub data Outbox { folder: Path, origin: Origin, vans_listed: Size, saved: Map<Sheet, Text> = Map() }
+// The output folder, how many vans' lists are on record there, and how many this run has announced.
+pub data Outbox { folder: Path, origin: Origin, vans_listed: Size, vans_announced: Size = 0 }
 
-// Returns false if the sheet was already saved with this text.
-fn Outbox.write(edit self, sheet: Sheet, take text: Text) -> Bool {
-  if @saved.get(sheet) == text { return false }
-  as_cleanup(() => io.save("{@folder}/{sheet.file_name()}", text))
-  @saved[sheet] = text
-  true
+// A sheet that's missing has no bytes.
+fn Outbox.on_disk(self, sheet: Sheet) -> List<u8> {
+  path: Path = "{@folder}/{sheet.file_name()}"
+  as_cleanup(() => io.read(path)) catch io.Error { reason: :missing, .. } { [] }
 }
 
-fn Outbox.last_saved(self, sheet: Sheet) -> Text {
-  if @saved.get(sheet) is some(text) { return text }
-  found = as_cleanup(
-    () => io.read("{@folder}/{sheet.file_name()}")
-  ) catch io.Error { reason: :missing, .. } {
-    return ""
-  }
-
-  found.utf8_lossy()
+// Anyone may have changed the file since we wrote it, so only its bytes can show that it's right.
+fn Outbox.write(self, sheet: Sheet, text: Str) {
+  if @on_disk(sheet) == text.bytes { return }
+  as_cleanup(() => io.save("{@folder}/{sheet.file_name()}", text))
 }
 
 // Someone who is no longer confirmed stays on that list until they're on the follow-up list, so
-// that everyone is listed even after a crash. Returns false if the sheet hasn't changed.
-fn Outbox.put(edit self, sheet: Sheet, today: Day, now: DayTime) -> Bool {
+// that everyone is listed even after a crash.
+fn Outbox.put(self, sheet: Sheet, today: Day, now: DayTime) {
   text = lists.text(sheet, today, now)
-  if sheet is :confirmed and lists.with_leavers(text, @last_saved(sheet)) is some(both) {
-    _ = @write(:confirmed, both)
-    _ = @write(:follow_ups, lists.text(:follow_ups, today, now))
+  if sheet is :confirmed and lists.with_leavers(text, @on_disk(sheet).utf8_lossy()) is some(both) {
+    @write(:confirmed, both)
+    @write(:follow_ups, lists.text(:follow_ups, today, now))
   }
 
   @write(sheet, text)
 }
 
-// Saves news that was given while no run was going. That makes no van's list.
-pub fn Outbox.save_between_runs(edit self, today: Day, now: DayTime) {
+// Saves news that was given while no run was going. That loads no van.
+pub fn Outbox.save_between_runs(self, today: Day, now: DayTime) {
   Progress.of(today, @origin, now, @vans_listed).save(@folder)
-  for sheet in [Sheet.confirmed, Sheet.follow_ups] { _ = @put(sheet, today, now) }
+  for sheet in lists.sheets(today.ledger) { @put(sheet, today, now) }
+}
+
+// A run doesn't start if a van that isn't loaded has a list, so one that's there now isn't ours.
+fn Outbox.remove_stray_lists(self, today: Day) {
+  for van in today.ledger.vans_loaded..today.storm.vans.size {
+    if progress.has_sheet(@folder, :van(van)) {
+      io.remove("{@folder}/{Sheet.van(van).file_name()}")
+    }
+  }
 }
 
 // The progress goes first, so that a restart never contradicts a list that someone may have read.
@@ -193,7 +195,8 @@ fn Outbox.save(edit self, clock: DayClock) {
   now = clock.now()
   as_cleanup(() => Progress.of(today, @origin, now, @vans_listed).save(@folder))
   for sheet in lists.sheets(today.ledger) {
-    if @put(sheet, today, now) and sheet is :van(van) {
+    @put(sheet, today, now)
+    if sheet is :van(van) and van == @vans_announced {
       // Once this is recorded, the van keeps its boxes even if its list is taken away.
       is_new = van == @vans_listed
       if is_new {
@@ -205,8 +208,11 @@ fn Outbox.save(edit self, clock: DayClock) {
       leaves = storm.clock_text(today.storm.vans[van].departure())
       verb = if is_new { "takes" } else { "was already given" }
       Board.announce(now, "the {leaves} van {verb} {boxes}: see {sheet.file_name()}")
+      @vans_announced += 1
     }
   }
+
+  as_cleanup(() => @remove_stray_lists(today))
 }
 
 fn reply_to(letter: Letter, outbox: Outbox) -> Reply {
