@@ -175,3 +175,29 @@ test "whatever is done to the lists, exit 0 leaves them as if nothing had been" 
     expect lists_after(damages, sequel) == untouched
   })
 }
+
+// mv out old; cp -r old out
+fn replace_folder() {
+  main_host().run_function(() => {
+    io.rename("out", "old")
+    io.make_folders("out")
+    for entry in io.walk("old", _ => true) {
+      if entry.stat.kind is :folder { io.make_folders("out/{entry.name}") }
+      if read_file_bytes("old/{entry.name}") is some(contents) {
+        write_file("out/{entry.name}", contents)
+      }
+    }
+  })
+}
+
+test "a run whose folder is replaced by a copy stops, and leaves news there for the next run"
+    with scenarios {
+  with_day(["no answer"], held, () => {
+    run = start_command(rehearsal)
+    wait(2500ms)
+    replace_folder()
+    expect_told("{rehearsal} --client a --food 0", "A: 3 days short")
+    expect run.wait_for_exit(1m) == 1 and run.stderr().contains("out was moved or replaced")
+    expect run_command(rehearsal).exit_code == 0 and ids_on("deliveries-1") == ["a"]
+  })
+}
