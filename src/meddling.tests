@@ -1,5 +1,6 @@
 // These tests change the output folder behind the real main's back, on a simulated machine.
 import io
+import sim
 import server/scenarios {
   main_host, read_file, read_file_bytes, remove_file, run_command, start_command, wait, write_file,
 }
@@ -199,5 +200,38 @@ test "a run whose folder is replaced by a copy stops, and leaves news there for 
     expect_told("{rehearsal} --client a --food 0", "A: 3 days short")
     expect run.wait_for_exit(1m) == 1 and run.stderr().contains("out was moved or replaced")
     expect run_command(rehearsal).exit_code == 0 and ids_on("deliveries-1") == ["a"]
+  })
+}
+
+type Operation = Int where 1 <= it <= 500
+
+test "whenever a command's folder is replaced, it doesn't undo news that's accepted in the new one" (
+  operation: Operation,
+  is_news: Bool,
+) with scenarios {
+  set_time_limit(120s)
+  with_day(["5 #"], held, () => {
+    usual = "in out --rehearse 3600"
+    expect_told("{usual} --boxes 1", "1 box, 1 left")
+    (first, second) = sim.pause_at_file_operation(
+      if is_news { operation.ceil_div(5) } else { operation },
+      1m,
+      () => run_command(if is_news { "{usual} --boxes 7" } else { usual }),
+      _ => {
+        replace_folder()
+        expect_told("{usual} --client a --food 0", "A: 3 days short")
+      },
+    )
+
+    expect first.exit_code == 0
+      or (first.exit_code == 1 and first.stderr.contains("out was moved or replaced"))
+    last = run_command(usual)
+    expect last.exit_code == 0 and listed_ids() == ["a"]
+    expect ids_on("confirmed").is_empty() == (second is not none)
+    if is_news and first.exit_code == 0 {
+      expect last.stdout.contains(" {7 - ids_on("deliveries-1").size} boxes left")
+    }
+
+    if operation == 500 { expect second is none }  // So no operation is out of reach.
   })
 }
