@@ -16,7 +16,7 @@
 10. No hand answer ever cancels or lessens a shortage that was pressed in a call.
 11. Living with someone who is short never gets a confirmed or unknown client a box.
 12. A van's saved list never changes, even if a housemate turns out to be short later.
-13. No run gives a box on a van's saved list to someone else.
+13. No run undoes news that was accepted in its folder, or gives a box on a van's saved list to someone else.
 14. When news or a run exits with 0, every client is on exactly one list, whatever was done to the lists before.
 
 ## Other rules
@@ -53,6 +53,7 @@
 - Each save puts back any list that was changed or removed, and a van's as it was saved. That includes news between runs.
 - If a list appears during a run for one of the day's vans that isn't loaded, it's taken for an edit, and the next save removes it.
 - A run stops if it can't save its lists. It goes on if it only can't print.
+- If its output folder is moved, removed or replaced, even by a copy, a run stops with exit 1 in about a second, and saves nothing in the new one. News that's being saved then exits with 1 too.
 - After the first run or news, a folder only works with exactly the same storm.json and clients.csv, and a rehearsal can't go on as a real day. The stand-ins' scripts start over with each run.
 - If one of the day's vans has a list that progress.bin doesn't know of, a run, or news between runs, is refused, names that list and changes nothing. A list that was saved just before a crash is known if it's exactly what progress.bin was about to save.
 - An option of news that's given twice is refused.

@@ -4,6 +4,7 @@ import codec
 import io
 import json { Json }
 import tasks
+import ./held_folder { HeldFolder }
 import ./news { News, Reply }
 import ./progress { Origin }
 
@@ -22,20 +23,20 @@ Letter is Json
 fn inbox_in(output: Path) -> Path { "{output}/.news-inbox" }
 
 // A run keeps its inbox locked, which tells it from a command that will soon let the folder go.
-pub type Inbox { folder: Path, locks: List<io.Lock> }
+pub type Inbox { folder: Path, lock: io.Lock? }
 
 // Letters that were left for an earlier run are thrown away, or they could undo later news.
-pub fn Inbox.open(output: Path, take output_lock: io.Lock) -> Inbox {
+pub fn Inbox.open(output: Path) -> Inbox {
   folder = inbox_in(output)
   io.remove_tree(folder, durable: false)
   io.make_folders(folder, durable: false)
-  Inbox { folder, locks: [io.lock("{folder}/", lock_patience), output_lock] }
+  Inbox { folder, lock: io.lock("{folder}/", lock_patience) }
 }
 
-// Lets the output folder go. Anyone who is still waiting then saves their own news.
+// Anyone who is still waiting saves their own news, once the output folder is unlocked.
 pub fn Inbox.close(edit self) {
   _ = as_cleanup(() => io.remove_folder_if_empty(@folder, durable: false)) catch _ { false }
-  @locks.clear()
+  @lock = none
 }
 
 // Returns the letters by name, oldest first. Each is removed first, so that none is taken twice.
@@ -56,10 +57,6 @@ pub fn Inbox.reply(self, name: Str, reply: Reply) {
   as_cleanup(() => io.save("{@folder}/{name}.reply", json.encode(reply), durable: false)) catch _ {}
 }
 
-fn try_lock(output: Path) -> io.Lock? {
-  io.lock("{output}/", 0s) catch io.Error { reason: :busy, .. } { return none }
-}
-
 fn is_run_going(output: Path) -> Bool {
   _probe = io.lock("{inbox_in(output)}/", 0s, shared: true) catch e {
     if e.reason is not (:busy | :missing) { fail e }
@@ -75,20 +72,20 @@ fn pause_before(deadline: MonotonicTime) -> Bool {
 }
 
 // Locks the output folder, making it if need be. Returns none if a run has it.
-pub fn lock_folder(output: Path) -> io.Lock? {
+pub fn lock_folder(output: Path) -> HeldFolder? {
   io.make_folders(output)
   deadline = Clock.monotonic() + lock_patience
   loop {
-    if try_lock(output) is some(lock) { return lock }
+    if HeldFolder.try_lock(output) is some(held) { return held }
     if is_run_going(output) or not pause_before(deadline) { return none }
   }
 }
 
-pub type Outcome = replied(Reply) | no_run(io.Lock) | no_reply
+pub type Outcome = replied(Reply) | no_run(HeldFolder) | no_reply
 
-// Hands the letter to the run that's going. If there's none, or it ends first, returns the lock.
+// Hands the letter to the run that's going. If there's none, or it ends first, returns the folder.
 pub fn send(output: Path, letter: Letter) -> Outcome {
-  if lock_folder(output) is some(lock) { return :no_run(lock) }
+  if lock_folder(output) is some(held) { return :no_run(held) }
 
   name = "{Clock.now().micros().zero_pad(20)}-{codec.hex(Random.bytes(8))}"
   letter_file: Path = "{inbox_in(output)}/{name}.letter"
@@ -112,10 +109,11 @@ pub fn send(output: Path, letter: Letter) -> Outcome {
 fn wait_for_reply(output: Path, reply_file: Path) -> Outcome {
   deadline = Clock.monotonic() + reply_patience
   loop {
-    lock = try_lock(output)  // This comes first, since a run may reply just before it ends.
+    // This comes first, since a run may reply just before it ends.
+    folder = HeldFolder.try_lock(output)
     text = io.read_text(reply_file) catch io.Error { reason: :missing, .. } { "" }
     if json.try_decode<Reply>(text) is some(reply) { return :replied(reply) }
-    if take lock is some(held) { return :no_run(held) }
+    if take folder is some(held) { return :no_run(held) }
     if not pause_before(deadline) { return :no_reply }
   }
 }

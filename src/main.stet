@@ -9,6 +9,7 @@ import zone
 import ./call { Phone }
 import ./day { Day }
 import ./day_clock { DayClock, Speed }
+import ./held_folder { HeldFolder, Moved }
 import ./inbox { Inbox, Letter }
 import ./lists
 import ./news { News, Reply }
@@ -50,6 +51,9 @@ claim never uses call.make except [worker.work_line]
 claim never uses Day.end_call except [worker.work_line]
 claim never uses ledger.Ledger.load_next_van except [Day.load_van_if_due, Day.clients_in_line]
 claim never uses ledger.Ledger.unload_last_van except [progress.load]
+
+// Only letters and replies are saved by path. All else goes in the folder whose lock we have.
+claim never uses io.save except [inbox.send, Inbox.reply]
 
 // The user has to mend something before any call can be made, or any news is taken.
 type Refusal { message: Text }
@@ -96,17 +100,17 @@ fn closing_lines(ended: Day) -> Text {
 }
 
 // Goes on from what's saved in the folder, and returns the time at which that was saved.
-fn resume(edit today: Day, output: Path, origin: Origin) -> DayTime {
+fn resume(edit today: Day, folder: HeldFolder, origin: Origin) -> DayTime {
   {
-    saved = progress.load(output, origin) else return today.storm.calls_open()
+    saved = progress.load(folder, origin) else return today.storm.calls_open()
     if not today.resume(saved.ledger, saved.leads) {
       fail error.other("its progress.bin doesn't fit this day")
     }
 
-    progress.check_van_lists(output, today, saved.vans_listed, saved.saved_at)
+    progress.check_van_lists(folder, today, saved.vans_listed, saved.saved_at)
     saved.saved_at
   } catch e {
-    fail Refusal { message: "can't use {output.display()}: {e}" }
+    fail Refusal { message: "can't use {folder.path.display()}: {e}" }
   }
 }
 
@@ -117,14 +121,13 @@ fn accepted_line(reply: Reply) -> Text {
   }
 }
 
-// The caller has the folder's lock.
-fn give_between_runs(take today: Day, output: Path, origin: Origin, told: News) -> Text {
+fn give_between_runs(take today: Day, take folder: HeldFolder, origin: Origin, told: News) -> Text {
   claim if succeeds { Outbox.save_between_runs returned _ }
 
-  saved_at = resume(edit today, output, origin)
+  saved_at = resume(edit today, folder, origin)
   now = if origin.is_rehearsal { saved_at } else { live_clock(today).now() }
   line = accepted_line(news.tell(edit today, told))
-  outbox = Outbox { folder: output, origin, vans_listed: today.ledger.vans_loaded }
+  outbox = Outbox { folder, origin, vans_listed: today.ledger.vans_loaded }
   outbox.save_between_runs(today, now)
   line
 }
@@ -136,9 +139,9 @@ fn give(take today: Day, output: Path, origin: Origin, told: News) -> Text {
   _ = accepted_line(news.tell(edit trial, told))
 
   outcome = inbox.send(output, Letter { origin, news: told })
-  match outcome {
+  match take outcome {
     :replied(reply) => accepted_line(reply)
-    :no_run(_) => give_between_runs(today, output, origin, told)
+    :no_run(folder) => give_between_runs(today, folder, origin, told)
     :no_reply => fail NoReply {}
   }
 }
@@ -159,13 +162,13 @@ fn run(options: Options) {
     return io.write_stdout("{give(today, output, origin, told)}\n")
   }
 
-  lock = inbox.lock_folder(output)
+  folder = inbox.lock_folder(output)
     else fail Refusal { message: "another run is using {output.display()}" }
 
-  saved_at = resume(edit today, output, origin)
+  saved_at = resume(edit today, folder, origin)
   clock = speed.map(times => DayClock.rehearsing(saved_at, times)) else live_clock(today)
-  outbox = Outbox { folder: output, origin, vans_listed: today.ledger.vans_loaded }
-  mail = Inbox.open(output, lock)
+  outbox = Outbox { folder, origin, vans_listed: today.ledger.vans_loaded }
+  mail = Inbox.open(output)
   with Households = script {
     with Phone = stand_in.Lines { clock } {
       ended = worker.run(today, clock, mail, outbox, opening_line(today, clock))
@@ -179,6 +182,10 @@ fn run_and_report(options: Options) -> u8 {
     return match failure {
       Refusal(refusal) => io.report(2, "stormcalls: {system.unquoted_line(refusal.message)}")
       NoReply(_) => io.report(1, "stormcalls: the run didn't reply, so give this news again")
+      Moved(_) => io.report(
+        1,
+        "stormcalls: {options.output.path().display()} was moved or replaced, so give this command again",
+      )
       io.Error(e) => io.report(1, "stormcalls: {e}")
     }
   }

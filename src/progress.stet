@@ -1,9 +1,9 @@
 // The file that lets a stopped run go on, without calling anyone again or promising a box twice.
 import bytes { Bytes }
 import error
-import io
 import sha256
 import ./day { Day }
+import ./held_folder { HeldFolder }
 import ./ledger { Ledger }
 import ./lists { Sheet }
 import ./schedule { Lead }
@@ -54,9 +54,9 @@ pub fn Progress.of(today: Day, origin: Origin, now: DayTime, vans_listed: Size) 
   }
 }
 
-pub fn Progress.save(self, folder: Path) {
+pub fn Progress.save(self, folder: HeldFolder) {
   body = bytes.encode(self)
-  io.save("{folder}/{file_name}", concat([sha256.sha256(body), body]))
+  folder.save(file_name, concat([sha256.sha256(body), body]))
 }
 
 fn decode(saved: [u8]) -> Progress? {
@@ -66,9 +66,9 @@ fn decode(saved: [u8]) -> Progress? {
 }
 
 // Returns none if no run has used the folder.
-pub fn load(folder: Path, origin: Origin) -> Progress? {
-  saved = io.read("{folder}/{file_name}") catch io.Error { reason: :missing, .. } {
-    names = sheet_names(folder)
+pub fn load(folder: HeldFolder, origin: Origin) -> Progress? {
+  saved = folder.read(file_name) else {
+    names = folder.file_names().filter(name => lists.is_file_name(name))
     if names.is_empty() { return none }
     fail error.other("it has lists, but no progress.bin: {names.join(", ")}")
   }
@@ -79,7 +79,7 @@ pub fn load(folder: Path, origin: Origin) -> Progress? {
   // If the run stopped before a van's list was saved, no driver knows of those boxes, and the van
   // may have left by now.
   while found.ledger.vans_loaded > found.vans_listed
-      and not has_sheet(folder, :van(found.ledger.vans_loaded - 1)) {
+      and not folder.has_file(Sheet.van(found.ledger.vans_loaded - 1).file_name()) {
     found.ledger.unload_last_van()
   }
 
@@ -88,29 +88,19 @@ pub fn load(folder: Path, origin: Origin) -> Progress? {
 
 // Fails if a van has a list that didn't come from the progress that `today` goes on from, since a
 // driver may have been given those boxes.
-pub fn check_van_lists(folder: Path, today: Day, vans_listed: Size, saved_at: DayTime) {
+pub fn check_van_lists(folder: HeldFolder, today: Day, vans_listed: Size, saved_at: DayTime) {
   var unknown = List<Text>()
   for van in vans_listed..today.storm.vans.size {
     sheet = Sheet.van(van)
-    if not has_sheet(folder, sheet) { continue }
+    if not folder.has_file(sheet.file_name()) { continue }
 
     // A crash can come after a list is saved, and before that's recorded.
     is_known = van < today.ledger.vans_loaded
-      and io.read("{folder}/{sheet.file_name()}") == lists.text(sheet, today, saved_at).bytes
+      and folder.read(sheet.file_name()) == lists.text(sheet, today, saved_at).into_bytes()
     if not is_known { unknown.push(sheet.file_name()) }
   }
 
   if not unknown.is_empty() {
     fail error.other("its progress.bin doesn't know of {unknown.join(", ")}")
   }
-}
-
-pub fn has_sheet(folder: Path, sheet: Sheet) -> Bool {
-  io.stat("{folder}/{sheet.file_name()}")?.kind == :file
-}
-
-fn sheet_names(folder: Path) -> List<Text> {
-  io.list(folder)
-    .filter(entry => entry.stat.kind is :file and lists.is_file_name(entry.name))
-    .map(entry => entry.name)
 }

@@ -1,11 +1,11 @@
 // Runs drawn days through the worker, and compares them with a model of SPEC.md and NOTES.md. Five
 // clients draw their own and their backups' numbers from four phones, so most days share some.
-import io
 import sim
 import system { FakeDisk, FakeStdout }
 import ./call { Phone }
 import ./day { Day }
 import ./day_clock { DayClock }
+import ./held_folder { HeldFolder }
 import ./inbox { Inbox }
 import ./language { Language }
 import ./ledger { Standing }
@@ -181,8 +181,9 @@ with Stdout = FakeStdout.new(), Fs, Disk, FileInfo, FileControl = FakeDisk.new()
 fn expect_as_modeled(world: World) {
   clock = DayClock.rehearsing(9h, 60)
   with Phone = Town { world, clock } {
-    outbox = Outbox { folder: ".", origin: Origin.new("", "", true), vans_listed: 0 }
-    mail = Inbox.open(".", io.lock("./"))
+    folder = HeldFolder.try_lock(".") else panic("nobody else has it")
+    outbox = Outbox { folder, origin: Origin.new("", "", true), vans_listed: 0 }
+    mail = Inbox.open(".")
     expect worker.run(world.day(), clock, mail, outbox, "").ledger.standings == world.outcome()
     expect clock.now() < 14h + 41m
 

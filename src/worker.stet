@@ -5,6 +5,7 @@ import tasks
 import ./call { Answer, Call, Report }
 import ./day { Day }
 import ./day_clock { DayClock }
+import ./held_folder { HeldFolder }
 import ./inbox { Inbox, Letter }
 import ./lists { Sheet }
 import ./news { News, Reply }
@@ -148,25 +149,21 @@ fn make_calls(lines: Int, plan: Storm, clock: DayClock) {
 }
 
 // The output folder, how many vans' lists are on record there, and how many this run has announced.
-pub data Outbox { folder: Path, origin: Origin, vans_listed: Size, vans_announced: Size = 0 }
-
-// A sheet that's missing has no bytes.
-fn Outbox.on_disk(self, sheet: Sheet) -> List<u8> {
-  path: Path = "{@folder}/{sheet.file_name()}"
-  as_cleanup(() => io.read(path)) catch io.Error { reason: :missing, .. } { [] }
-}
+pub data Outbox { folder: HeldFolder, origin: Origin, vans_listed: Size, vans_announced: Size = 0 }
 
 // Anyone may have changed the file since we wrote it, so only its bytes can show that it's right.
 fn Outbox.write(self, sheet: Sheet, text: Str) {
-  if @on_disk(sheet) == text.bytes { return }
-  as_cleanup(() => io.save("{@folder}/{sheet.file_name()}", text))
+  if @folder.read(sheet.file_name()) is some(found) and found == text.bytes { return }
+  @folder.save(sheet.file_name(), text)
 }
 
 // Someone who is no longer confirmed stays on that list until they're on the follow-up list, so
 // that everyone is listed even after a crash.
 fn Outbox.put(self, sheet: Sheet, today: Day, now: DayTime) {
   text = lists.text(sheet, today, now)
-  if sheet is :confirmed and lists.with_leavers(text, @on_disk(sheet).utf8_lossy()) is some(both) {
+  if sheet is :confirmed
+      and @folder.read(sheet.file_name()) is some(earlier)
+      and lists.with_leavers(text, earlier.utf8_lossy()) is some(both) {
     @write(:confirmed, both)
     @write(:follow_ups, lists.text(:follow_ups, today, now))
   }
@@ -183,9 +180,8 @@ pub fn Outbox.save_between_runs(self, today: Day, now: DayTime) {
 // A run doesn't start if a van that isn't loaded has a list, so one that's there now isn't ours.
 fn Outbox.remove_stray_lists(self, today: Day) {
   for van in today.ledger.vans_loaded..today.storm.vans.size {
-    if progress.has_sheet(@folder, :van(van)) {
-      io.remove("{@folder}/{Sheet.van(van).file_name()}")
-    }
+    name = Sheet.van(van).file_name()
+    if @folder.has_file(name) { @folder.remove(name) }
   }
 }
 
@@ -193,7 +189,7 @@ fn Outbox.remove_stray_lists(self, today: Day) {
 fn Outbox.save(edit self, clock: DayClock) {
   today = Board.take_unsaved() else return
   now = clock.now()
-  as_cleanup(() => Progress.of(today, @origin, now, @vans_listed).save(@folder))
+  Progress.of(today, @origin, now, @vans_listed).save(@folder)
   for sheet in lists.sheets(today.ledger) {
     @put(sheet, today, now)
     if sheet is :van(van) and van == @vans_announced {
@@ -201,7 +197,7 @@ fn Outbox.save(edit self, clock: DayClock) {
       is_new = van == @vans_listed
       if is_new {
         @vans_listed += 1
-        as_cleanup(() => Progress.of(today, @origin, now, @vans_listed).save(@folder))
+        Progress.of(today, @origin, now, @vans_listed).save(@folder)
       }
 
       boxes = today.ledger.standings.count(each => each.is_on_van(van)).with_noun("box", "boxes")
@@ -212,12 +208,12 @@ fn Outbox.save(edit self, clock: DayClock) {
     }
   }
 
-  as_cleanup(() => @remove_stray_lists(today))
+  @remove_stray_lists(today)
 }
 
 fn reply_to(letter: Letter, outbox: Outbox) -> Reply {
   outbox.origin.check_same(letter.origin) catch e {
-    return :refused("can't use {outbox.folder.display()}: {e}")
+    return :refused("can't use {outbox.folder.path.display()}: {e}")
   }
 
   Board.tell(letter.news)
@@ -241,6 +237,7 @@ fn take_news(mail: Inbox, edit outbox: Outbox, clock: DayClock) {
 // Returns when the last van's list is saved and the calls are over, or when the task is canceled.
 fn keep_lists(mail: Inbox, edit outbox: Outbox, plan: Storm, clock: DayClock) {
   while not tasks.is_canceled() {
+    outbox.folder.check_in_place()  // The letters in another folder aren't ours to take.
     take_news(mail, edit outbox, clock)
     loaded = Board.load_due_vans(clock.now())
     is_over = Board.finish_if_over(clock.now())
@@ -286,7 +283,8 @@ pub fn run(
           },
         )
         outbox.save(clock)
-        mail.close()  // News mustn't wait for someone to read our output.
+        mail.close()
+        outbox.folder.unlock()  // News mustn't wait for someone to read our output.
         Board.close()
       },
       () => print_output(),

@@ -34,14 +34,9 @@ with Phone = Exchange {},
   Fs, Disk, FileInfo, FileControl = FakeDisk.new()
 
 fn run_day() -> Day {
-  outbox = Outbox { folder: ".", origin: Origin.new("", "", true), vans_listed: 0 }
-  run(
-    sample_day.of_size(4),
-    DayClock.rehearsing(9h, 600),
-    Inbox.open(".", io.lock("./")),
-    outbox,
-    "",
-  )
+  folder = HeldFolder.try_lock(".") else panic("nobody else has it")
+  outbox = Outbox { folder, origin: Origin.new("", "", true), vans_listed: 0 }
+  run(sample_day.of_size(4), DayClock.rehearsing(9h, 600), Inbox.open("."), outbox, "")
 }
 
 test "the lines work at the same time, on different numbers" {

@@ -49,7 +49,24 @@ kill -CONT $run
 # What was accepted outlasts the run.
 kill -KILL $run
 wait $run || true
-trap - EXIT
 confirm_at_once 31 40
+
+# A run whose folder is replaced by a copy stops, and leaves the news that was given there.
+"$PROGRAM" city lists --rehearse 30 > second-output 2> complaint &
+run=$!
+until [ -s second-output ]; do kill -0 $run; sleep 0.1; done
+kill -STOP $run
+sleep 1
+mv lists old
+cp -R old lists
+confirm_at_once 41 45
+kill -CONT $run
+code=0
+wait $run || code=$?
+trap - EXIT
+[ $code = 1 ]
+grep -q 'lists was moved or replaced' complaint
+confirm_at_once 46 50
+
 tail -q -n +2 lists/*.csv | cut -d, -f1 | tr -d '"' | sort -n > listed
 seq 0 4999 | diff - listed
