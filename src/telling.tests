@@ -545,3 +545,48 @@ test "a housemate's hand answer only gets them on a van whose list isn't saved y
     expect ids_on("deliveries-2") == ["c", "d"] and ids_on("follow-ups") == ["e", "f"]
   })
 }
+
+const ann = "101,Ann,12 Elm St,202-555-0101,English,,,\n"
+
+fn expect_ann_has_no_van() {
+  expect ids_on("follow-ups") == ["101"] and read_file("out/deliveries-1.csv") is none
+  expect read_file("out/follow-ups.csv") is some(text)
+    and csv.rows(text, ',')[1][5..8] == ["3", "visit", "short of food, and no van could take a box"]
+}
+
+test "news doesn't have Ann wait for a van that left without a list" with scenarios {
+  with_homes(one_van.replace("2027-01-08", "2027-03-01"), ann, "", () => {
+    wait(4h + 2m)
+    expect_told("in out --client 101 --food 0", "Ann: 3 days short")
+    expect_ann_has_no_van()
+  })
+}
+
+test "nor does a rehearsal, whose emptied list is then put right" with scenarios {
+  plan = `
+    {"date": "2027-01-08", "calls_start": "09:00", "boxes": 4, "lines": 1, "answer_seconds": 2,
+     "retry_minutes": [], "vans": [
+      {"name": "Van A", "leaves": "09:05", "room": 5},
+      {"name": "Van B", "leaves": "13:00", "room": 0}]}
+    `
+  with_homes(plan, ann, "", () => {
+    for _ in 0..2 {
+      expect_told("in out --rehearse 10 --client 101 --food 0", "Ann: 3 days short")
+      expect_ann_has_no_van()
+      scenarios.write_file(
+        "out/follow-ups.csv",
+        "id,name,address,phone,language,days_short,needs,reason,backup_name,backup_phone\n",
+      )
+    }
+  })
+}
+
+test "a van that becomes too late during a slow save isn't waited for" with scenarios {
+  with_homes(one_van.replace("2027-01-08", "2027-03-01"), ann, "", () => {
+    expect_told("in out --boxes 2", "2 boxes, 2 left")
+    wait(3h + 49m + 55s)
+    main_host().set_disk_fault(:slow(10s))
+    expect_told("in out --client 101 --food 0", "Ann: 3 days short")
+    expect_ann_has_no_van()
+  })
+}
