@@ -223,16 +223,16 @@ pub spec fn Day.is_van_overdue(self, now: DayTime) -> Bool {
       or (@storm.vans.last() is some(last) and van.departure() < last.departure()))
 }
 
-// At least half of the next van's loading time is left, by a clock that shows whole seconds.
-spec fn Day.is_in_time_to_load(self, now: DayTime) -> Bool {
-  @storm.vans.get(@ledger.vans_loaded) is some(van)
+// At least half of the van's loading time is left, by a clock that shows whole seconds.
+spec fn Day.is_in_time_to_load(self, at: Int, now: DayTime) -> Bool {
+  @storm.vans.get(at) is some(van)
     and (van.departure() - now.round_down(1s)) * 2 >= @storm.loading_minutes * 1m
 }
 
 // Fixes the next van's list if it's time to, and returns whether it did.
 pub fn Day.load_van_if_due(edit self, now: DayTime) -> Bool {
   // A van that has left, or has less than half of its loading time to go, is given no boxes.
-  claim if old @has_van_to_load() and not (old self).is_in_time_to_load(now) {
+  claim if old @has_van_to_load() and not @is_in_time_to_load(old @ledger.vans_loaded, now) {
     @ledger.standings.count(each => each.is_on_van(old @ledger.vans_loaded)) == 0
   }
 
@@ -270,7 +270,7 @@ pub fn Day.load_van_if_due(edit self, now: DayTime) -> Bool {
 
   // A van that's in time, and has room, only leaves someone behind to keep a box for a client we
   // haven't heard from. The last van keeps none, and none is kept from someone with no food.
-  claim if result and (old self).is_in_time_to_load(now) {
+  claim if result and @is_in_time_to_load(old @ledger.vans_loaded, now) {
     van = old @ledger.vans_loaded
     has_room = @ledger.standings.count(each => each.is_on_van(van)) < @ledger.rooms[van]
     every waiting in @ledger.standings {
@@ -290,9 +290,14 @@ pub fn Day.load_van_if_due(edit self, now: DayTime) -> Bool {
   true
 }
 
-// Who will still get a box, if everyone stands as they do now and no van is missed. That depends on
-// where each van splits a home, so the vans are loaded in turn, on a copy of the ledger.
-pub fn Day.clients_in_line(self, now: DayTime) -> Set<Size> {
+// The ledger after the last van, if everyone stands as they do now and no more vans are missed. That
+// depends on where each van splits a home, so the vans are loaded in turn, on a copy.
+pub fn Day.forecast(self, now: DayTime) -> Ledger {
+  // Nobody is expected to get a box from a van that's already too late.
+  claim every van in @ledger.vans_loaded..@storm.vans.size {
+    @is_in_time_to_load(van, now) or every each in result.standings { not each.is_on_van(van) }
+  }
+
   homes = @clients.map(client => client.home)
   calling_now = @still_calling(now)
   var book = copy @ledger
@@ -301,10 +306,5 @@ pub fn Day.clients_in_line(self, now: DayTime) -> Set<Size> {
     book.load_next_van(homes, book.boxes_to_spare(still_calling))
   }
 
-  var in_line = Set<Size>()
-  for client, standing in book.standings {
-    if standing != @ledger.standings[client] { in_line.add(client) }
-  }
-
-  in_line
+  book
 }

@@ -75,18 +75,18 @@ table Need    | words: Str {
 }
 
 // Who will still get a box, unless someone else turns out to be worse off or a van is missed.
-data Outlook { in_line: Set<Size> = Set(), uses_every_box: Bool = false }
+data Outlook { standings: List<Standing> = [], uses_every_box: Bool = false }
 
 fn Outlook.of(today: Day, now: DayTime) -> Outlook {
   Outlook {
-    in_line: today.clients_in_line(now),
+    standings: today.forecast(now).standings,
     uses_every_box: today.ledger.boxes_to_come() == today.ledger.boxes_left(),
   }
 }
 
 fn need(today: Day, outlook: Outlook, client: Size, now: DayTime) -> Need {
   if today.is_calling(client, now) { return :not_reached }
-  if outlook.in_line.has(client) { :no_box_yet } else { :visit }
+  if outlook.standings[client] is :delivery(_, _) { :no_box_yet } else { :visit }
 }
 
 // What came of trying the client's own phone, or their backup's.

@@ -115,6 +115,25 @@ test "if no more shortages are found, just those who were told to wait get a box
   }
 }
 
+type SecondsLate = Int where -2 <= it <= 2
+
+test "as a van becomes too late, the follow-up list already says what will come of it" (
+  food: [Few; 5],
+  boxes: Few,
+  rooms: [Few; 2],
+  is_last_van: Bool,
+  seconds_late: SecondsLate,
+) {
+  plan = storm.parse(sample_day.plan_with(boxes: boxes, rooms: [rooms[0], rooms[1]]))
+  var today = Day.new(plan, sample_day.of_size(5).clients)
+  for days in food { play_call(edit today, 9h, :finished, [days]) }
+  now = (if is_last_van { 14h } else { 10h }) + 50m + seconds_late * 1s
+  for_a_visit = rows(:follow_ups, today, now).filter(row => not row.contains("|no box yet|"))
+
+  expect today.load_van_if_due(now) and today.load_van_if_due(now)
+  expect rows(:follow_ups, today, now) == for_a_visit
+}
+
 test "those who are leaving a sheet keep their rows, exactly as they were" {
   var today = sample_day.with_roster(
     "=a,\"Al, \"\"Sr\"\"\",\"Elm St\nFlat 2\",,,,,\nb,Bo,Elm St,,,,,\nc,Cy,Elm St,,,,,\n"

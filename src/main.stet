@@ -45,11 +45,11 @@ Options is cli.Cli {
 
 // The claims about calls and vans can't be bypassed. Only a line phones anyone or hands in a
 // report, and only the day changes the ledger, apart from taking back a van that has no list.
-// `clients_in_line` only loads vans on a copy, which it drops.
+// `forecast` only loads vans on a copy, for the follow-up list.
 claim never uses Phone except [call.make]
 claim never uses call.make except [worker.work_line]
 claim never uses Day.end_call except [worker.work_line]
-claim never uses ledger.Ledger.load_next_van except [Day.load_van_if_due, Day.clients_in_line]
+claim never uses ledger.Ledger.load_next_van except [Day.load_van_if_due, Day.forecast]
 claim never uses ledger.Ledger.unload_last_van except [progress.load]
 
 // Only letters and replies are saved by path. All else goes in the folder whose lock we have.
