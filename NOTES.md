@@ -18,6 +18,7 @@
 12. A van's saved list never changes, even if a housemate turns out to be short later.
 13. No run undoes news that was accepted in its folder, or gives a box on a van's saved list to someone else.
 14. When news or a run exits with 0, every client is on exactly one list, whatever was done to the lists before.
+15. Nobody is said to be waiting for a van that was already too late when that was written.
 
 ## Other rules
 - One box feeds one person for the whole closure, so days of shortfall decide who gets a box, and not how many.
@@ -40,7 +41,7 @@
 - A van picks the most days short first, and then by the roster's order. After each one it takes their housemates who are short and have no box, in that same order. For rule 5, a housemate only goes once everyone who is more days short has a box.
 - A home that doesn't fit is split, and never passed over. Whoever is left has no head start on a later van.
 - An early van doesn't hold back the box of a housemate of someone it serves, unless it holds one back from someone more days short. That box counts among those that it can spare, and once they're used up it begins no other home.
-- Someone short is listed for a visit as soon as the vans to come wouldn't take their box, going by who is short and who is still being called now.
+- Someone short is listed for a visit as soon as the vans to come wouldn't take their box, going by who is short and who is still being called now. A van with under half of its loading time left doesn't count, even if it has no list yet.
 - A van's loading time is judged when its list is made, by the clock's whole seconds. So 10:50:00.9 is still ten minutes before 11:00.
 - If the calls are over early, all the remaining vans get their lists at once, unless `hold_vans` is set.
 - Only hand answers, the total of boxes and a van's room change during the day.
@@ -57,5 +58,5 @@
 - After the first run or news, a folder only works with exactly the same storm.json and clients.csv, and a rehearsal can't go on as a real day. The stand-ins' scripts start over with each run.
 - If one of the day's vans has a list that progress.bin doesn't know of, a run, or news between runs, is refused, names that list and changes nothing. A list that was saved just before a crash is known if it's exactly what progress.bin was about to save.
 - An option of news that's given twice is refused.
-- News doesn't move a stopped rehearsal's clock.
+- News doesn't move a stopped rehearsal's clock, and judges the vans by the time of that rehearsal's last save, or `calls_start` before its first run.
 - A rehearsal's clock keeps running while the program works, so a huge roster at a high speed makes fewer calls than the real day would, and may miss a van.

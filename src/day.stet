@@ -290,8 +290,8 @@ pub fn Day.load_van_if_due(edit self, now: DayTime) -> Bool {
   true
 }
 
-// The ledger after the last van, if everyone stands as they do now and no more vans are missed. That
-// depends on where each van splits a home, so the vans are loaded in turn, on a copy.
+// The ledger after the last van, if everyone stands as they do now and no more vans are missed.
+// That depends on where each van splits a home, so the vans are loaded in turn, on a copy.
 pub fn Day.forecast(self, now: DayTime) -> Ledger {
   // Nobody is expected to get a box from a van that's already too late.
   claim every van in @ledger.vans_loaded..@storm.vans.size {
@@ -303,7 +303,8 @@ pub fn Day.forecast(self, now: DayTime) -> Ledger {
   var book = copy @ledger
   for van in @storm.vans[@ledger.vans_loaded..] {
     still_calling = if @storm.loading_time(van) < @storm.calls_close() { calling_now } else { 0 }
-    book.load_next_van(homes, book.boxes_to_spare(still_calling))
+    is_late = @storm.is_too_late_to_load(van, now)
+    book.load_next_van(homes, if is_late { 0 } else { book.boxes_to_spare(still_calling) })
   }
 
   book

@@ -10,6 +10,7 @@ pub type Speed = Int where 1 <= it <= 3600
 pub type DayClock =
   | live(midnight: Moment)
   | rehearsal(from: DayTime, began: MonotonicTime, speed: Speed)
+  | stopped(at: DayTime)  // a rehearsal between runs
 
 // It counts from noon, so that it's right by day even if the clocks changed the night before.
 pub fn DayClock.on_date(date: time.Date, local: zone.Zone) -> DayClock {
@@ -27,6 +28,7 @@ pub fn DayClock.now(self) -> DayTime {
   match self {
     :live(midnight) => Clock.now() - midnight
     :rehearsal(from, began, speed) => from + (Clock.monotonic() - began) * speed
+    :stopped(at) => at
   }
 }
 

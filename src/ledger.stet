@@ -255,13 +255,6 @@ pub fn Ledger.set_room(edit self, van: Size, room: Size) -> Bool {
   true
 }
 
-// How many of the boxes that are left fit on the vans that haven't been loaded.
-pub fn Ledger.boxes_to_come(self) -> Size {
-  var boxes: Size = 0
-  for room in @rooms[@vans_loaded..] { boxes = min(boxes + room, @boxes_left()) }
-  boxes
-}
-
 // How many boxes can be spared for the next van, while `still_calling` clients may yet turn out to
 // be worse off than those we know of. A box is held back for each of them, as far as the later vans
 // have room, but not from someone who has no food at all.

@@ -78,10 +78,8 @@ table Need    | words: Str {
 data Outlook { standings: List<Standing> = [], uses_every_box: Bool = false }
 
 fn Outlook.of(today: Day, now: DayTime) -> Outlook {
-  Outlook {
-    standings: today.forecast(now).standings,
-    uses_every_box: today.ledger.boxes_to_come() == today.ledger.boxes_left(),
-  }
+  book = today.forecast(now)
+  Outlook { uses_every_box: book.boxes_left() == 0, standings: book.standings }
 }
 
 fn need(today: Day, outlook: Outlook, client: Size, now: DayTime) -> Need {

@@ -125,10 +125,10 @@ fn give_between_runs(take today: Day, take folder: HeldFolder, origin: Origin, t
   claim if succeeds { Outbox.save_between_runs returned _ }
 
   saved_at = resume(edit today, folder, origin)
-  now = if origin.is_rehearsal { saved_at } else { live_clock(today).now() }
+  clock = if origin.is_rehearsal { DayClock.stopped(saved_at) } else { live_clock(today) }
   line = accepted_line(news.tell(edit today, told))
   outbox = Outbox { folder, origin, vans_listed: today.ledger.vans_loaded }
-  outbox.save_between_runs(today, now)
+  outbox.save_between_runs(today, clock)
   line
 }
 

@@ -159,22 +159,22 @@ fn Outbox.write(self, sheet: Sheet, text: Str) {
 
 // Someone who is no longer confirmed stays on that list until they're on the follow-up list, so
 // that everyone is listed even after a crash.
-fn Outbox.put(self, sheet: Sheet, today: Day, now: DayTime) {
-  text = lists.text(sheet, today, now)
+fn Outbox.put(self, sheet: Sheet, today: Day, clock: DayClock) {
+  text = lists.text(sheet, today, clock.now())  // A van may have been missed during this save.
   if sheet is :confirmed
       and @folder.read(sheet.file_name()) is some(earlier)
       and lists.with_leavers(text, earlier.utf8_lossy()) is some(both) {
     @write(:confirmed, both)
-    @write(:follow_ups, lists.text(:follow_ups, today, now))
+    @write(:follow_ups, lists.text(:follow_ups, today, clock.now()))
   }
 
   @write(sheet, text)
 }
 
 // Saves news that was given while no run was going. That loads no van.
-pub fn Outbox.save_between_runs(self, today: Day, now: DayTime) {
-  Progress.of(today, @origin, now, @vans_listed).save(@folder)
-  for sheet in lists.sheets(today.ledger) { @put(sheet, today, now) }
+pub fn Outbox.save_between_runs(self, today: Day, clock: DayClock) {
+  Progress.of(today, @origin, clock.now(), @vans_listed).save(@folder)
+  for sheet in lists.sheets(today.ledger) { @put(sheet, today, clock) }
 }
 
 // A run doesn't start if a van that isn't loaded has a list, so one that's there now isn't ours.
@@ -191,7 +191,7 @@ fn Outbox.save(edit self, clock: DayClock) {
   now = clock.now()
   Progress.of(today, @origin, now, @vans_listed).save(@folder)
   for sheet in lists.sheets(today.ledger) {
-    @put(sheet, today, now)
+    @put(sheet, today, clock)
     if sheet is :van(van) and van == @vans_announced {
       // Once this is recorded, the van keeps its boxes even if its list is taken away.
       is_new = van == @vans_listed
