@@ -640,6 +640,36 @@ test "at a shared phone, each person is listed by what was said about them" with
   })
 }
 
+const mei = "mei,Mei,12 Elm St,202-555-0101,Chinese,Dan,202-555-0101,English\n"
+
+const li_and_wu =
+  "li,Li,12 Elm St,202-555-0101,Chinese,,,\nwu,Wu,12 Elm St,202-555-0101,Chinese,,,\n"
+
+test "Mei, or her backup at the same number, can answer in their own language" with scenarios {
+  (rows, stand_in, asked, boxes, summary) = each(
+    (mei, "en,1,0 #", "1 client", "1 box", "0 confirmed, 1 with a delivery, 0 to follow up. 3"),
+    (mei, "zh,1,5 #", "1 client", "0 boxes", "1 confirmed, 0 with a delivery, 0 to follow up. 4"),
+    (
+      li_and_wu + mei,
+      "en,1,0 #",
+      "3 clients",
+      "1 box",
+      "0 confirmed, 1 with a delivery, 2 to follow up. 3",
+    ),
+  )
+  plan = one_call_plan.replace(`"boxes": 5`, `"boxes": 4`)
+  with_tool(rows, "202-555-0101,{stand_in}\n", plan, () => {
+    expect run_command("in out --rehearse 10") == CommandResult {
+      stdout: "Calls run from 09:00 to 12:40 on 2027-01-08.\n"
+        + "09:00 line 1: 2025550101, {asked}: finished\n"
+        + "09:00 the 13:00 van takes {boxes}: see deliveries-1.csv\n"
+        + "{asked}: {summary} boxes left.\n",
+    }
+
+    expect ids_on(if boxes == "1 box" { "deliveries-1" } else { "confirmed" }) == ["mei"]
+  })
+}
+
 test "a backup's silence about one client isn't taken for not knowing" with scenarios {
   rows = ["a", "b", "c"].map(id => "{id},Name,Elm St,,,Jo,555-0102,\n").join("")
   with_tool(rows, "555-0102,en,5,_ _ * 0 #; * _ _ #; _ _ * #\n", scene: () => {
