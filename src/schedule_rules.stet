@@ -23,7 +23,7 @@ spec fn is_index_of(all_leads: [List<Lead>], clients_at: Map<Text, List<Size>>) 
     }
 }
 
-// The leads are untried, have the numbers and languages on the roster, and leave no number out.
+// The leads are untried, have the numbers and languages on the roster, and leave none of them out.
 spec fn is_start_for(client: Client, leads: [Lead]) -> Bool {
   (every lead in leads {
     contact = if lead.person.role is :own { client.own } else { client.backup }
@@ -38,7 +38,7 @@ spec fn is_start_for(client: Client, leads: [Lead]) -> Bool {
     and (if client.own is some(own) {
       leads.first() is some(lead) and lead.number == own.number and lead.person.role is :own
     })
-    and (if client.backup is some(backup) { leads.any(lead => lead.number == backup.number) })
+    and (if client.backup is some(backup) { leads.any(lead => lead.number == backup.number and lead.person.language == backup.language) })
 }
 
 pub spec fn Lead.has_tries_left(self, storm: Storm) -> Bool {

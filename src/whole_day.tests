@@ -58,13 +58,22 @@ fn Member.ways(self) -> List<(Role, Reach)> {
   ways
 }
 
+// The languages of those who may answer for a client at this phone.
+fn Member.languages_at(self, phone: PhoneIndex) -> List<Language> {
+  [@own, @backup].filter(reach => reach?.phone == phone).filter_map(reach => reach?.language)
+}
+
+fn World.is_understood(self, member: Member, phone: PhoneIndex) -> Bool {
+  member.languages_at(phone).any(language => @not_understood[phone] != language)
+}
+
 // Where a client stands after this many rounds, if no van has been loaded.
 fn World.heard(self, member: Member, rounds: Int) -> Standing {
   for round in 0..rounds {
     for (role, reach) in member.ways() {
       :picked_up_from(first, manner) = @phones[reach.phone] else continue
       food = reach.says else continue
-      if round < first or reach.language == @not_understood[reach.phone] { continue }
+      if round < first or not @is_understood(member, reach.phone) { continue }
       if food < 3 { return :short(3 - food) }
       if manner is :confirms {
         return :confirmed(food, if role is :own { :own } else { :backup })
@@ -136,7 +145,7 @@ fn Town.asked_about(self, phone: PhoneIndex, prompt: [Phrase]) -> (Int, Reach)? 
     for (_, reach) in member.ways() {
       language = reach.language else continue
       question = prompts.question(language, "Client {client}")
-      if reach.phone == phone and prompt.last() == question { return (client, reach) }
+      if reach.phone == phone and prompt.has(question) { return (client, reach) }
     }
   }
 
@@ -165,7 +174,11 @@ Town is Phone {
       return :pressed(:star)
     }
 
-    if reach.language == @world.not_understood[phone] { return :silence }
+    for language in @world.members[client].languages_at(phone) {
+      expect prompt.count(phrase => phrase == prompts.question(language, "Client {client}")) == 1
+    }
+
+    if not @world.is_understood(@world.members[client], phone) { return :silence }
     if is_again { return :pressed(:digit(9)) }
     expect not @talks.any((_, talk) => talk.clients.has(client))
     @talks[line].clients.add(client)
