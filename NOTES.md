@@ -27,6 +27,7 @@
 - Someone who was never reached gets a visit and no box.
 - A shortage counts even in a half-finished call, and that client isn't asked again. Only another number that's confirmed with `#` corrects it. If the call doesn't finish, the latest shortage stands.
 - Nobody is phoned in a language that isn't theirs. If we don't have it, or their number can't be dialed, only their backup is tried.
+- If a backup is at the client's own number and we have both their languages, the same call greets, asks about that client, reads back and closes in both, the client's first. There's no extra call or chance, and the answer counts as the household's.
 - Numbers are the same if their digits are, apart from a leading 1 on eleven digits. One with letters, an extension or under seven digits isn't dialed. Nor is one with over ten digits besides that 1, unless it's written as a number abroad, with a + or a leading 0.
 - In each round the client's phone is tried first, and then their backup's. Everyone gets a first try before anyone gets a second.
 - Tries at one number about one client are at least ten minutes apart. Retries move earlier to leave time for those gaps, and for each call to ring and wait for two keys. They don't allow for everyone being slow.
@@ -34,6 +35,7 @@
 - A number that's out of service isn't tried again, for any client. A call that failed or was stopped on our side doesn't use up a try.
 - After two silences or wrong keys at a person's question, they're unanswered, and the call goes on to the next. That goes for a backup's call too.
 - Once two people running in one language are unanswered, the others in that language are skipped for that pass, and are unanswered too. People in other languages who come between the two don't break the run.
+- A turn in two languages counts in both, and that client is only skipped if both are being skipped. If it's answered, that breaks the run in both, even in one that was being skipped.
 - A call is half finished if they hang up, if no question in a pass got a digit or `*`, after two silences or wrong keys at the closing question, or if the answers are rejected three times.
 - Someone unanswered in the last pass isn't confirmed by that call, and keeps a shortage that they pressed earlier. Otherwise it counts for them as a half-finished call, in their tries and in follow-ups.csv.
 - An early van leaves one box behind for each client who is still being called, as far as later vans have room. It never holds one back from someone with no food at all.

@@ -22,7 +22,24 @@ pub port Phone {
 
 // A client whom a call asks about. `client` is their place on the roster, and `role` and `language`
 // are those of whoever answers for them.
-pub data Person { client: Size, name: Text, role: Role, language: Language }
+pub data Person {
+  client: Size,
+  name: Text,
+  role: Role,
+  language: Language,
+  second_language: Language? = none,  // that of a backup at the client's own number, if it differs
+}
+
+fn Person.languages(self) -> List<Language> {
+  claim every language: Language { result.has(language) == @is_asked_in(language) }
+
+  if @second_language is some(second) { [@language, second] } else { [@language] }
+}
+
+pub spec fn Person.is_asked_in(self, language: Language) -> Bool {
+  @language == language or @second_language == language
+}
+
 pub data Call { number: Text, people: List<Person> }
 
 pub table Ending | words: Str {
@@ -69,6 +86,22 @@ fn Replies.answer(self, is_finished: Bool) -> Answer? {
   Answer { person: @person, days_of_food: try days }
 }
 
+// How many people running have gone unanswered in each language, in one pass.
+data Unanswered { counts: Map<Language, Size> = Map() }
+
+fn Unanswered.running_in(self, language: Language) -> Size { @counts.get(language) else 0 }
+
+// Someone with two languages is only skipped if both are.
+fn Unanswered.running_for(self, person: Person) -> Size {
+  min(@running_in(person.language), @running_in(person.second_language else person.language))
+}
+
+fn Unanswered.add_turn(edit self, person: Person, key: Key?) {
+  for language in person.languages() {
+    @counts[language] = if key is none { @running_in(language) + 1 } else { 0 }
+  }
+}
+
 // How long past its own limit a line may take before we give up on it.
 const line_grace = 30s
 
@@ -104,7 +137,7 @@ spec fn has_pressed_shortage(person: Person, closure_days: Int) -> Bool {
 }
 
 spec fn was_unanswered_in(language: Language) -> Bool {
-  any ask_about(_, asked, _, _, _) returned none { asked.language == language }
+  any ask_about(_, asked, _, _, _) returned none { asked.is_asked_in(language) }
 }
 
 // `on_shortage` is told of each shortage as it's pressed, since the run may not outlast the call.
@@ -225,28 +258,31 @@ fn interview(line: Int, storm: Storm, edit replies: List<Replies>, on_shortage: 
     every person in people { last ask_about(person: person) returned _ }
   }
 
-  // Nobody is skipped for the silence of those who have another language.
+  // Nobody is skipped unless each of their languages has met with silence.
   claim before ask_about(_, person, unanswered_running, _, _) {
-    unanswered_running == 0 or was_unanswered_in(person.language)
+    unanswered_running == 0 or every language: Language {
+      if person.is_asked_in(language) { was_unanswered_in(language) }
+    }
   }
 
   var languages = List<Language>()
-  for each in replies { languages.push_unique(each.person.language) }
+  for each in replies {
+    for language in each.person.languages() { languages.push_unique(language) }
+  }
 
   patience = storm.answer_seconds * 1s
   var greeting = languages.map(language => prompts.greeting(language, storm.closure_days))
   for _ in 0..max_passes {
     invariant is_faithful(replies, people, storm.closure_days)
 
-    var unanswered_running = Map<Language, Int>()
+    var unanswered = Unanswered {}
     for edit each in replies {
-      invariant every language, count in unanswered_running {
-        count == 0 or was_unanswered_in(language)
+      invariant every language: Language {
+        unanswered.running_in(language) == 0 or was_unanswered_in(language)
       }
 
-      edit running = unanswered_running.get_or_insert(each.person.language, 0)
-      key = ask_about(line, each.person, running, greeting, patience)
-      running = if key is none { running + 1 } else { 0 }
+      key = ask_about(line, each.person, unanswered.running_for(each.person), greeting, patience)
+      unanswered.add_turn(each.person, key)
       each.add(key, storm.closure_days)
       greeting.clear()
       if each.shortage is some(days_of_food) {
@@ -272,7 +308,13 @@ fn ask_about(
   patience: Duration,
 ) -> Key? {
   claim before Phone.ask(asked_line, prompt, _) {
-    asked_line == line and prompt.last() == prompts.question(person.language, person.name)
+    question = prompts.question(person.language, person.name)
+    asked_line == line
+      and if person.second_language is some(second) {
+        prompt == greeting + [question, prompts.question(second, person.name)]
+      } else {
+        prompt == greeting + [question]
+      }
   }
 
   claim if succeeds and result is some(key) {
@@ -290,7 +332,7 @@ fn ask_about(
   }
 
   if unanswered_running >= max_unanswered { return none }
-  prompt = greeting + [prompts.question(person.language, person.name)]
+  prompt = greeting + person.languages().map(language => prompts.question(language, person.name))
   ask(line, prompt, patience, unwanted: key => key is :pound)
 }
 
@@ -298,14 +340,19 @@ fn ask_about(
 fn read_back(line: Int, answers: [Answer], languages: [Language], patience: Duration) -> Bool {
   claim before Phone.ask(asked_line, prompt, _) {
     asked_line == line and every a in answers {
-      prompt.has(prompts.read_back(a.person.language, a.person.name, a.days_of_food))
+      every language in a.person.languages() {
+        prompt.has(prompts.read_back(language, a.person.name, a.days_of_food))
+      }
     }
   }
 
   claim (succeeds and result) == last Phone.ask returned :pressed(:pound)
 
-  prompt = answers.map(a => prompts.read_back(a.person.language, a.person.name, a.days_of_food))
-    + languages.map(language => prompts.closing_question(language))
+  said = answers.flat_map(a => {
+    a.person.languages().map(language => prompts.read_back(language, a.person.name, a.days_of_food))
+  })
+
+  prompt = said + languages.map(language => prompts.closing_question(language))
   reply = ask(line, prompt, patience, unwanted: key => key is :digit(_))
   (reply else fail Ending.half_finished) is :pound
 }

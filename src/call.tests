@@ -39,6 +39,18 @@ test "each person is asked in their own language, and hears their answer read ba
   expect asked[2].args.prompt[1].text == "Days of food for Bob: 0."
 }
 
+test "someone with two languages hears everything in both, with the same two chances" {
+  mei = Person { client: 0, name: "Mei", role: :own, language: :chinese, second_language: :english }
+  expect pressing("-0#", Call { ..couple, people: [mei] }) == (:finished, [(0, 0)])
+
+  both: List<Language> = [:chinese, :english]
+  opening =
+    both.map(each => prompts.greeting(each, 3)) + both.map(each => prompts.question(each, "Mei"))
+  closing = both.map(each => prompts.read_back(each, "Mei", 0))
+    + both.map(each => prompts.closing_question(each))
+  expect Phone.ask.calls.map(asked => asked.args.prompt) == [opening, opening, closing]
+}
+
 test "a slow person is asked again, and given twice as long" {
   expect pressing("-40-#") == (:finished, [(0, 4), (1, 0)])
   expect Phone.ask.calls.map(asked => asked.args.patience) == [45s, 90s, 45s, 45s, 90s]
@@ -96,8 +108,19 @@ test "nothing is asked unless a person picks up" {
   expect Phone.hang_up.calls.size == 1
 }
 
-// A model of NOTES.md's rules for a call, about five people in two languages.
+// A model of NOTES.md's rules for a call, about five people who have either of two languages, or
+// both.
 type Food = Int where 0 <= it <= 5
+
+table Tongue    | first: Language | second: Language? {
+  english       | :english        | none
+  spanish       | :spanish        | none
+  english_first | :english        | :spanish
+  spanish_first | :spanish        | :english
+}
+
+fn Tongue.has(self, language: Language) -> Bool { @first == language or @second == language }
+
 type Response = presses(Food) | doesnt_know | silent | wrong_keys
 data Pass { responses: [Response; 5], is_confirmed: Bool }
 
@@ -109,16 +132,19 @@ data Played {
   is_finished: Bool = false,
 }
 
-fn play(is_spanish: [Bool; 5], passes: [Pass; 3]) -> Played {
+fn play(tongues: [Tongue; 5], passes: [Pass; 3]) -> Played {
   var played = Played {}
   for pass in passes {
     played.last_pass.clear()
     for at, response in pass.responses {
-      earlier = List
-        .filled_by(at, other => other)
-        .filter(other => is_spanish[other] == is_spanish[at])
-        .map(other => played.last_pass[other])
-      is_skipped = earlier.size >= 2 and earlier.last_items(2).all(each => each is none)
+      is_skipped = Language.all.filter(language => tongues[at].has(language)).all(language => {
+        earlier = List
+          .filled_by(at, other => other)
+          .filter(other => tongues[other].has(language))
+          .map(other => played.last_pass[other])
+        earlier.size >= 2 and earlier.last_items(2).all(each => each is none)
+      })
+
       is_unanswered = is_skipped or response is :silent | :wrong_keys
       played.last_pass.push(if is_unanswered { none } else { response })
       if is_skipped { continue }
@@ -145,23 +171,26 @@ fn play(is_spanish: [Bool; 5], passes: [Pass; 3]) -> Played {
 }
 
 test "whoever goes unanswered, a call asks and reports as the model does" (
-  is_spanish: [Bool; 5],
+  tongues: [Tongue; 5],
   passes: [Pass; 3],
 ) {
   people = List.filled_by(5, client => Person {
     client,
     name: "Client {client}",
     role: :own,
-    language: if is_spanish[client] { :spanish } else { :english },
+    language: tongues[client].first,
+    second_language: tongues[client].second,
   })
 
-  played = play(is_spanish, passes)
+  played = play(tongues, passes)
   (ending, answers) = pressing(played.keys, Call { number: "2025550101", people })
   expect ending == if played.is_finished { :finished } else { :half_finished }
   expect Phone.ask.calls.size == played.keys.size
 
   questions = people.map(person => prompts.question(person.language, person.name))
-  asked = Phone.ask.calls.filter_map(each => questions.find(try each.args.prompt.last()))
+  asked = Phone.ask.calls.filter_map(
+    each => questions.find_where(question => each.args.prompt.has(question))
+  )
   expect asked.map(at => Int(at)) == played.asked
 
   // In a call that didn't finish, only a shortage counts.

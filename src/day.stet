@@ -60,9 +60,9 @@ pub fn Day.new(take plan: Storm, take clients: List<Client>) -> Day {
 }
 
 // Goes on from an earlier run. Returns false if that wasn't about the same storm and clients.
-pub fn Day.resume(edit self, take book: Ledger, take leads: List<List<Lead>>) -> Bool {
+pub fn Day.resume(edit self, take book: Ledger, leads: [List<Lead>]) -> Bool {
   claim if result {
-    @ledger == book and @schedule.leads == leads
+    @ledger == book and schedule.is_resumed(old @schedule.leads, leads, @schedule.leads)
   } else {
     identical(self, old self)
   }

@@ -2,7 +2,7 @@
 import ./language { Language }
 import ./storm { Days }
 
-pub data Phrase { language: Language, text: Text }
+pub data Phrase { language: Language, text: Text, is_question: Bool = false }
 
 pub fn greeting(language: Language, closure_days: Days) -> Phrase {
   text = match language {
@@ -27,7 +27,7 @@ pub fn question(language: Language, name: Str) -> Phrase {
     :chinese => "{name}的食物够吃几天？请按0到9，不知道请按星号键。请慢慢来。"
   }
 
-  Phrase { language, text }
+  Phrase { language, text, is_question: true }
 }
 
 pub fn read_back(language: Language, name: Str, days: Days) -> Phrase {
@@ -49,5 +49,5 @@ pub fn closing_question(language: Language) -> Phrase {
     :chinese => "如果正确，请按井号键。重新回答请按星号键。"
   }
 
-  Phrase { language, text }
+  Phrase { language, text, is_question: true }
 }

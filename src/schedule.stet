@@ -36,9 +36,12 @@ fn leads_for(index: Size, client: Client) -> List<Lead> {
   var leads = List<Lead>()
   for role in Role.all {
     contact = client.contact(role) else continue
-    if leads.any(lead => lead.number == contact.number) { continue }
-    person = Person { client: index, name: client.name, role, language: contact.language }
-    leads.push(Lead { person, number: contact.number })
+    if edit leads.first_where(lead => lead.number == contact.number) is some(own) {
+      if contact.language != own.person.language { own.person.second_language = contact.language }
+    } else {
+      person = Person { client: index, name: client.name, role, language: contact.language }
+      leads.push(Lead { person, number: contact.number })
+    }
   }
 
   leads
@@ -61,19 +64,25 @@ pub fn Schedule.new(clients: [Client]) -> Schedule {
   Schedule { leads, clients_at }
 }
 
-// Whether saved leads are about the same people and numbers as ours.
+// Whether saved leads are about the same people and numbers as ours. Earlier builds saved no second
+// language, so that's left out here, and `resume` keeps ours.
 pub fn Schedule.fits(self, saved: [List<Lead>]) -> Bool {
   saved.size == @leads.size and every client, leads in @leads {
     saved[client].size == leads.size and every at, lead in leads {
-      saved[client][at].person == lead.person and saved[client][at].number == lead.number
+      other = saved[client][at]
+      Person { ..other.person, second_language: lead.person.second_language } == lead.person
+        and other.number == lead.number
     }
   }
 }
 
-pub fn Schedule.resume(edit self, take saved: List<List<Lead>>) {
+pub fn Schedule.resume(edit self, saved: [List<Lead>]) {
   require @fits(saved)
 
-  @leads = saved
+  @leads = List.filled_by(saved.size, client => {
+    ours = @leads[client]
+    List.filled_by(ours.size, at => Lead { ..saved[client][at], person: ours[at].person })
+  })
 }
 
 fn Lead.is_live(self, storm: Storm) -> Bool {

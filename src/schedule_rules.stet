@@ -30,6 +30,12 @@ spec fn is_start_for(client: Client, leads: [Lead]) -> Bool {
     contact is some(listed)
       and lead.number == listed.number
       and lead.person.language == listed.language
+      and (if lead.person.second_language is some(second) {
+        second != listed.language
+          and client.backup is some(backup)
+          and backup.number == lead.number
+          and backup.language == second
+      })
       and lead.person.name == client.name
       and lead.tries == 0
       and lead.last_ending is none
@@ -38,7 +44,22 @@ spec fn is_start_for(client: Client, leads: [Lead]) -> Bool {
     and (if client.own is some(own) {
       leads.first() is some(lead) and lead.number == own.number and lead.person.role is :own
     })
-    and (if client.backup is some(backup) { leads.any(lead => lead.number == backup.number and lead.person.language == backup.language) })
+    and (if client.backup is some(backup) {
+      leads.any(lead => lead.number == backup.number and lead.person.is_asked_in(backup.language))
+    })
+}
+
+// The `later` leads are the saved ones, but keep the second languages of the `earlier`.
+pub spec fn is_resumed(earlier: [List<Lead>], saved: [List<Lead>], later: [List<Lead>]) -> Bool {
+  later.size == saved.size and every client, leads in saved {
+    later[client].size == leads.size and every at, lead in leads {
+      earlier.get(client)?.get(at) is some(ours)
+        and later[client][at] == Lead {
+          ..lead,
+          person: Person { ..lead.person, second_language: ours.person.second_language },
+        }
+    }
+  }
 }
 
 pub spec fn Lead.has_tries_left(self, storm: Storm) -> Bool {

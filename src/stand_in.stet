@@ -91,11 +91,9 @@ fn Script.ring(edit self, line: Int, number: Str) -> Pickup {
   pickup
 }
 
-// The closing question is put in each of the call's languages, and any other in just one.
+// A question may be put in several languages, and one that's understood is enough.
 fn Conversation.understands(self, prompt: [Phrase]) -> Bool {
-  @speaks.any(language => {
-    prompt.last()?.language == language or prompt.has(prompts.closing_question(language))
-  })
+  prompt.any(phrase => phrase.is_question and @speaks.has(phrase.language))
 }
 
 type Reply = press(Key, after: Duration) | nothing | hang_up(after: Duration)

@@ -422,6 +422,25 @@ test "a folder from before there was news takes it" with scenarios {
   })
 }
 
+// The build from before second languages wrote this, after Mei's first call went to voicemail.
+const one_language_progress = `
+  j5jXu5qBCvsb1PCpGRz4YH+WInBnBlMlHbx364XnkTqFMRQwQy+/8PJC9BzQjdKLB4MGoMXAmuhYIBbVL7U/EzVb4DS2
+  wqAisL/Reqd1hxHb8LBHwBq/dTdxWCCWSL0ggpbee5c3ki+fmJJ+dJ//78atwLOvnBuet9C/5gEAhj5AmUFbXoCYr5++
+  6AMBYGHAdgcAQQVhoQUXYXZr7I47tqe+hIwT3zDmPZSBAENNZWnAqgrA4E1HNTU1MDEwMcB1twEcMLCVrwc=
+  `
+
+test "a day from before second languages goes on in both, with the tries that were left"
+    with scenarios {
+  plan = `{"date": "2027-03-01", "calls_start": "09:00", "boxes": 1, `
+    + `"vans": [{"name": "Van", "leaves": "13:00", "room": 5}]}`
+  with_homes(plan, "m,Mei,Elm St,555-0101,zh,Dan,555-0101,en\n", "555-0101,en,1,5 #\n", () => {
+    saved = codec.from_base64(one_language_progress.replace("\n", "")) else panic("it's base64")
+    scenarios.write_file("out/progress.bin", saved)
+    expect run_command(rehearsal).stdout.lines()[1] == "09:40 line 1: 5550101, 1 client: finished"
+    expect rows_on("confirmed") == ["m 5 household"]
+  })
+}
+
 pub const one_van = `
   {"date": "2027-01-08", "calls_start": "09:00", "boxes": 2, "lines": 1, "answer_seconds": 2,
    "retry_minutes": [], "vans": [{"name": "Van", "leaves": "13:00", "room": 5}]}
