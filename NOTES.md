@@ -1,7 +1,7 @@
 # Notes
 
 ## Open questions
-- Should a housemate get a box while someone who is more days short is left behind? Say that there are two boxes, Ann has no food, Tom lives with her and is one day short, and Bea, elsewhere, is two days short. The ticket on homes would serve Ann and Tom, but that breaks rule 5, which it doesn't mention. Rule 5 is kept, so Ann and Bea get the boxes. Likewise, if an early van holds Bea's box back, Tom's waits too, and that home may get two stops.
+None.
 
 ## Rules that must always hold
 1. Nobody is marked as fine because of voicemail, silence or a half-finished call.
@@ -30,7 +30,7 @@
 - If a backup is at the client's own number and we have both their languages, the same call greets, asks about that client, reads back and closes in both, the client's first. There's no extra call or chance, and the answer counts as the household's.
 - Numbers are the same if their digits are, apart from a leading 1 on eleven digits. One with letters, an extension or under seven digits isn't dialed. Nor is one with over ten digits besides that 1, unless it's written as a number abroad, with a + or a leading 0.
 - In each round the client's phone is tried first, and then their backup's. Everyone gets a first try before anyone gets a second.
-- Tries at one number about one client are at least ten minutes apart. Retries move earlier to leave time for those gaps, and for each call to ring and wait for two keys. They don't allow for everyone being slow.
+- Tries at one number about one client are at least ten minutes apart. Retries move earlier to leave time for those gaps, and for each call to ring and wait for two keys. They don't allow for everyone being slow, for how many people a call asks about, or for the last van having no room.
 - A call to a backup also asks about unheard clients who live at that phone and have tries left, unless they were tried in the last ten minutes. It doesn't use up one of their tries.
 - A number that's out of service isn't tried again, for any client. A call that failed or was stopped on our side doesn't use up a try.
 - After two silences or wrong keys at a person's question, they're unanswered, and the call goes on to the next. That goes for a backup's call too.
@@ -40,11 +40,12 @@
 - Someone unanswered in the last pass isn't confirmed by that call, and keeps a shortage that they pressed earlier. Otherwise it counts for them as a half-finished call, in their tries and in follow-ups.csv.
 - An early van leaves one box behind for each client who is still being called, as far as later vans have room. It never holds one back from someone with no food at all.
 - Clients share a home if their addresses are the same, apart from capitals, spaces at either end and repeated spaces. A tab, a line break or a no-break space counts as a space, and it doesn't matter whether an accented letter is stored as one character or two.
-- A van picks the most days short first, and then by the roster's order. After each one it takes their housemates who are short and have no box, in that same order. For rule 5, a housemate only goes once everyone who is more days short has a box.
+- A van picks the most days short first, and then by the roster's order. After each one it takes their housemates who are short and have no box, in that same order. For rule 5, a housemate only goes once everyone who is more days short has a box, even if that home then gets two stops.
 - A home that doesn't fit is split, and never passed over. Whoever is left has no head start on a later van.
 - An early van doesn't hold back the box of a housemate of someone it serves, unless it holds one back from someone more days short. That box counts among those that it can spare, and once they're used up it begins no other home.
 - Someone short is listed for a visit as soon as the vans to come wouldn't take their box, going by who is short and who is still being called now. A van with under half of its loading time left doesn't count, even if it has no list yet.
 - A van's loading time is judged when its list is made, by the clock's whole seconds. So 10:50:00.9 is still ten minutes before 11:00.
+- A van that leaves too early ever to be loaded isn't refused, and gets an empty list.
 - If the calls are over early, all the remaining vans get their lists at once, unless `hold_vans` is set.
 - Only hand answers, the total of boxes and a van's room change during the day.
 - A client has at most one hand answer. Where it differs from a call's, the fewer days stand, whichever came first. In a tie, the call is said to have confirmed them.

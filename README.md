@@ -7,10 +7,10 @@ Before a storm closes a meal service, `stormcalls` phones every client to ask ho
 
 That plays the demo's day in about 12 seconds. Without `--rehearse`, it keeps to the real date and local time. If it's stopped, the same command goes on from where it was, and says of a van that has its list that it "was already given" its boxes. To start over, use a new output folder.
 
-A run exits with 0 when the last van has its list and the calls are over, with 1 if something couldn't be saved or printed, and with 2 if it refused to start.
+A run exits with 0 when the last van has its list and the calls are over, with 1 if something couldn't be saved or printed or its output folder was moved or replaced, and with 2 if it refused to start.
 
 ## Giving it news
-Add one of these to the day's usual command, before, during or after a run. It saves the news, prints one line and exits, and makes no call and no van's list.
+Add one of these to the day's usual command, before, during or after a run. It saves the news, prints one line and exits, and makes no call and loads no van.
 
 | Options | Meaning | It prints |
 |-|-|-|
@@ -22,9 +22,9 @@ Add one of these to the day's usual command, before, during or after a run. It s
 
 Where a hand answer and a call differ, the fewer days stand, even if that call is still going. No new call asks about someone with a hand answer. If they become unknown again while no run is going, give the usual command to have them called.
 
-- **Exit 0** means that the news is saved, and that confirmed.csv and follow-ups.csv show it. A run that's going prints it too, as in `10:42 told: Rosa: confirmed`.
+- **Exit 0** means that the news is saved, and that every list is there and up to date. A run that's going prints it too, as in `10:42 told: Rosa: confirmed`.
 - **Exit 1** means that it may not be saved, and is safe to give again. That includes a run that didn't reply within five seconds. It usually takes under one, but a rehearsal of 20,000 clients on 2,000 lines can be too busy.
-- **Exit 2** means that it was refused, and nothing changed. That's for a mistake in the options, a client who already has a box, a van that already has its list, or a total below the boxes already promised.
+- **Exit 2** means that it was refused, and nothing changed. That's for a mistake in the options, a client who already has a box, a van that already has its list, a total below the boxes already promised, or an output folder that can't be used.
 
 Several people may give news at once. Nothing else changes during the day, so leave storm.json and clients.csv as they are after the first run or news.
 
@@ -64,10 +64,12 @@ A van whose list is made with less than half of `loading_minutes` to go, as afte
 
 A call asks for each person's days of food, in the roster's order: a digit, or `*` for "I don't know". After two silences or wrong keys it goes on to the next person, and after two such people running in one language it skips the rest in that language. If anyone was answered for, it then reads the answers back, and `#` confirms them, or `*` starts again. Whoever went unanswered is tried again later.
 
-In a script, `_` is silence. So `voicemail; 0 _ 4 #` is a couple who answer the second call, one with no food and one, after a pause, with four days'. A stand-in that's too slow for a wait, or doesn't understand a question, keeps its next key or `_` for the next prompt. It understands the closing question if it speaks any of the call's languages.
+If a backup is at the client's own number and has another of our languages, that call speaks about the client in both, and only skips them if it's skipping both. The answer counts as the household's.
+
+In a script, `_` is silence. So `voicemail; 0 _ 4 #` is a couple who answer the second call, one with no food and one, after a pause, with four days'. A stand-in that's too slow for a wait, or doesn't understand a question, keeps its next key or `_` for the next prompt. It understands a question if it speaks any language that it's put in, and the closing question is put in all of the call's.
 
 ## What it writes
-The lists are kept up to date all day.
+The lists are kept up to date all day. Whenever news or a run exits with 0, every list is there and right, and a van's is as it was saved.
 
 | File | Who's on it |
 |-|-|
@@ -75,9 +77,16 @@ The lists are kept up to date all day.
 | confirmed.csv | Those who have enough food, and whether the household, a backup or the coordinator said so |
 | follow-ups.csv | Everyone else, with the reason, and the most days short first. `needs` is `visit`, or during the day `no box yet` or `not reached yet` |
 
-`no box yet` means that a van will take their box if everyone stands as they do now, so it can change as calls end and news comes in.
+`no box yet` means that a van will take their box if everyone stands as they do now, so it can change as calls end and news comes in. It counts no van that had less than half of its loading time left when the list was made.
 
 progress.bin is the program's own record, and news reaches a run through the folder .news-inbox.
+
+## Limits
+- **Edits to the lists are overwritten,** so keep your own notes in a copy with another name.
+- **An older progress.bin forgets what came after it,** both calls and news. If one of the day's vans has a list that it doesn't know of, a run, or news between runs, exits with 2, names that list and changes nothing.
+- **News with a mistyped output folder starts a new day there.** It exits with 0, and never reaches the real one.
+- **Each answer is one digit, and a digit at the closing question corrects nothing.** So `1 4` isn't 14 days, and `5 0 #` confirms five.
+- **Housemates, or a building with one address, can use up boxes that were to be held back** for clients who are still being called.
 
 ## What's proved
 The numbers are those of the rules in NOTES.md. The proofs don't rule out a crash. A client is *unheard* until they're confirmed or known to be short, and the *record* is what the program keeps in memory and makes its lists from.
@@ -86,15 +95,16 @@ The numbers are those of the rules in NOTES.md. The proofs don't rule out a cras
 - A call only counts as finished if a person picked up and their last key was `#`. It then reports just the answers that were read back.
 - Only people in the call get an answer, and nobody gets two. Each is a digit that was pressed at the question about that person.
 - In a finished call, everyone has had a turn, and their last one decides. "I don't know", going unanswered and being skipped never count as enough food, and leave a shortage standing.
-- Someone only goes unanswered after two chances, unless they're skipped. Nobody is skipped unless someone with their language has gone unanswered in that call.
+- Someone only goes unanswered after two chances, unless they're skipped. Nobody is skipped unless, in each of their languages, someone has gone unanswered in that call.
+- Whenever someone is asked about, or their answer is read back, it's in each of their languages.
 - Whoever presses a shortage is reported as short, unless the same call finishes with another number for them.
 - When a call ends, its answers reach the record unchanged. It confirms a client only if it finished and their own answer covers the closure. Every shortage that it found for an unheard client is recorded.
 - While a run lasts, what a call found about someone never changes, except that someone short gets a box.
 
-These stop at the phone line and at the disk. The prompts' wording isn't proved. That it takes two people running to skip the rest, and that the call goes on past them, is only tested. So is that a shortage is noted while its call is still going, both to be saved and to count against a hand answer. A crash may forget a key that was pressed in its last second, or one that couldn't be saved.
+These stop at the phone line and at the disk. The prompts' wording isn't proved, and nor are the languages of the greeting and the closing question. That it takes two people running to skip the rest, and that the call goes on past them, is only tested. So is that a shortage is noted while its call is still going, both to be saved and to count against a hand answer. A crash may forget a key that was pressed in its last second, or one that couldn't be saved.
 
 **Whom to call (3, 6)**
-- Every number that can be phoned about a client is on the schedule, in the language that was read for it.
+- Every number that can be phoned about a client is on the schedule, in the language that was read for it, or in both if it's their backup's too.
 - When a number is dialed, the call is for every unheard client whose own phone it is, once each, if they have a try left and aren't within ten minutes of the last. It's only for unheard clients who can be reached at that number, and never for someone with a hand answer. A call that ends early may not get to them all.
 - No number is on two lines at once, and nobody is asked about on two.
 - A free line is never told to wait while a call that it could make is due, or to wait past a try's planned time. It's told that there's no work only when calls have closed, or nobody unheard has a try left.
@@ -124,17 +134,21 @@ That the program checks in time, cuts calls off and saves the van's list is only
 
 That the save has the news in it and survives a crash is only tested. So are the options, the printed lines, whether a call or the coordinator is said to have confirmed someone, and how news reaches a run.
 
-**Lists (2)**
+**Lists (2, 15)**
 - Each client is picked once, for exactly one list, and that's the follow-up list unless they're confirmed or have a box.
+- The forecast of who will get a box puts nobody on a van that has no list yet and less than half of its loading time left.
+
+That `no box yet` goes by that forecast, at the right time, is only tested.
 
 ## What's checked at run time
-- Saved progress is refused unless its checksum and inputs match, and it has the same number of vans, closure and contacts as the day, and promises no more than its own total and rooms.
+- Saved progress is refused unless its checksum and inputs match, and it has the same number of vans, closure and contacts as the day, and promises no more than its own total and rooms. It also has to know of every list that one of the day's vans has.
 
 ## What's only tested
 - Reading the inputs, telling which numbers and addresses are the same, the needs and reasons on the follow-up list, and turning the lists into CSV.
 - Slow answers, the timing of retries, and that a shared phone rings just once in each round for those who live there.
 - The lines working at once, and going on after a signal, a crash or a failing disk. That includes remembering the boxes that were already promised, and taking back those of a van with no list.
 - That everyone stays on a list when a crash comes as they move between lists, and news from several people at once as a run starts, goes on or ends.
+- Rules 13 and 14: putting right lists that were edited or removed, keeping a van's list when an older progress.bin is put back, and keeping news when the output folder is replaced.
 - Drawn news, calls and restarts against a model.
 - Whole days against two models, one with backups, languages, shared numbers, shared homes and two vans.
 - The demo and a roster of 5,000, with and without news, with the built program. Those scripts have no set times to meet, so the timetable is only tested on a simulated clock.
