@@ -5,7 +5,7 @@ Before a storm closes a meal service, `stormcalls` phones every client to ask ho
     stet build
     tmp/main demo tmp/lists --rehearse 1800
 
-That plays the demo's day in about 12 seconds. Without `--rehearse`, it keeps to the real date and local time. If it's stopped, the same command goes on from where it was, and says of a van that has its list that it "was already given" its boxes. To start over, use a new output folder.
+That plays the demo's day in about 12 seconds. Without `--rehearse`, it keeps to the real date and local time. If it's stopped, the same command goes on from where it was, and says of a van that has its list that it "was already given" its boxes. To start over, or to go from a rehearsal to the real day, use a new output folder.
 
 A run exits with 0 when the last van has its list and the calls are over, with 1 if something couldn't be saved or printed or its output folder was moved or replaced, and with 2 if it refused to start.
 
@@ -29,12 +29,12 @@ Where a hand answer and a call differ, the fewer days stand, even if that call i
 Several people may give news at once. Nothing else changes during the day, so leave storm.json and clients.csv as they are after the first run or news.
 
 ## Who goes on which van
-A van picks those who are most days short, and then goes by the roster's order. After each one it takes their housemates who are short and have no box, so that one stop will do.
+A van picks those who are most days short, and then goes by the roster's order. After each one it takes their housemates who are short and have no box, in that same order, so that one stop will do. Someone who was never reached gets a visit and no box.
 
 - **Clients share a home only if their addresses are the same,** ignoring capitals, spaces at either end and repeated spaces. Nothing more is guessed: `12 Elm St` and `12 Elm Street` are two homes, and a shared phone doesn't make one.
-- **A housemate never gets a box while someone more days short is left behind.** If Ann has no food, Tom lives with her and is one day short, and Bea, elsewhere, is two days short, then two boxes go to Ann and Bea.
+- **A housemate never gets a box while someone more days short is left behind,** even if that home then gets two stops. If Ann has no food, Tom lives with her and is one day short, and Bea, elsewhere, is two days short, then two boxes go to Ann and Bea.
 - A home that doesn't fit in the van or the boxes left is split, and never passed over. Whoever is left waits like anyone else.
-- An early van holds boxes back for clients who are still being called. It only holds a housemate's if it holds one from someone more days short. A housemate's box counts among those that it can spare, and once they're used up it begins no other home.
+- An early van holds one box back for each client who is still being called, as far as later vans have room, but never from someone with no food at all. It only holds a housemate's if it holds one from someone more days short. A housemate's box counts among those that it can spare, and once they're used up it begins no other home.
 
 ## What it reads
 The input folder has three files, as demo/ does.
@@ -91,7 +91,7 @@ progress.bin is the program's own record, and news reaches a run through the fol
 ## What's proved
 The numbers are those of the rules in NOTES.md. The proofs don't rule out a crash. A client is *unheard* until they're confirmed or known to be short, and the *record* is what the program keeps in memory and makes its lists from.
 
-**Answers (1, 3, 7, 8)**
+**Answers (1, 3, 7)**
 - A call only counts as finished if a person picked up and their last key was `#`. It then reports just the answers that were read back.
 - Only people in the call get an answer, and nobody gets two. Each is a digit that was pressed at the question about that person.
 - In a finished call, everyone has had a turn, and their last one decides. "I don't know", going unanswered and being skipped never count as enough food, and leave a shortage standing.
@@ -113,7 +113,7 @@ These stop at the phone line and at the disk. The prompts' wording isn't proved,
 
 These are about each step of the schedule. That it's given the right time and told how each call ended is only tested. So are which of several due calls goes first, how early a retry may be, and that the lines get through them all.
 
-**Boxes and vans (4, 5, 6, 11, 12)**
+**Boxes and vans (4, 5, 6, 8, 9)**
 - The program's record never has more boxes promised than its total, or than a van has room for. Those start as storm.json has them, and only news changes them during a run.
 - When a van is loaded, its boxes only go to those who are short and have none, whomever they live with.
 - While a run lasts, no news, call or later van changes a delivery that's been promised.
@@ -124,9 +124,9 @@ These are about each step of the schedule. That it's given the right time and to
 - Whenever the program checks the vans, it loads every van whose loading time has come, and none sooner unless the calls are over and `hold_vans` is off. Only a van that leaves last may wait, for calls that are being cut off.
 - A van gets no boxes if less than half of its loading time is left when its list is made, by the clock's whole seconds.
 
-That the program checks in time, cuts calls off and saves the van's list is only tested, and the clock isn't read again if that save is slow. So are holding back enough boxes, counting a housemate's box among those that can be spared, and who goes first among those who are equally short. The rest of rule 12 is only tested too: that nobody is added to a van's list later, and that after a restart the record agrees with the lists that drivers already have.
+That the program checks in time, cuts calls off and saves the van's list is only tested, and the clock isn't read again if that save is slow. So are holding back enough boxes, counting a housemate's box among those that can be spared, and who goes first among those who are equally short. So is part of rule 8: that nobody is added to a van's list later, and that after a restart the record agrees with the lists that drivers already have.
 
-**News (9, 10)**
+**News (7, 8)**
 - Until they have a box, someone with a hand answer is as short as the worse of that and their call's answer, counting a shortage that's been noted in a call under way. Giving, replacing or withdrawing one changes nobody else, and nothing that a call found.
 - News that's accepted goes into the record that vans are loaded from, and no call or van changes it. News that's refused changes nothing there.
 - News about a known client or van is only refused if the client has a box or the van has its list, and a total only if it's below the boxes promised.
@@ -134,7 +134,7 @@ That the program checks in time, cuts calls off and saves the van's list is only
 
 That the save has the news in it and survives a crash is only tested. So are the options, the printed lines, whether a call or the coordinator is said to have confirmed someone, and how news reaches a run.
 
-**Lists (2, 15)**
+**Lists (2, 4)**
 - Each client is picked once, for exactly one list, and that's the follow-up list unless they're confirmed or have a box.
 - The forecast of who will get a box puts nobody on a van that has no list yet and less than half of its loading time left.
 
@@ -148,7 +148,7 @@ That `no box yet` goes by that forecast, at the right time, is only tested.
 - Slow answers, the timing of retries, and that a shared phone rings just once in each round for those who live there.
 - The lines working at once, and going on after a signal, a crash or a failing disk. That includes remembering the boxes that were already promised, and taking back those of a van with no list.
 - That everyone stays on a list when a crash comes as they move between lists, and news from several people at once as a run starts, goes on or ends.
-- Rules 13 and 14: putting right lists that were edited or removed, keeping a van's list when an older progress.bin is put back, and keeping news when the output folder is replaced.
+- In rules 2 and 8: putting right lists that were edited or removed, keeping a van's list when an older progress.bin is put back, and keeping news when the output folder is replaced.
 - Drawn news, calls and restarts against a model.
 - Whole days against two models, one with backups, languages, shared numbers, shared homes and two vans.
 - The demo and a roster of 5,000, with and without news, with the built program. Those scripts have no set times to meet, so the timetable is only tested on a simulated clock.

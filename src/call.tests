@@ -108,8 +108,8 @@ test "nothing is asked unless a person picks up" {
   expect Phone.hang_up.calls.size == 1
 }
 
-// A model of NOTES.md's rules for a call, about five people who have either of two languages, or
-// both.
+// A model of the rules for a call in README.md and NOTES.md, about five people who have either of
+// two languages, or both.
 type Food = Int where 0 <= it <= 5
 
 table Tongue    | first: Language | second: Language? {

@@ -1,4 +1,5 @@
-// Plays drawn news, calls and restarts, and compares the day with a model of NOTES.md.
+// Plays drawn news, calls and restarts, and compares the day with a model of README.md and
+// NOTES.md.
 import ./call { Answer, Call, Report }
 import ./ledger { Standing }
 import ./roster { Home }

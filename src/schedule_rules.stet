@@ -1,5 +1,5 @@
-// The terms that the schedule's claims use. They restate NOTES.md, and call none of the schedule's
-// code, so that one slip can't change both.
+// The terms that the schedule's claims use. They restate README.md and NOTES.md, and call none of
+// the schedule's code, so that one slip can't change both.
 part of schedule
 
 // The leads are about this client, and have different numbers.

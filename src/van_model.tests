@@ -1,4 +1,4 @@
-// A model of how NOTES.md loads a van, one box at a time.
+// A model of how README.md loads a van, one box at a time.
 import ./ledger { Standing }
 import ./roster { Home }
 

@@ -1,5 +1,6 @@
-// Runs drawn days through the worker, and compares them with a model of SPEC.md and NOTES.md. Five
-// clients draw their own and their backups' numbers from four phones, so most days share some.
+// Runs drawn days through the worker, and compares them with a model of SPEC.md, README.md and
+// NOTES.md. Five clients draw their own and their backups' numbers from four phones, so most days
+// share some.
 import sim
 import system { FakeDisk, FakeStdout }
 import ./call { Phone }
