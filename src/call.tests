@@ -1,7 +1,4 @@
-const plan = `
-  {"date": "2027-03-01", "calls_start": "09:00", "boxes": 1,
-   "vans": [{"name": "A", "leaves": "15:00", "room": 1}]}
-  `
+import ./plans
 
 const couple = Call {
   number: "2025550101",
@@ -24,7 +21,7 @@ fn pressing(keys: Str, call: Call = couple) -> (Ending, List<(Int, Int)>) {
     })
   }
 
-  report = make(1, call, storm.parse(plan), on_shortage: _ => {})
+  report = make(1, call, plans.one_van.storm(), on_shortage: _ => {})
   (report.ending, report.answers.map(a => (Int(a.person.client), Int(a.days_of_food))))
 }
 
@@ -102,7 +99,7 @@ test "nothing is asked unless a person picks up" {
   Phone.dial.answer_next(
     each(:voicemail, :no_answer, :busy, :not_in_service, :timed_out, :malformed)
   )
-  report = make(1, couple, storm.parse(plan), on_shortage: _ => {})
+  report = make(1, couple, plans.one_van.storm(), on_shortage: _ => {})
   expect report.ending is not :finished and report.answers.is_empty()
   expect Phone.ask never called
   expect Phone.hang_up.calls.size == 1

@@ -1,4 +1,5 @@
 import ./call { Answer }
+import ./plans { Plan }
 import ./sample_day { play_call }
 
 test "an early van takes what can be spared, and the last van takes the rest" {
@@ -37,8 +38,7 @@ test "once everyone has answered, the vans don't wait" {
 }
 
 test "vans that are held wait for their loading times, though everyone has answered" {
-  plan = storm.parse(sample_day.with_vans_held(sample_day.plan))
-  var today = Day.new(plan, sample_day.of_size(1).clients)
+  var today = sample_day.of_size(1, plans.held_vans)
   play_call(edit today, 9h, :finished, [0])
   for loading_time in [10h + 40m, 14h + 40m] {
     expect not today.load_van_if_due(loading_time - 1ms)
@@ -64,11 +64,8 @@ test "a day goes on from its own ledger and leads" {
 
 test "a ledger with other vans or days of closure is refused" {
   var today = sample_day.of_size(2)
-  other = each(
-    sample_day.plan_with_third_van(),
-    sample_day.plan.replace(`"lines"`, `"closure_days": 4, "lines"`),
-  )
-  expect not today.resume(Ledger.new(2, storm.parse(other)), today.schedule.leads)
+  other = each(plans.three_vans, Plan { ..plans.two_vans, closure_days: 4 })
+  expect not today.resume(Ledger.new(2, other.storm()), today.schedule.leads)
 }
 
 test "progress that's about other clients or numbers is refused" {
@@ -87,8 +84,7 @@ test "whatever the loading time, a box goes on the first van that has half of it
   is_near_last_van: Bool,
   ms_late: Offset,
 ) {
-  plan = sample_day.plan.replace(`"lines"`, "\"loading_minutes\": {loading_minutes}, \"lines\"")
-  var today = Day.new(storm.parse(plan), sample_day.of_size(1).clients)
+  var today = sample_day.of_size(1, Plan { ..plans.two_vans, loading_minutes })
   play_call(edit today, 9h, :finished, [0])
 
   near = Int(is_near_last_van)

@@ -1,3 +1,4 @@
+import ./plans
 import ./sample_day { play_call }
 
 // The rows after the heading, each with only its id and the sheet's own columns.
@@ -54,8 +55,8 @@ test "a name can't run as a formula" {
 }
 
 test "nobody is said to be waiting for a van that has no room" {
-  plan = storm.parse(sample_day.plan_with(boxes: 4, rooms: [1, 0]))
-  var today = Day.new(plan, sample_day.of_size(3).clients)
+  plan = plans.two_vans.with_amounts(boxes: 4, rooms: [1, 0])
+  var today = sample_day.of_size(3, plan)
   for food in [0, 0] { play_call(edit today, 9h, :finished, [food]) }
   expect today.load_van_if_due(10h + 40m)
   expect rows(:follow_ups, today, 11h)[0]
@@ -79,8 +80,8 @@ test "a housemate waits for a van, and the one whom they go ahead of needs a vis
 }
 
 test "who is told to wait allows for the boxes that an early van will hold back" {
-  plan = storm.parse(sample_day.plan_with(boxes: 3, rooms: [3, 3]))
-  var today = Day.new(plan, sample_day.living_at([12, 1, 2, 12, 3, 4]).clients)
+  plan = plans.two_vans.with_amounts(boxes: 3, rooms: [3, 3])
+  var today = sample_day.living_at([12, 1, 2, 12, 3, 4], plan)
   for food in [0, 1, 2, 2] { play_call(edit today, 9h, :finished, [food]) }
   expect rows(:follow_ups, today, 9h)[2..4] == [
     "3|1|visit|short of food, and no box is left||",
@@ -101,8 +102,8 @@ test "if no more shortages are found, just those who were told to wait get a box
   rooms: [Few; 2],
   is_early_van_loaded: Bool,
 ) {
-  plan = storm.parse(sample_day.plan_with(boxes: boxes, rooms: [rooms[0], rooms[1]]))
-  var today = Day.new(plan, sample_day.living_at(house_numbers.map(number => Size(number))).clients)
+  plan = plans.two_vans.with_amounts(boxes, [rooms[0], rooms[1]])
+  var today = sample_day.living_at(house_numbers.map(number => Size(number)), plan)
   for days in food { play_call(edit today, 9h, :finished, [days]) }
   if is_early_van_loaded { expect today.load_van_if_due(10h + 40m) }
   listed = csv.rows(text(:follow_ups, today, 10h + 40m), ',')[1..].map(row => (row[0], row[6]))
@@ -124,8 +125,8 @@ test "as a van becomes too late, the follow-up list already says what will come 
   is_last_van: Bool,
   seconds_late: SecondsLate,
 ) {
-  plan = storm.parse(sample_day.plan_with(boxes: boxes, rooms: [rooms[0], rooms[1]]))
-  var today = Day.new(plan, sample_day.of_size(5).clients)
+  plan = plans.two_vans.with_amounts(boxes, [rooms[0], rooms[1]])
+  var today = sample_day.of_size(5, plan)
   for days in food { play_call(edit today, 9h, :finished, [days]) }
   now = (if is_last_van { 14h } else { 10h }) + 50m + seconds_late * 1s
   for_a_visit = rows(:follow_ups, today, now).filter(row => not row.contains("|no box yet|"))

@@ -7,6 +7,7 @@ import time
 import server/scenarios {
   CommandResult, main_host, read_file, remove_file, run_command, start_command, wait, write_file,
 }
+import ./plans { Plan, Van }
 import ./sample_day
 
 const script_header = "phone,speaks,seconds_to_answer,calls\n"
@@ -31,10 +32,11 @@ const script = `
   555-0106,en,5,no answer; busy; no answer; 1 #
   `
 
-fn with_tool(rows: Str = clients, phones: Str = script, plan: Str = sample_day.plan, scene: fn()) {
+fn with_tool(rows: Str = clients, phones: Str = script, plan: Plan = plans.two_vans, scene: fn()) {
   (roster_text, script_text) = (sample_day.header + rows, script_header + phones)
+  storm_text = plan.json()
   files: [(Str, [u8])] = [
-    ("in/storm.json", plan.bytes),
+    ("in/storm.json", storm_text.bytes),
     ("in/clients.csv", roster_text.bytes),
     ("in/stand-ins.csv", script_text.bytes),
   ]
@@ -87,10 +89,13 @@ test "with fifty clients for each line, every try is made before the last van" w
     phones.add("555-0{id.zero_pad(3)},en,10,{calls[id % 5]}\n")
   }
 
-  plan = sample_day.plan_with(boxes: 27, rooms: [15, 15], lines: 3)
-    .replace("09:00", "12:00")
-    .replace("15:00", "16:00")
-    .replace("11:00", "14:00")
+  plan = Plan {
+    calls_start: "12:00",
+    boxes: 27,
+    lines: 3,
+    vans: [Van { leaves: "14:00", room: 15 }, Van { leaves: "16:00", room: 15 }],
+  }
+
   with_tool(rows, phones, plan, () => {
     ran = run_command("in out --rehearse 600")
     expect ran.stdout.count(" line ") == 30 * (1 + 1 + 2 + 4 + 4)
@@ -119,7 +124,7 @@ test "on the day, the lists are ready while the vans are still there" with scena
 
 test "a call that's still going when the last van is loaded is cut off, and confirms nobody"
     with scenarios {
-  plan = sample_day.plan.replace(`"lines"`, `"answer_seconds": 9000, "lines"`)
+  plan = Plan { ..plans.two_vans, answer_seconds: 9000 }
   with_tool(
     "a,Al,Elm St,555-0101,,,,\nb,Bo,Elm St,555-0101,,,,\n",
     "555-0101,en,8000,9 0 #",
@@ -133,7 +138,7 @@ test "a call that's still going when the last van is loaded is cut off, and conf
 }
 
 test "after the vans have left, nobody is phoned and everyone needs a visit" with scenarios {
-  with_tool(plan: sample_day.plan.replace("2027-03-01", "2027-02-28"), scene: () => {
+  with_tool(plan: Plan { ..plans.two_vans, date: "2027-02-28" }, scene: () => {
     ran = run_command("in out")
     expect ran.stdout.starts_with("Calls already closed at 14:40 on 2027-02-28.")
     expect not ran.stdout.contains("line") and ids_on("follow-ups").size == 7
@@ -232,9 +237,8 @@ test "a folder that belongs to another run is left alone" with scenarios {
 
 test "progress with more vans than the storm has is refused, even if its checksum is right"
     with scenarios {
-  richer = storm.parse(sample_day.plan_with_third_van())
-  origin = Origin.new(sample_day.plan, sample_day.header + clients, is_rehearsal: false)
-  today = Day.new(richer, roster.parse(sample_day.header + clients))
+  origin = Origin.new(plans.two_vans.json(), sample_day.header + clients, is_rehearsal: false)
+  today = sample_day.with_roster(clients, plans.three_vans)
   body = bytes.encode(progress.Progress.of(today, origin, 9h, vans_listed: 0))
   with_tool(scene: () => {
     write_file("out/progress.bin", concat([sha256.sha256(body), body]))
@@ -267,7 +271,7 @@ fn with_scarce_boxes(scene: fn()) {
     phones.add("555-010{at},en,5,{calls}\n")
   }
 
-  with_tool(rows, phones, sample_day.plan_with(boxes: 3, rooms: [1, 3]), scene)
+  with_tool(rows, phones, plans.two_vans.with_amounts(boxes: 3, rooms: [1, 3]), scene)
 }
 
 fn expect_safe_lists() {
@@ -399,9 +403,7 @@ test "the lists match a simple model" (first: Home, others: List<Home>, boxes: F
 
   confirmed = people.filter(((_, days)) => days is some(food) and food >= 3).map(((id, _)) => id)
   rest = people.map(((id, _)) => id).filter(id => not served.has(id) and not confirmed.has(id))
-  plan = `{"date": "2027-03-01", "calls_start": "09:00", "boxes": BOXES, "vans": [VAN]}`
-    .replace("BOXES", "{boxes}")
-    .replace("VAN", `{"name": "Van", "leaves": "15:00", "room": ROOM}`.replace("ROOM", "{room}"))
+  plan = plans.one_van.with_amounts(boxes, [room])
   with_tool(rows, phones, plan, () => {
     expect run_command("in out --rehearse 600").exit_code == 0
     expect ids_on("confirmed") == confirmed
@@ -569,11 +571,6 @@ test "a question that goes unanswered doesn't hide the next person, and is asked
   })
 }
 
-const one_call_plan = `
-  {"date": "2027-01-08", "calls_start": "09:00", "boxes": 5, "lines": 1, "answer_seconds": 2,
-   "retry_minutes": [], "vans": [{"name": "Van", "leaves": "13:00", "room": 5}]}
-  `
-
 const ann = "ann,Ann,12 Elm St,555-0101,English,,,\n"
 const luis_and_pilar = `
   luis,Luis,12 Elm St,555-0101,Spanish,,,
@@ -625,19 +622,25 @@ test "at a shared phone, each person is listed by what was said about them" with
   (confirmed, served, left) =
     (expected.confirmed.size, expected.served.size, expected.unanswered.size)
   clients_count = confirmed + served + left
-  with_tool(expected.rows, "555-0101,{expected.stand_in}\n", one_call_plan, () => {
-    expect run_command("in out --rehearse 10") == CommandResult {
-      stdout: "Calls run from 09:00 to 12:40 on 2027-01-08.\n"
-        + "09:00 line 1: 5550101, {clients_count} clients: {expected.ending}\n"
-        + "09:00 the 13:00 van takes {served.with_noun("box", "boxes")}: see deliveries-1.csv\n"
-        + "{clients_count} clients: {confirmed} confirmed, {served} with a delivery, "
-        + "{left} to follow up. {5 - served} boxes left.\n",
-    }
+  with_tool(
+    expected.rows,
+    "555-0101,{expected.stand_in}\n",
+    Plan { ..plans.one_try, boxes: 5 },
+    () => {
+      expect run_command("in out --rehearse 10") == CommandResult {
+        stdout: "Calls run from 09:00 to 12:40 on 2027-01-08.\n"
+          + "09:00 line 1: 5550101, {clients_count} clients: {expected.ending}\n"
+          + "09:00 the 13:00 van takes {served.with_noun("box", "boxes")}: see deliveries-1.csv\n"
+          + "{clients_count} clients: {confirmed} confirmed, {served} with a delivery, "
+          + "{left} to follow up. {5 - served} boxes left.\n",
+      }
 
-    expect ids_on("confirmed") == expected.confirmed and ids_on("deliveries-1") == expected.served
-    expect reasons()
-      == expected.unanswered.map(id => "{id}|unknown|client: half-finished call; backup: no number")
-  })
+      expect ids_on("confirmed") == expected.confirmed and ids_on("deliveries-1") == expected.served
+      expect reasons() == expected.unanswered.map(
+        id => "{id}|unknown|client: half-finished call; backup: no number"
+      )
+    },
+  )
 }
 
 const mei = "mei,Mei,12 Elm St,202-555-0101,Chinese,Dan,202-555-0101,English\n"
@@ -657,8 +660,7 @@ test "Mei, or her backup at the same number, can answer in their own language" w
       "0 confirmed, 1 with a delivery, 2 to follow up. 3",
     ),
   )
-  plan = one_call_plan.replace(`"boxes": 5`, `"boxes": 4`)
-  with_tool(rows, "202-555-0101,{stand_in}\n", plan, () => {
+  with_tool(rows, "202-555-0101,{stand_in}\n", plans.one_try, () => {
     expect run_command("in out --rehearse 10") == CommandResult {
       stdout: "Calls run from 09:00 to 12:40 on 2027-01-08.\n"
         + "09:00 line 1: 2025550101, {asked}: finished\n"
@@ -734,7 +736,7 @@ test "a list that was saved in time is the same after a restart that's too late 
 }
 
 test "a restart doesn't announce an old van as new" with scenarios {
-  with_tool(rosa + tom, "555-0101,en,1,0 #\n", one_call_plan, () => {
+  with_tool(rosa + tom, "555-0101,en,1,0 #\n", Plan { ..plans.one_try, boxes: 5 }, () => {
     expect run_command("in out --rehearse 10").exit_code == 0
     expect run_command("in out --rehearse 10") == CommandResult {
       stdout: "Calls run from 09:00 to 12:40 on 2027-01-08.\n"
@@ -745,7 +747,7 @@ test "a restart doesn't announce an old van as new" with scenarios {
 }
 
 test "a run waits for the vans that are held" with scenarios {
-  with_tool(ann, "555-0101,en,5,0 #\n", sample_day.with_vans_held(sample_day.plan), () => {
+  with_tool(ann, "555-0101,en,5,0 #\n", plans.held_vans, () => {
     expect run_command("in out --rehearse 600") == CommandResult {
       stdout: "Calls run from 09:00 to 14:40 on 2027-03-01.\n"
         + "09:00 line 1: 5550101, 1 client: finished\n"

@@ -4,14 +4,12 @@ import sim
 import server/scenarios {
   main_host, read_file, read_file_bytes, remove_file, run_command, start_command, wait, write_file,
 }
-import ./sample_day
-import ./telling {
-  expect_refused, expect_told, held, ids_on, one_van, rehearsal, rows_on, with_day, with_homes,
-}
+import ./plans { Plan }
+import ./telling { expect_refused, expect_told, ids_on, rehearsal, rows_on, with_day, with_homes }
 
 fn with_one_box(scene: fn()) {
   rows = "101,Ann,12 Elm St,,,,,\n102,Bea,4 Mill Ln,,,,,\n"
-  with_homes(one_van.replace(`"boxes": 2`, `"boxes": 1`), rows, "", scene)
+  with_homes(Plan { ..plans.one_try, boxes: 1 }, rows, "", scene)
 }
 
 const list_names: List<Text> = ["confirmed", "deliveries-1", "deliveries-2", "follow-ups"]
@@ -75,7 +73,7 @@ test "whichever progress.bin is put back, a van's list is either kept or named i
   is_news: Bool,
 ) with scenarios {
   set_time_limit(120s)
-  with_day(["2 #"; 3], sample_day.plan_with(boxes: 2, rooms: [1, 1]), () => {
+  with_day(["2 #"; 3], plans.two_vans.with_amounts(boxes: 2, rooms: [1, 1]), () => {
     before_copy.play()
     (older, known) = (saved_progress(), van_lists())
     for round in after_copy { round.play() }
@@ -106,7 +104,7 @@ test "with no progress.bin at all, a van's list is named too" with scenarios {
 
 test "a list that's written back or removed during a run doesn't lose Ann" with scenarios {
   path = each("out/follow-ups.csv", "out/confirmed.csv")
-  with_day(["5 #"], held.replace(`"boxes": 2`, `"boxes": 0`), () => {
+  with_day(["5 #"], Plan { ..plans.held_vans, boxes: 0 }, () => {
     run = start_command(rehearsal)
     wait(3s)
     older = read_file(path) else panic("it was saved")
@@ -169,7 +167,7 @@ test "whatever is done to the lists, exit 0 leaves them as if nothing had been" 
   sequel: Sequel,
 ) with scenarios {
   set_time_limit(120s)
-  plan = sample_day.with_vans_held(sample_day.plan_with(boxes: 2, rooms: [1, 1]))
+  plan = plans.held_vans.with_amounts(boxes: 2, rooms: [1, 1])
   with_day(["0 #", "5 #", "5 #", "2 #"], plan, () => {
     untouched = lists_after([], sequel)
     main_host().run_function(() => io.remove_tree("out"))
@@ -193,7 +191,7 @@ fn replace_folder() {
 
 test "a run whose folder is replaced by a copy stops, and leaves news there for the next run"
     with scenarios {
-  with_day(["no answer"], held, () => {
+  with_day(["no answer"], plans.held_vans, () => {
     run = start_command(rehearsal)
     wait(2500ms)
     replace_folder()
@@ -210,7 +208,7 @@ test "whenever a command's folder is replaced, it doesn't undo news that's accep
   is_news: Bool,
 ) with scenarios {
   set_time_limit(120s)
-  with_day(["5 #"], held, () => {
+  with_day(["5 #"], plans.held_vans, () => {
     usual = "in out --rehearse 3600"
     expect_told("{usual} --boxes 1", "1 box, 1 left")
     (first, second) = sim.pause_at_file_operation(

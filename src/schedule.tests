@@ -1,8 +1,7 @@
+import ./plans { Plan }
+
 // Calls close at 14:40, so the retries are planned for 11:40, 13:10 and 14:10.
-const plan = `
-  {"date": "2027-03-01", "calls_start": "09:00", "boxes": 1, "lines": 1,
-   "vans": [{"name": "A", "leaves": "15:00", "room": 1}]}
-  `
+const plan = Plan { ..plans.one_van, lines: 1 }
 
 // Each pair is a client's phone and their backup's.
 fn schedule_for(phones: [(Str, Str)]) -> Schedule {
@@ -11,8 +10,8 @@ fn schedule_for(phones: [(Str, Str)]) -> Schedule {
   Schedule.new(roster.parse(text))
 }
 
-fn Schedule.step_at(edit self, now: DayTime, settings: Str = plan) -> Step {
-  @next_step(now, List.filled(@leads.size, Standing.unheard), storm.parse(settings))
+fn Schedule.step_at(edit self, now: DayTime, settings: Plan = plan) -> Step {
+  @next_step(now, List.filled(@leads.size, Standing.unheard), settings.storm())
 }
 
 fn unheard_after(ending: Ending) -> Report { Report { ending, answers: [] } }
@@ -22,7 +21,7 @@ fn calls_made(
   take schedule: Schedule,
   from: DayTime = 9h,
   ending: Ending = :no_answer,
-  settings: Str = plan,
+  settings: Plan = plan,
 ) -> List<Text> {
   var now = from, made = List<Text>()
   loop {
@@ -117,12 +116,8 @@ test "a later call to a backup also asks about those who live there, who keep th
     == ["09:10 5550101 [0, 1]", "11:40 5550101 [0]", "13:10 5550101 [0]", "14:10 5550101 [0]"]
 }
 
-fn plan_with_retries(minutes: [Int]) -> Text {
-  plan.replace(`"lines"`, "\"retry_minutes\": {minutes}, \"lines\"")
-}
-
 test "the last retry is made even if the retries are planned close together" {
-  settings = plan_with_retries([20, 10, 5])
+  settings = Plan { ..plan, retry_minutes: [20, 10, 5] }
   expect calls_made(schedule_for([("555-0101", "")]), settings: settings).size == 4
 }
 
@@ -138,6 +133,6 @@ test "with the whole day to spare, every try is made, however the retries are pl
   phones =
     List.filled_by(homes, at => ("555-010{at}", if has_backups { "555-020{at}" } else { "" }))
   schedule = schedule_for(phones.map(((own, backup)) => (own[..], backup[..])))
-  expect calls_made(schedule, settings: plan_with_retries(minutes)).size
+  expect calls_made(schedule, settings: Plan { ..plan, retry_minutes: minutes }).size
     == (1 + minutes.size) * homes * (if has_backups { 2 } else { 1 })
 }

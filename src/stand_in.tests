@@ -1,12 +1,7 @@
 import ./call { Call, Ending, Person }
-import ./storm
+import ./plans
 
 const header = "phone,speaks,seconds_to_answer,calls\n"
-
-const plan = `
-  {"date": "2027-03-01", "calls_start": "09:00", "boxes": 1,
-   "vans": [{"name": "A", "leaves": "15:00", "room": 1}]}
-  `
 
 // Calls 555-0101 in Spanish this many times.
 fn endings(row: Str, times: Size = 1) -> List<Ending> {
@@ -15,7 +10,7 @@ fn endings(row: Str, times: Size = 1) -> List<Ending> {
     with Phone = Lines { clock: DayClock.rehearsing(9h, 60) } {
       List.filled_by(times, _ => {
         next = Call { number: "5550101", people: [person] }
-        call.make(1, next, storm.parse(plan), on_shortage: _ => {}).ending
+        call.make(1, next, plans.one_van.storm(), on_shortage: _ => {}).ending
       })
     }
   }
@@ -62,7 +57,7 @@ test "a stand-in answers just the questions that are in its language" (
   with Households = parse(header + "555-0101,{speaks.code},5,{keys}#") {
     with Phone = Lines { clock: DayClock.rehearsing(9h, 60) } {
       next = Call { number: "5550101", people }
-      report = call.make(1, next, storm.parse(plan), on_shortage: _ => {})
+      report = call.make(1, next, plans.one_van.storm(), on_shortage: _ => {})
       expect report.answers.map(answer => answer.person) == understood
       expect (report.ending is :finished) == not understood.is_empty()
     }

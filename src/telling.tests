@@ -5,11 +5,12 @@ import server/scenarios {
   CommandResult, main_host, read_file, remove_file, run_command, start_command, wait,
 }
 import ./main as program
+import ./plans { Plan, Van }
 import ./sample_day
 
 // Client a is at 555-0100, b at 555-0101 and so on, and `calls` has each phone's script. They all
 // share a home.
-pub fn with_day(calls: [Str], plan: Str = sample_day.plan, scene: fn()) {
+pub fn with_day(calls: [Str], plan: Plan = plans.two_vans, scene: fn()) {
   var rows: Text = sample_day.header, phones = "phone,speaks,seconds_to_answer,calls\n"
   for at, script in calls {
     id = "abcdefghij"[at..at + 1]
@@ -20,9 +21,10 @@ pub fn with_day(calls: [Str], plan: Str = sample_day.plan, scene: fn()) {
   with_inputs(plan, rows, phones, scene)
 }
 
-fn with_inputs(plan: Str, rows: Str, phones: Str, scene: fn()) {
+fn with_inputs(plan: Plan, rows: Str, phones: Str, scene: fn()) {
+  storm_text = plan.json()
   files: [(Str, [u8])] = [
-    ("in/storm.json", plan.bytes),
+    ("in/storm.json", storm_text.bytes),
     ("in/clients.csv", rows.bytes),
     ("in/stand-ins.csv", phones.bytes),
   ]
@@ -108,12 +110,13 @@ test "news that makes no sense is refused, and leaves no folder behind" with sce
 }
 
 test "a held van that has broken down leaves its box for the next" with scenarios {
-  plan = `
-    {"date": "2027-01-08", "calls_start": "09:00", "boxes": 3, "lines": 1, "answer_seconds": 2,
-     "retry_minutes": [], "hold_vans": true, "vans": [
-      {"name": "Late van", "leaves": "09:22", "room": 2},
-      {"name": "Early van", "leaves": "09:21", "room": 2}]}
-    `
+  plan = Plan {
+    ..plans.one_try,
+    boxes: 3,
+    hold_vans: true,
+    vans: [Van { leaves: "09:22", room: 2 }, Van { leaves: "09:21", room: 2 }],
+  }
+
   rows = sample_day.header + "101,Ann,12 Elm St,202-555-0101,English,,,\n"
   with_inputs(plan, rows, "phone,speaks,seconds_to_answer,calls\n202-555-0101,en,1,0 #\n", () => {
     expect_told("in out --rehearse 30 --van 1 --room 0", "the 09:21 van has room for 0 boxes")
@@ -128,10 +131,7 @@ test "a held van that has broken down leaves its box for the next" with scenario
 }
 
 test "two households are told about by hand, before the run and after the last van" with scenarios {
-  plan = `
-    {"date": "2027-01-08", "calls_start": "09:00", "boxes": 1, "lines": 1, "answer_seconds": 2,
-     "retry_minutes": [], "vans": [{"name": "Van", "leaves": "13:00", "room": 5}]}
-    `
+  plan = Plan { ..plans.one_try, boxes: 1 }
   rows = sample_day.header + `
     101,Ann,12 Elm St,202-555-0101,English,,,
     102,Rosa,12 Elm St,202-555-0101,Spanish,,,
@@ -242,8 +242,6 @@ test "if the calls close first, that person is then listed for a visit" with sce
   })
 }
 
-pub const held = sample_day.with_vans_held(sample_day.plan)
-
 fn expect_told_in_time(options: Str, line: Str) {
   began = Clock.monotonic()
   expect_told("in out {options}", line)
@@ -251,7 +249,7 @@ fn expect_told_in_time(options: Str, line: Str) {
 }
 
 test "a run takes news of each kind, prints it, and loads the vans by it" with scenarios {
-  with_day(["0 #", "5 #", "voicemail"], held, () => {
+  with_day(["0 #", "5 #", "voicemail"], plans.held_vans, () => {
     process = start_command("in out")
     wait(30m)
     expect_told_in_time("--client b --food 1", "B: 2 days short")
@@ -282,7 +280,7 @@ test "a run takes news of each kind, prints it, and loads the vans by it" with s
 }
 
 test "lines that had nobody left to call go back to someone who is unknown again" with scenarios {
-  with_day(["voicemail; 0 #"], held, () => {
+  with_day(["voicemail; 0 #"], plans.held_vans, () => {
     process = start_command("in out")
     wait(1m)
     expect_told_in_time("--client a --food 5", "A: confirmed")
@@ -295,7 +293,7 @@ test "lines that had nobody left to call go back to someone who is unknown again
 
 test "a shortage in a call that's under way outweighs a hand answer, even if the run is killed"
     with scenarios {
-  with_day(["0 _ #"], held, () => {
+  with_day(["0 _ #"], plans.held_vans, () => {
     process = start_command("in out")
     if each(true, false) {
       wait(1s)
@@ -315,7 +313,7 @@ test "a shortage in a call that's under way outweighs a hand answer, even if the
 
 test "several people give news at once, whether a run is starting, going, ending or not there"
     with scenarios {
-  with_day(["voicemail"; 4], held, () => {
+  with_day(["voicemail"; 4], plans.held_vans, () => {
     moment = each("no run", "starting", "going", "ending", "killed")
     run = if moment is "no run" | "starting" { none } else { some(start_command("in out")) }
     wait(1500ms)
@@ -349,7 +347,7 @@ test "two commands at once both have their news saved" with scenarios {
 }
 
 test "a letter whose sender has died never undoes later news" with scenarios {
-  with_day(["voicemail"], held, () => {
+  with_day(["voicemail"], plans.held_vans, () => {
     process = start_command("in out")
     wait(1m + 200ms)
     sender = start_command("in out --client a --food 9")
@@ -368,7 +366,7 @@ test "a letter whose sender has died never undoes later news" with scenarios {
 test "whatever fails while news is given to a run, what was accepted decides the vans' lists"
     with scenarios {
   set_time_limit(120s)
-  with_day(["5 #", "0 #", "2 #"], held, () => {
+  with_day(["5 #", "0 #", "2 #"], plans.held_vans, () => {
     usual = "in out --rehearse 60"
     (has_answer, has_boxes, has_room) = simulate(() => {
       process = start_command(usual)
@@ -401,6 +399,13 @@ test "whatever fails while news is given to a run, what was accepted decides the
   })
 }
 
+// A progress.bin has the hash of its storm.json, so that has to be the very same text.
+fn restore_old_day(storm_text: Str, progress_base64: Str) {
+  saved = codec.from_base64(progress_base64.lines().join("")) else panic("it's base64")
+  scenarios.write_file("in/storm.json", storm_text)
+  scenarios.write_file("out/progress.bin", saved)
+}
+
 // The build from before there was news wrote this, at the end of the day below.
 const old_progress = `
   brt9C9FzY6cb+BXRKlxTm7Yy6J2l24oz5X/w2zy6FCCFMRQwQy+/8PJC9BxIRwWvB4MGoMXAmuhYIG7dkmIsQWI4HRmb
@@ -411,12 +416,11 @@ const old_progress = `
   `
 
 test "a folder from before there was news takes it" with scenarios {
-  plan = `{"date": "2027-03-01", "calls_start": "09:00", "boxes": 1, "retry_minutes": [], `
+  storm_text = `{"date": "2027-03-01", "calls_start": "09:00", "boxes": 1, "retry_minutes": [], `
     + `"vans": [{"name": "Van", "leaves": "13:00", "room": 5}]}`
   rows = "a,A,Elm St,555-0100,,,,\nb,B,Elm St,,,Jo,555-0101,\nc,C,Elm St,555-0102,,,,\n"
-  with_inputs(plan, sample_day.header + rows, "phone,speaks,seconds_to_answer,calls\n", () => {
-    saved = codec.from_base64(old_progress.replace("\n", "")) else panic("it's base64")
-    scenarios.write_file("out/progress.bin", saved)
+  with_homes(plans.one_van, rows, "", () => {
+    restore_old_day(storm_text, old_progress)
     expect_told("{rehearsal} --boxes 2", "2 boxes, 1 left")
     expect rows_on("confirmed") == ["b 5 backup", "c 4 household"]
   })
@@ -431,22 +435,21 @@ const one_language_progress = `
 
 test "a day from before second languages goes on in both, with the tries that were left"
     with scenarios {
-  plan = `{"date": "2027-03-01", "calls_start": "09:00", "boxes": 1, `
+  storm_text = `{"date": "2027-03-01", "calls_start": "09:00", "boxes": 1, `
     + `"vans": [{"name": "Van", "leaves": "13:00", "room": 5}]}`
-  with_homes(plan, "m,Mei,Elm St,555-0101,zh,Dan,555-0101,en\n", "555-0101,en,1,5 #\n", () => {
-    saved = codec.from_base64(one_language_progress.replace("\n", "")) else panic("it's base64")
-    scenarios.write_file("out/progress.bin", saved)
-    expect run_command(rehearsal).stdout.lines()[1] == "09:40 line 1: 5550101, 1 client: finished"
-    expect rows_on("confirmed") == ["m 5 household"]
-  })
+  with_homes(
+    plans.one_van,
+    "m,Mei,Elm St,555-0101,zh,Dan,555-0101,en\n",
+    "555-0101,en,1,5 #\n",
+    () => {
+      restore_old_day(storm_text, one_language_progress)
+      expect run_command(rehearsal).stdout.lines()[1] == "09:40 line 1: 5550101, 1 client: finished"
+      expect rows_on("confirmed") == ["m 5 household"]
+    },
+  )
 }
 
-pub const one_van = `
-  {"date": "2027-01-08", "calls_start": "09:00", "boxes": 2, "lines": 1, "answer_seconds": 2,
-   "retry_minutes": [], "vans": [{"name": "Van", "leaves": "13:00", "room": 5}]}
-  `
-
-pub fn with_homes(plan: Str, rows: Str, phones: Str, scene: fn()) {
+pub fn with_homes(plan: Plan, rows: Str, phones: Str, scene: fn()) {
   with_inputs(
     plan,
     sample_day.header + rows,
@@ -461,28 +464,35 @@ test "an address makes a home, however it's spaced, and a shared phone doesn't" 
     102,Bea,4 Mill Ln,202-555-0101,English,,,
     103,Tom,12  elm ST,202-555-0102,English,,,
     `
-  with_homes(one_van, rows, "202-555-0101,en,1,1 1 #\n202-555-0102,en,1,1 #\n", () => {
-    expect run_command("in out --rehearse 10") == CommandResult {
-      stdout: "Calls run from 09:00 to 12:40 on 2027-01-08.\n"
-        + "09:00 line 1: 2025550101, 2 clients: finished\n"
-        + "09:00 line 1: 2025550102, 1 client: finished\n"
-        + "09:00 the 13:00 van takes 2 boxes: see deliveries-1.csv\n"
-        + "3 clients: 0 confirmed, 2 with a delivery, 1 to follow up. 0 boxes left.\n",
-    }
+  with_homes(
+    Plan { ..plans.one_try, boxes: 2 },
+    rows,
+    "202-555-0101,en,1,1 1 #\n202-555-0102,en,1,1 #\n",
+    () => {
+      expect run_command("in out --rehearse 10") == CommandResult {
+        stdout: "Calls run from 09:00 to 12:40 on 2027-01-08.\n"
+          + "09:00 line 1: 2025550101, 2 clients: finished\n"
+          + "09:00 line 1: 2025550102, 1 client: finished\n"
+          + "09:00 the 13:00 van takes 2 boxes: see deliveries-1.csv\n"
+          + "3 clients: 0 confirmed, 2 with a delivery, 1 to follow up. 0 boxes left.\n",
+      }
 
-    expect ids_on("deliveries-1") == ["101", "103"]
-    expect_refused("in out --rehearse 10 --client 103 --food unknown", "already")
-    expect_told("in out --rehearse 10 --client 102 --food unknown", "Bea: 2 days short")
-  })
+      expect ids_on("deliveries-1") == ["101", "103"]
+      expect_refused("in out --rehearse 10 --client 103 --food unknown", "already")
+      expect_told("in out --rehearse 10 --client 102 --food unknown", "Bea: 2 days short")
+    },
+  )
 }
 
 test "an early van doesn't hold a housemate's box for someone who is being called" with scenarios {
-  plan = `
-    {"date": "2027-01-08", "calls_start": "09:00", "boxes": 2, "lines": 1, "answer_seconds": 2,
-     "retry_minutes": [], "ring_seconds": 80, "hold_vans": true, "vans": [
-      {"name": "Early van", "leaves": "09:21", "room": 5},
-      {"name": "Late van", "leaves": "09:22", "room": 5}]}
-    `
+  plan = Plan {
+    ..plans.one_try,
+    boxes: 2,
+    ring_seconds: 80,
+    hold_vans: true,
+    vans: [Van { leaves: "09:21", room: 5 }, Van { leaves: "09:22", room: 5 }],
+  }
+
   rows = `
     101,Ann,12 Elm St,202-555-0101,English,,,
     102,Tom,12 Elm St,202-555-0101,English,,,
@@ -510,7 +520,7 @@ test "a housemate who has food gets no box, and a street that's spelled out is a
     103,Bea,4 Mill Ln,202-555-0101,English,,,
     104,Tom,12 Elm Street,202-555-0101,English,,,
     `
-  with_homes(one_van, rows, "202-555-0101,en,1,0 5 2 2 #\n", () => {
+  with_homes(Plan { ..plans.one_try, boxes: 2 }, rows, "202-555-0101,en,1,0 5 2 2 #\n", () => {
     expect run_command("in out --rehearse 10") == CommandResult {
       stdout: "Calls run from 09:00 to 12:40 on 2027-01-08.\n"
         + "09:00 line 1: 2025550101, 4 clients: finished\n"
@@ -525,7 +535,7 @@ test "a housemate who has food gets no box, and a street that's spelled out is a
 
 test "a home that doesn't fit sends its neediest, who are listed in the roster's order"
     with scenarios {
-  plan = one_van.replace(`"boxes": 2`, `"boxes": 5`).replace(`"room": 5`, `"room": 2`)
+  plan = plans.one_try.with_amounts(boxes: 5, rooms: [2])
   rows = `
     101,Bea,4 Mill Ln,202-555-0101,English,,,
     102,Rosa,12 Elm St,202-555-0101,English,,,
@@ -546,7 +556,7 @@ test "a home that doesn't fit sends its neediest, who are listed in the roster's
 }
 
 test "a housemate's hand answer only gets them on a van whose list isn't saved yet" with scenarios {
-  plan = sample_day.plan_with(boxes: 4, rooms: [9, 9])
+  plan = plans.two_vans.with_amounts(boxes: 4, rooms: [9, 9])
   with_day(["0 #", "voicemail", "5 #", "voicemail; 1 #", "voicemail", "voicemail"], plan, () => {
     first = start_command("in out")
     wait(30m)
@@ -565,6 +575,9 @@ test "a housemate's hand answer only gets them on a van whose list isn't saved y
   })
 }
 
+// Its van leaves at 13:00, so it's too late to load after 12:50.
+const one_try_today = Plan { ..plans.one_try, date: "2027-03-01", boxes: 2 }
+
 const ann = "101,Ann,12 Elm St,202-555-0101,English,,,\n"
 
 fn expect_ann_has_no_van() {
@@ -574,7 +587,7 @@ fn expect_ann_has_no_van() {
 }
 
 test "news doesn't have Ann wait for a van that left without a list" with scenarios {
-  with_homes(one_van.replace("2027-01-08", "2027-03-01"), ann, "", () => {
+  with_homes(one_try_today, ann, "", () => {
     wait(4h + 2m)
     expect_told("in out --client 101 --food 0", "Ann: 3 days short")
     expect_ann_has_no_van()
@@ -582,12 +595,11 @@ test "news doesn't have Ann wait for a van that left without a list" with scenar
 }
 
 test "nor does a rehearsal, whose emptied list is then put right" with scenarios {
-  plan = `
-    {"date": "2027-01-08", "calls_start": "09:00", "boxes": 4, "lines": 1, "answer_seconds": 2,
-     "retry_minutes": [], "vans": [
-      {"name": "Van A", "leaves": "09:05", "room": 5},
-      {"name": "Van B", "leaves": "13:00", "room": 0}]}
-    `
+  plan = Plan {
+    ..plans.one_try,
+    vans: [Van { leaves: "09:05", room: 5 }, Van { leaves: "13:00", room: 0 }],
+  }
+
   with_homes(plan, ann, "", () => {
     for _ in 0..2 {
       expect_told("in out --rehearse 10 --client 101 --food 0", "Ann: 3 days short")
@@ -601,7 +613,7 @@ test "nor does a rehearsal, whose emptied list is then put right" with scenarios
 }
 
 test "a van that becomes too late during a slow save isn't waited for" with scenarios {
-  with_homes(one_van.replace("2027-01-08", "2027-03-01"), ann, "", () => {
+  with_homes(one_try_today, ann, "", () => {
     expect_told("in out --boxes 2", "2 boxes, 2 left")
     wait(3h + 49m + 55s)
     main_host().set_disk_fault(:slow(10s))

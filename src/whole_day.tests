@@ -13,6 +13,7 @@ import ./ledger { Standing }
 import ./progress { Origin }
 import ./prompts { Phrase }
 import ./roster { Role }
+import ./plans { Plan }
 import ./sample_day
 import ./storm { DayTime }
 import ./van_model
@@ -121,13 +122,13 @@ fn cells(reach: Reach?) -> Text {
 }
 
 fn World.day(self) -> Day {
-  var rows: Text = sample_day.header
+  var rows = ""
   for id, member in @members {
     rows.add("{id},Client {id},{@homes[id]} Elm St,{cells(member.own)},Jo,{cells(member.backup)}\n")
   }
 
-  plan = sample_day.plan_with(boxes: @boxes, rooms: [@rooms[0], @rooms[1]], lines: @lines)
-  Day.new(storm.parse(plan), roster.parse(rows))
+  plan = plans.two_vans.with_amounts(boxes: @boxes, rooms: [@rooms[0], @rooms[1]])
+  sample_day.with_roster(rows, Plan { ..plan, lines: @lines })
 }
 
 data Talk { phone: PhoneIndex, began: DayTime, clients: Set<Int> = Set(), is_again: Bool = false }
