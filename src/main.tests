@@ -1,69 +1,30 @@
 // These tests run the real main on a simulated machine, whose clock starts at 09:00 on the day of
 // the calls.
 import bytes
-import csv
 import sha256
 import time
 import server/scenarios {
-  CommandResult, main_host, read_file, remove_file, run_command, start_command, wait, write_file,
+  CommandResult, read_file, remove_file, run_command, start_command, wait, write_file,
 }
 import ./plans { Plan, Van }
 import ./sample_day
-
-const script_header = "phone,speaks,seconds_to_answer,calls\n"
-
-const clients = `
-  ana,Ana,1 Elm St,555-0101,es,,,
-  bob,Bob,1 Elm St,(555) 0101,en,,,
-  cy,Cy,2 Elm St,555-0102,,Jo,555-0112,fr
-  di,Di,3 Elm St,555-0103,,,,
-  ed,Ed,4 Elm St,555-0104,,,,
-  flo,Flo,5 Elm St,555-0105,,,,
-  gus,Gus,6 Elm St,555-0106,,,,
-  `
-
-const script = `
-  555-0101,es en,80,0 5 #
-  555-0102,en,5,voicemail
-  555-0112,fr,5,4 #
-  555-0103,en,5,voicemail
-  555-0104,en,5,9
-  555-0105,en,5,2 #
-  555-0106,en,5,no answer; busy; no answer; 1 #
-  `
-
-fn with_tool(rows: Str = clients, phones: Str = script, plan: Plan = plans.two_vans, scene: fn()) {
-  (roster_text, script_text) = (sample_day.header + rows, script_header + phones)
-  storm_text = plan.json()
-  files: [(Str, [u8])] = [
-    ("in/storm.json", storm_text.bytes),
-    ("in/clients.csv", roster_text.bytes),
-    ("in/stand-ins.csv", script_text.bytes),
-  ]
-  scenarios.run(main, autostart: false, files: files, scene)
+import ./command/machine {
+  expect_refused, ids_on, listed_ids, reasons, rehearsal, rows_on, stand_ins_header, with_inputs,
+  with_list_blocked,
 }
-
-fn ids_on(name: Str) -> List<Text> {
-  text = read_file("out/{name}.csv") else return []
-  csv.rows(text, ',')[1..].map(row => row[0])
-}
-
-fn expect_final_lists() {
-  expect ids_on("confirmed") == ["bob", "cy"]
-  expect ids_on("deliveries-1") == ["ana"]
-  expect ids_on("deliveries-2") == ["gus"]
-  expect ids_on("follow-ups") == ["flo", "di", "ed"]
+import ./command/rosters {
+  ann, expect_lists_of_seven, rosa, seven_clients, tom, with_housemates, with_seven_clients,
 }
 
 test "a rehearsal plays the whole day" with scenarios {
-  with_tool(scene: () => {
-    ran = run_command("in out --rehearse 600")
+  with_seven_clients(scene: () => {
+    ran = run_command(rehearsal)
     expect ran.exit_code == 0 and ran.stderr == ""
     expect ran.stdout.lines().first() == "Calls run from 09:00 to 14:40 on 2027-03-01."
     expect ran.stdout.lines().last()
       == "7 clients: 2 confirmed, 2 with a delivery, 3 to follow up. 0 boxes left."
     expect ran.stdout.count("5550101") == 1
-    expect_final_lists()
+    expect_lists_of_seven()
   })
 }
 
@@ -96,8 +57,8 @@ test "with fifty clients for each line, every try is made before the last van" w
     vans: [Van { leaves: "14:00", room: 15 }, Van { leaves: "16:00", room: 15 }],
   }
 
-  with_tool(rows, phones, plan, () => {
-    ran = run_command("in out --rehearse 600")
+  with_inputs(rows, phones, plan, () => {
+    ran = run_command(rehearsal)
     expect ran.stdout.count(" line ") == 30 * (1 + 1 + 2 + 4 + 4)
     expect ran.stdout.lines().last()
       == "150 clients: 30 confirmed, 27 with a delivery, 93 to follow up. 0 boxes left."
@@ -107,7 +68,7 @@ test "with fifty clients for each line, every try is made before the last van" w
 }
 
 test "on the day, the lists are ready while the vans are still there" with scenarios {
-  with_tool(scene: () => {
+  with_seven_clients(scene: () => {
     process = start_command("in out")
     wait(20m)
     expect ids_on("confirmed") == ["bob", "cy"]
@@ -118,19 +79,19 @@ test "on the day, the lists are ready while the vans are still there" with scena
     expect process.stdout().contains("10:40 the 11:00 van takes 1 box: see deliveries-1.csv")
     expect ids_on("deliveries-1") == ["ana"]
     expect process.wait_for_exit(4h) == 0
-    expect_final_lists()
+    expect_lists_of_seven()
   })
 }
 
 test "a call that's still going when the last van is loaded is cut off, and confirms nobody"
     with scenarios {
   plan = Plan { ..plans.two_vans, answer_seconds: 9000 }
-  with_tool(
+  with_inputs(
     "a,Al,Elm St,555-0101,,,,\nb,Bo,Elm St,555-0101,,,,\n",
     "555-0101,en,8000,9 0 #",
     plan,
     () => {
-      ran = run_command("in out --rehearse 600")
+      ran = run_command(rehearsal)
       expect ran.stdout.contains("14:40 line 1: 5550101, 2 clients: we had to end the call")
       expect ids_on("deliveries-2") == ["b"] and ids_on("follow-ups") == ["a"]
     },
@@ -138,7 +99,7 @@ test "a call that's still going when the last van is loaded is cut off, and conf
 }
 
 test "after the vans have left, nobody is phoned and everyone needs a visit" with scenarios {
-  with_tool(plan: Plan { ..plans.two_vans, date: "2027-02-28" }, scene: () => {
+  with_seven_clients(plan: Plan { ..plans.two_vans, date: "2027-02-28" }, scene: () => {
     ran = run_command("in out")
     expect ran.stdout.starts_with("Calls already closed at 14:40 on 2027-02-28.")
     expect not ran.stdout.contains("line") and ids_on("follow-ups").size == 7
@@ -146,7 +107,7 @@ test "after the vans have left, nobody is phoned and everyone needs a visit" wit
 }
 
 test "bad input is refused before any call" with scenarios {
-  with_tool(clients + "\nana,Ann,Elm St,,,,,", scene: () => {
+  with_inputs(seven_clients + "\nana,Ann,Elm St,,,,,", "", scene: () => {
     expect run_command("in out") == CommandResult {
       exit_code: 2,
       stderr: "stormcalls: clients.csv: line 9: this id is already in use\n",
@@ -158,24 +119,25 @@ test "bad input is refused before any call" with scenarios {
 }
 
 test "nobody is phoned if the lists can't be saved" with scenarios {
-  with_tool(scene: () => {
-    write_file("out/confirmed.csv/in-the-way", "")
-    ran = run_command("in out")
-    expect ran.exit_code == 1 and not ran.stdout.contains("line")
+  with_seven_clients(scene: () => {
+    with_list_blocked("confirmed", () => {
+      ran = run_command("in out")
+      expect ran.exit_code == 1 and not ran.stdout.contains("line")
+    })
   })
 }
 
 test "the calls go on if nothing can be printed" with scenarios {
-  with_tool(scene: () => {
-    process = start_command("in out --rehearse 600")
+  with_seven_clients(scene: () => {
+    process = start_command(rehearsal)
     process.close_output()
     expect process.wait_for_exit(1h) == 1
-    expect_final_lists()
+    expect_lists_of_seven()
   })
 }
 
 test "after a kill, the same command goes on without calling anyone again" with scenarios {
-  with_tool(scene: () => {
+  with_seven_clients(scene: () => {
     first = start_command("in out")
     wait(2h)
     first.signal(:kill)
@@ -189,13 +151,14 @@ test "after a kill, the same command goes on without calling anyone again" with 
 }
 
 test "boxes are taken back from a van that left before its list could be saved" with scenarios {
-  with_tool(scene: () => {
+  with_seven_clients(scene: () => {
     first = start_command("in out")
     wait(1h)
-    main_host().edit_disk(disk => disk.folders["out/deliveries-1.csv"] = true)
-    expect first.wait_for_exit(1h) == 1
-    expect run_command("in out").exit_code == 1
-    _ = main_host().edit_disk(disk => disk.folders.swap_remove("out/deliveries-1.csv"))
+    with_list_blocked("deliveries-1", () => {
+      expect first.wait_for_exit(1h) == 1
+      expect run_command("in out").exit_code == 1
+    })
+
     wait(1h)
 
     expect start_command("in out").wait_for_exit(4h) == 0
@@ -204,50 +167,45 @@ test "boxes are taken back from a van that left before its list could be saved" 
 }
 
 test "a van's boxes stay promised if the coordinator takes its list away" with scenarios {
-  with_tool(scene: () => {
-    expect run_command("in out --rehearse 600").exit_code == 0
+  with_seven_clients(scene: () => {
+    expect run_command(rehearsal).exit_code == 0
     remove_file("out/deliveries-2.csv")
-    expect not run_command("in out --rehearse 600").stdout.contains("line")
-    expect_final_lists()
+    expect not run_command(rehearsal).stdout.contains("line")
+    expect_lists_of_seven()
   })
 }
 
-fn expect_refusal(arguments: Str, reason: Str) {
-  ran = run_command(arguments)
-  expect ran.exit_code == 2 and ran.stdout == "" and ran.stderr.contains(reason)
-}
-
 test "a folder that belongs to another run is left alone" with scenarios {
-  with_tool(scene: () => {
-    first = start_command("in out --rehearse 600")
+  with_seven_clients(scene: () => {
+    first = start_command(rehearsal)
     wait(1s)
-    expect_refusal("in out --rehearse 600", "another run is using out")
+    expect_refused(rehearsal, "another run is using out")
     expect first.wait_for_exit(1h) == 0
 
-    expect_refusal("in out", "a rehearsal and a real day can't share a folder")
-    write_file("in/clients.csv", sample_day.header + "zoe,Zoe,Elm St,,,,,\n" + clients)
-    expect_refusal("in out --rehearse 600", "made from another storm.json or clients.csv")
+    expect_refused("in out", "a rehearsal and a real day can't share a folder")
+    write_file("in/clients.csv", sample_day.header + "zoe,Zoe,Elm St,,,,,\n" + seven_clients)
+    expect_refused(rehearsal, "made from another storm.json or clients.csv")
     write_file("out/progress.bin", each("", "damage ".repeat(9)))
-    expect_refusal("in out --rehearse 600", "damaged")
+    expect_refused(rehearsal, "damaged")
     remove_file("out/progress.bin")
-    expect_refusal("in out --rehearse 600", "no progress.bin")
-    expect_final_lists()
+    expect_refused(rehearsal, "no progress.bin")
+    expect_lists_of_seven()
   })
 }
 
 test "progress with more vans than the storm has is refused, even if its checksum is right"
     with scenarios {
-  origin = Origin.new(plans.two_vans.json(), sample_day.header + clients, is_rehearsal: false)
-  today = sample_day.with_roster(clients, plans.three_vans)
+  origin = Origin.new(plans.two_vans.json(), sample_day.header + seven_clients, is_rehearsal: false)
+  today = sample_day.with_roster(seven_clients, plans.three_vans)
   body = bytes.encode(progress.Progress.of(today, origin, 9h, vans_listed: 0))
-  with_tool(scene: () => {
+  with_seven_clients(scene: () => {
     write_file("out/progress.bin", concat([sha256.sha256(body), body]))
-    expect_refusal("in out", "its progress.bin doesn't fit this day")
+    expect_refused("in out", "its progress.bin doesn't fit this day")
   })
 }
 
 test "a signal in the middle of a call keeps a shortage, and confirms nobody" with scenarios {
-  with_tool(scene: () => {
+  with_seven_clients(scene: () => {
     process = start_command("in out")
     wait(5m)  // Ana and Bob have both answered, but haven't yet pressed the pound key.
     process.signal(each(:int, :term, :hup))
@@ -258,20 +216,11 @@ test "a signal in the middle of a call keeps a shortage, and confirms nobody" wi
   })
 }
 
-fn listed_ids() -> List<Text> {
-  ["confirmed", "deliveries-1", "deliveries-2", "follow-ups"].flat_map(name => ids_on(name))
-}
-
 // Four are short and there are three boxes. The first van runs out of room, and the second out of
 // boxes, so a restart that forgot either would promise too many.
 fn with_scarce_boxes(scene: fn()) {
-  var rows = "", phones = ""
-  for at, calls in ["0 #", "5 #", "voicemail; 1 #", "0 #", "2 #"] {
-    rows.add("{"abcde"[at..at + 1]},Name,Elm St,555-010{at},,,,\n")
-    phones.add("555-010{at},en,5,{calls}\n")
-  }
-
-  with_tool(rows, phones, plans.two_vans.with_amounts(boxes: 3, rooms: [1, 3]), scene)
+  plan = plans.two_vans.with_amounts(boxes: 3, rooms: [1, 3])
+  with_housemates(["0 #", "5 #", "voicemail; 1 #", "0 #", "2 #"], plan, scene)
 }
 
 fn expect_safe_lists() {
@@ -293,7 +242,7 @@ fn expect_van_lines(output: Str, had_list: [Bool]) {
 
 test "when nothing fails, the scarce boxes fill the first van and then run out" with scenarios {
   with_scarce_boxes(() => {
-    expect run_command("in out --rehearse 600").exit_code == 0
+    expect run_command(rehearsal).exit_code == 0
     expect ids_on("deliveries-1") == ["a"] and ids_on("deliveries-2") == ["c", "d"]
     expect ids_on("confirmed") == ["b"] and ids_on("follow-ups") == ["e"]
   })
@@ -303,14 +252,14 @@ test "whatever fails, everyone is listed, a van's list never changes, and no box
     with scenarios {
   set_time_limit(120s)
   with_scarce_boxes(() => {
-    _ = simulate(() => run_command("in out --rehearse 600"))
+    _ = simulate(() => run_command(rehearsal))
     if read_file("out/follow-ups.csv") is not none { expect Set.of(listed_ids()).size == 5 }
     expect_safe_lists()
     lists_before = [1, 2].map(van => read_file("out/deliveries-{van}.csv"))
 
-    ran = run_command("in out --rehearse 600")
+    ran = run_command(rehearsal)
     expect ran.exit_code == 0
-    expect listed_ids().sorted() == ["a", "b", "c", "d", "e"]
+    expect listed_ids() == ["a", "b", "c", "d", "e"]
     expect_safe_lists()
     boxes_left = 3 - ids_on("deliveries-1").size - ids_on("deliveries-2").size
     expect ran.stdout.ends_with(" {boxes_left.with_noun("box", "boxes")} left.\n")
@@ -337,7 +286,7 @@ test "however long a killed run stays down, only a van that can't be loaded goes
 
     second = start_command("in out")
     expect second.wait_for_exit(8h) == 0
-    expect listed_ids().sorted() == ["a", "b", "c", "d", "e"]
+    expect listed_ids() == ["a", "b", "c", "d", "e"]
     expect_safe_lists()
     expect_van_lines(second.stdout(), had_list)
     for at, leaves_after in [120, 360] {
@@ -404,8 +353,8 @@ test "the lists match a simple model" (first: Home, others: List<Home>, boxes: F
   confirmed = people.filter(((_, days)) => days is some(food) and food >= 3).map(((id, _)) => id)
   rest = people.map(((id, _)) => id).filter(id => not served.has(id) and not confirmed.has(id))
   plan = plans.one_van.with_amounts(boxes, [room])
-  with_tool(rows, phones, plan, () => {
-    expect run_command("in out --rehearse 600").exit_code == 0
+  with_inputs(rows, phones, plan, () => {
+    expect run_command(rehearsal).exit_code == 0
     expect ids_on("confirmed") == confirmed
     expect ids_on("deliveries-1") == served.sorted()
     expect ids_on("follow-ups").sorted() == rest
@@ -415,8 +364,8 @@ test "the lists match a simple model" (first: Home, others: List<Home>, boxes: F
 test "a backup who doesn't know confirms nobody, and a dead number is said to be dead"
     with scenarios {
   phones = "555-0101,en,5,not in service\n555-0102,en,5,* #\n"
-  with_tool("a,Al,Elm St,555-0101,,Jo,555-0102,\n", phones, scene: () => {
-    expect run_command("in out --rehearse 600").exit_code == 0
+  with_inputs("a,Al,Elm St,555-0101,,Jo,555-0102,\n", phones, scene: () => {
+    expect run_command(rehearsal).exit_code == 0
     expect read_file("out/follow-ups.csv") is some(text)
       and text.contains("client: not in service; backup: didn't know, after 4 calls")
   })
@@ -426,8 +375,8 @@ test "a backup can't confirm a client who said they had no food, and then starte
     with scenarios {
   keys = each("0 * *", "0 * 5", "0 * * #")
   phones = "555-0101,en,5,{keys}\n555-0102,en,5,7 #\n"
-  with_tool("a,Al,Elm St,555-0101,,Jo,555-0102,\n", phones, scene: () => {
-    ran = run_command("in out --rehearse 600")
+  with_inputs("a,Al,Elm St,555-0101,,Jo,555-0102,\n", phones, scene: () => {
+    ran = run_command(rehearsal)
     expect ids_on("confirmed").is_empty() and ids_on("deliveries-1") == ["a"]
     expect ran.stdout.count("5550101") == 1 and not ran.stdout.contains("5550102")
   })
@@ -435,23 +384,20 @@ test "a backup can't confirm a client who said they had no food, and then starte
 
 // Runs the day again, now that 555-0101 doesn't answer, and the other phones say all is well.
 fn go_on_without_first_phone() {
-  write_file("in/stand-ins.csv", script_header + "555-0102,en,5,7 7 #\n555-0103,en,5,7 #\n")
+  write_file("in/stand-ins.csv", stand_ins_header + "555-0102,en,5,7 7 #\n555-0103,en,5,7 #\n")
   expect start_command("in out").wait_for_exit(8h) == 0
 }
 
 test "a shortage isn't forgotten if the run dies before its call ends" with scenarios {
   rows = "a,Al,Elm St,555-0101,,Jo,555-0102,\nb,Bo,Oak St,555-0103,,,,\n"
-  with_tool(rows, "555-0101,en,40,0 _ #\n555-0103,en,40,7 #\n", scene: () => {
+  with_inputs(rows, "555-0101,en,40,0 _ #\n555-0103,en,40,7 #\n", scene: () => {
     first = start_command("in out")
     wait(70s)  // Al has pressed 0, and both calls are still going.
     if each(true, false) {
       first.signal(:kill)
       wait(1s)
     } else {
-      remove_file("out/confirmed.csv")
-      main_host().edit_disk(disk => disk.folders["out/confirmed.csv"] = true)
-      expect first.wait_for_exit(1m) == 1
-      _ = main_host().edit_disk(disk => disk.folders.swap_remove("out/confirmed.csv"))
+      with_list_blocked("confirmed", () => { expect first.wait_for_exit(1m) == 1 })
     }
 
     go_on_without_first_phone()
@@ -471,7 +417,7 @@ test "whenever a call is killed, whoever has said that they're short still gets 
   set_time_limit(120s)
   rows = "a,Al,Elm St,555-0101,,Jo,555-0102,\nb,Bo,Elm St,555-0101,,Jo,555-0102,\n"
   keys = "{said[0]} {said[1]} * {corrected[0]} {corrected[1]} #"
-  with_tool(rows, "555-0101,en,40,{keys}\n", scene: () => {
+  with_inputs(rows, "555-0101,en,40,{keys}\n", scene: () => {
     first = start_command("in out")
     wait(10s + pressed * 40s + seconds_later * 1s)  // It takes 10 s to connect.
     first.signal(:kill)
@@ -488,13 +434,13 @@ test "whenever a call is killed, whoever has said that they're short still gets 
 
 test "a van's boxes stay promised if its list is taken away after a later list couldn't be saved"
     with scenarios {
-  with_tool(scene: () => {
+  with_seven_clients(scene: () => {
     first = start_command("in out")
     wait(1h)
-    remove_file("out/follow-ups.csv")
-    main_host().edit_disk(disk => disk.folders["out/follow-ups.csv"] = true)
-    expect first.wait_for_exit(1h) == 1 and ids_on("deliveries-1") == ["ana"]
-    _ = main_host().edit_disk(disk => disk.folders.swap_remove("out/follow-ups.csv"))
+    with_list_blocked("follow-ups", () => {
+      expect first.wait_for_exit(1h) == 1 and ids_on("deliveries-1") == ["ana"]
+    })
+
     remove_file("out/deliveries-1.csv")
     wait(1h)
 
@@ -507,7 +453,7 @@ test "whatever fails, a van's list is on record before any list that's saved aft
     with scenarios {
   set_time_limit(120s)
   with_scarce_boxes(() => {
-    _ = simulate(() => run_command("in out --rehearse 600"))
+    _ = simulate(() => run_command(rehearsal))
     saved = scenarios.read_file_bytes("out/progress.bin") else return
     record = bytes.try_decode<progress.Progress>(saved[32..]) else panic("it's saved whole")
     if read_file("out/deliveries-2.csv") is not none { expect record.vans_listed >= 1 }
@@ -519,8 +465,8 @@ test "whatever fails, a van's list is on record before any list that's saved aft
 }
 
 test "a rehearsal's delivery lists can't pass for the real day's" with scenarios {
-  with_tool(scene: () => {
-    expect run_command("in out --rehearse 600").exit_code == 0
+  with_seven_clients(scene: () => {
+    expect run_command(rehearsal).exit_code == 0
     remove_file("out/progress.bin")
     remove_file("out/follow-ups.csv")
     expect start_command("in out").wait_for_exit(1m) == 2
@@ -528,15 +474,15 @@ test "a rehearsal's delivery lists can't pass for the real day's" with scenarios
 }
 
 test "any list without its progress is refused and left alone" (sheet: lists.Sheet) with scenarios {
-  with_tool(scene: () => {
+  with_seven_clients(scene: () => {
     write_file("out/{sheet.file_name()}", "an earlier list")
-    expect_refusal("in out --rehearse 600", "no progress.bin")
+    expect_refused(rehearsal, "no progress.bin")
     expect read_file("out/{sheet.file_name()}") == "an earlier list"
   })
 }
 
 test "other files can share the folder, even the inputs" with scenarios {
-  with_tool(scene: () => {
+  with_seven_clients(scene: () => {
     write_file("in/deliveries-last-week.csv", "")
     expect run_command("in in --rehearse 600").exit_code == 0
   })
@@ -544,25 +490,16 @@ test "other files can share the folder, even the inputs" with scenarios {
 
 test "a housemate's greeting doesn't make a question understood" with scenarios {
   rows = "r,Rosa,Elm St,555-0101,es,,,\nt,Tom,Elm St,555-0101,en,,,\n"
-  with_tool(rows, "555-0101,en,5,5 5 #\n", scene: () => {
-    expect run_command("in out --rehearse 600").exit_code == 0
+  with_inputs(rows, "555-0101,en,5,5 5 #\n", scene: () => {
+    expect run_command(rehearsal).exit_code == 0
     expect ids_on("follow-ups").has("r")
   })
 }
 
-const rosa = "rosa,Rosa,12 Elm St,555-0101,Spanish,,,\n"
-const tom = "tom,Tom,12 Elm St,555-0101,English,,,\n"
-
-// The reason that follow-ups.csv gives for each client on it.
-fn reasons() -> List<Text> {
-  text = read_file("out/follow-ups.csv") else return []
-  csv.rows(text, ',')[1..].map(row => "{row[0]}|{row[5]}|{row[7]}")
-}
-
 test "a question that goes unanswered doesn't hide the next person, and is asked on each retry"
     with scenarios {
-  with_tool(each(rosa + tom, tom + rosa), "555-0101,en,5,0 #\n", scene: () => {
-    ran = run_command("in out --rehearse 600")
+  with_inputs(each(rosa + tom, tom + rosa), "555-0101,en,5,0 #\n", scene: () => {
+    ran = run_command(rehearsal)
     expect ids_on("deliveries-1") == ["tom"]
     expect ran.stdout.count("5550101, 2 clients: finished") == 1
     expect ran.stdout.count("5550101, 1 client: half-finished call") == 3
@@ -571,7 +508,6 @@ test "a question that goes unanswered doesn't hide the next person, and is asked
   })
 }
 
-const ann = "ann,Ann,12 Elm St,555-0101,English,,,\n"
 const luis_and_pilar = `
   luis,Luis,12 Elm St,555-0101,Spanish,,,
   pilar,Pilar,12 Elm St,555-0101,Spanish,,,
@@ -622,7 +558,7 @@ test "at a shared phone, each person is listed by what was said about them" with
   (confirmed, served, left) =
     (expected.confirmed.size, expected.served.size, expected.unanswered.size)
   clients_count = confirmed + served + left
-  with_tool(
+  with_inputs(
     expected.rows,
     "555-0101,{expected.stand_in}\n",
     Plan { ..plans.one_try, boxes: 5 },
@@ -660,7 +596,7 @@ test "Mei, or her backup at the same number, can answer in their own language" w
       "0 confirmed, 1 with a delivery, 2 to follow up. 3",
     ),
   )
-  with_tool(rows, "202-555-0101,{stand_in}\n", plans.one_try, () => {
+  with_inputs(rows, "202-555-0101,{stand_in}\n", plans.one_try, () => {
     expect run_command("in out --rehearse 10") == CommandResult {
       stdout: "Calls run from 09:00 to 12:40 on 2027-01-08.\n"
         + "09:00 line 1: 2025550101, {asked}: finished\n"
@@ -674,8 +610,8 @@ test "Mei, or her backup at the same number, can answer in their own language" w
 
 test "a backup's silence about one client isn't taken for not knowing" with scenarios {
   rows = ["a", "b", "c"].map(id => "{id},Name,Elm St,,,Jo,555-0102,\n").join("")
-  with_tool(rows, "555-0102,en,5,_ _ * 0 #; * _ _ #; _ _ * #\n", scene: () => {
-    expect run_command("in out --rehearse 600").exit_code == 0
+  with_inputs(rows, "555-0102,en,5,_ _ * 0 #; * _ _ #; _ _ * #\n", scene: () => {
+    expect run_command(rehearsal).exit_code == 0
     expect ids_on("deliveries-1") == ["c"]
       and reasons() == [
         "a|unknown|client: no number; backup: half-finished call, after 4 calls",
@@ -687,7 +623,7 @@ test "a backup's silence about one client isn't taken for not knowing" with scen
 // Ann says that she has no food, and the run is stopped while Bo is still being tried. It's started
 // again at this time of day.
 fn with_restart_at(time_of_day: Duration, check: fn()) {
-  with_tool(ann + "bo,Bo,Oak St,555-0102,,,,\n", "555-0101,en,5,0 #\n", scene: () => {
+  with_inputs(ann + "bo,Bo,Oak St,555-0102,,,,\n", "555-0101,en,5,0 #\n", scene: () => {
     first = start_command("in out")
     wait(10m)
     first.signal(:term)
@@ -715,15 +651,14 @@ test "a van with less than that leaves the box for a later van" with scenarios {
 test "if the last van can't be loaded in time either, it's a visit" with scenarios {
   with_restart_at(14h + 51m, () => {
     expect ids_on("deliveries-1").is_empty() and ids_on("deliveries-2").is_empty()
-    expect read_file("out/follow-ups.csv") is some(text)
-      and csv.rows(text, ',')[1][5..8]
-        == ["3", "visit", "short of food, and no van could take a box"]
+    expect rows_on("follow-ups").first() == "ann 3 visit"
+    expect reasons().first() == "ann|3|short of food, and no van could take a box"
   })
 }
 
 test "a list that was saved in time is the same after a restart that's too late to make it"
     with scenarios {
-  with_tool(scene: () => {
+  with_seven_clients(scene: () => {
     first = start_command("in out")
     wait(105m)
     first.signal(:kill)
@@ -736,7 +671,7 @@ test "a list that was saved in time is the same after a restart that's too late 
 }
 
 test "a restart doesn't announce an old van as new" with scenarios {
-  with_tool(rosa + tom, "555-0101,en,1,0 #\n", Plan { ..plans.one_try, boxes: 5 }, () => {
+  with_inputs(rosa + tom, "555-0101,en,1,0 #\n", Plan { ..plans.one_try, boxes: 5 }, () => {
     expect run_command("in out --rehearse 10").exit_code == 0
     expect run_command("in out --rehearse 10") == CommandResult {
       stdout: "Calls run from 09:00 to 12:40 on 2027-01-08.\n"
@@ -747,8 +682,8 @@ test "a restart doesn't announce an old van as new" with scenarios {
 }
 
 test "a run waits for the vans that are held" with scenarios {
-  with_tool(ann, "555-0101,en,5,0 #\n", plans.held_vans, () => {
-    expect run_command("in out --rehearse 600") == CommandResult {
+  with_inputs(ann, "555-0101,en,5,0 #\n", plans.held_vans, () => {
+    expect run_command(rehearsal) == CommandResult {
       stdout: "Calls run from 09:00 to 14:40 on 2027-03-01.\n"
         + "09:00 line 1: 5550101, 1 client: finished\n"
         + "10:40 the 11:00 van takes 1 box: see deliveries-1.csv\n"

@@ -5,16 +5,16 @@ import server/scenarios {
   main_host, read_file, read_file_bytes, remove_file, run_command, start_command, wait, write_file,
 }
 import ./plans { Plan }
-import ./telling { expect_refused, expect_told, ids_on, rehearsal, rows_on, with_day, with_homes }
+import ./command/machine {
+  expect_refused, expect_told, ids_on, list_names, listed_ids, rehearsal, rows_on, whole_disk,
+  with_inputs, with_list_blocked,
+}
+import ./command/rosters { with_housemates }
 
 fn with_one_box(scene: fn()) {
   rows = "101,Ann,12 Elm St,,,,,\n102,Bea,4 Mill Ln,,,,,\n"
-  with_homes(Plan { ..plans.one_try, boxes: 1 }, rows, "", scene)
+  with_inputs(rows, "", Plan { ..plans.one_try, boxes: 1 }, scene)
 }
-
-const list_names: List<Text> = ["confirmed", "deliveries-1", "deliveries-2", "follow-ups"]
-
-fn listed_ids() -> List<Text> { list_names.flat_map(name => ids_on(name)).sorted() }
 
 fn saved_progress() -> List<u8> {
   read_file_bytes("out/progress.bin") else panic("it was saved")
@@ -56,11 +56,11 @@ fn Round.play(self) {
   told = run_command("{rehearsal} --client {@who.name} --food {@food}")
   expect told.exit_code == 0 or told.stderr.contains("already has a box")
 
-  next = "out/deliveries-{@lists_saved + 1}.csv"
-  if read_file(next) is not none { return }
-  main_host().edit_disk(disk => disk.folders[next] = true)
-  expect run_command(rehearsal).exit_code == if @lists_saved == 2 { 0 } else { 1 }
-  _ = main_host().edit_disk(disk => disk.folders.swap_remove(next))
+  next = "deliveries-{@lists_saved + 1}"
+  if read_file("out/{next}.csv") is not none { return }
+  with_list_blocked(next, () => {
+    expect run_command(rehearsal).exit_code == if @lists_saved == 2 { 0 } else { 1 }
+  })
 }
 
 fn van_lists() -> List<Text> {
@@ -73,20 +73,20 @@ test "whichever progress.bin is put back, a van's list is either kept or named i
   is_news: Bool,
 ) with scenarios {
   set_time_limit(120s)
-  with_day(["2 #"; 3], plans.two_vans.with_amounts(boxes: 2, rooms: [1, 1]), () => {
+  with_housemates(["2 #"; 3], plans.two_vans.with_amounts(boxes: 2, rooms: [1, 1]), () => {
     before_copy.play()
     (older, known) = (saved_progress(), van_lists())
     for round in after_copy { round.play() }
     given = van_lists()
 
     write_file("out/progress.bin", older)
-    before = telling.whole_disk()
+    before = whole_disk()
     ran = run_command(if is_news { "{rehearsal} --boxes 3" } else { rehearsal })
     expect van_lists().first_items(given.size) == given
 
     // The copy knows of the lists that were there, and may know who was about to go on the others.
     if ran.exit_code != 0 {
-      expect ran.exit_code == 2 and telling.whole_disk() == before
+      expect ran.exit_code == 2 and whole_disk() == before
       expect [1, 2][known.size..given.size].any(van => ran.stderr.contains("deliveries-{van}.csv"))
     } else {
       expect listed_ids() == ["a", "b", "c"]
@@ -104,7 +104,7 @@ test "with no progress.bin at all, a van's list is named too" with scenarios {
 
 test "a list that's written back or removed during a run doesn't lose Ann" with scenarios {
   path = each("out/follow-ups.csv", "out/confirmed.csv")
-  with_day(["5 #"], Plan { ..plans.held_vans, boxes: 0 }, () => {
+  with_housemates(["5 #"], Plan { ..plans.held_vans, boxes: 0 }, () => {
     run = start_command(rehearsal)
     wait(3s)
     older = read_file(path) else panic("it was saved")
@@ -168,7 +168,7 @@ test "whatever is done to the lists, exit 0 leaves them as if nothing had been" 
 ) with scenarios {
   set_time_limit(120s)
   plan = plans.held_vans.with_amounts(boxes: 2, rooms: [1, 1])
-  with_day(["0 #", "5 #", "5 #", "2 #"], plan, () => {
+  with_housemates(["0 #", "5 #", "5 #", "2 #"], plan, () => {
     untouched = lists_after([], sequel)
     main_host().run_function(() => io.remove_tree("out"))
     expect lists_after(damages, sequel) == untouched
@@ -191,7 +191,7 @@ fn replace_folder() {
 
 test "a run whose folder is replaced by a copy stops, and leaves news there for the next run"
     with scenarios {
-  with_day(["no answer"], plans.held_vans, () => {
+  with_housemates(["no answer"], plans.held_vans, () => {
     run = start_command(rehearsal)
     wait(2500ms)
     replace_folder()
@@ -208,7 +208,7 @@ test "whenever a command's folder is replaced, it doesn't undo news that's accep
   is_news: Bool,
 ) with scenarios {
   set_time_limit(120s)
-  with_day(["5 #"], plans.held_vans, () => {
+  with_housemates(["5 #"], plans.held_vans, () => {
     usual = "in out --rehearse 3600"
     expect_told("{usual} --boxes 1", "1 box, 1 left")
     (first, second) = sim.pause_at_file_operation(

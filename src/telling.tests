@@ -1,66 +1,17 @@
 // These tests give news to the real main, on a simulated machine whose clock starts at 09:00.
 import codec
-import csv
 import server/scenarios {
   CommandResult, main_host, read_file, remove_file, run_command, start_command, wait,
 }
-import ./main as program
 import ./plans { Plan, Van }
-import ./sample_day
-
-// Client a is at 555-0100, b at 555-0101 and so on, and `calls` has each phone's script. They all
-// share a home.
-pub fn with_day(calls: [Str], plan: Plan = plans.two_vans, scene: fn()) {
-  var rows: Text = sample_day.header, phones = "phone,speaks,seconds_to_answer,calls\n"
-  for at, script in calls {
-    id = "abcdefghij"[at..at + 1]
-    rows.add("{id},{id.upper_ascii()},Elm St,555-010{at},,,,\n")
-    phones.add("555-010{at},en,5,{script}\n")
-  }
-
-  with_inputs(plan, rows, phones, scene)
+import ./command/machine {
+  expect_refused, expect_told, expect_told_in_time, ids_on, reasons, rehearsal, rows_on,
+  with_inputs,
 }
-
-fn with_inputs(plan: Plan, rows: Str, phones: Str, scene: fn()) {
-  storm_text = plan.json()
-  files: [(Str, [u8])] = [
-    ("in/storm.json", storm_text.bytes),
-    ("in/clients.csv", rows.bytes),
-    ("in/stand-ins.csv", phones.bytes),
-  ]
-  scenarios.run(program.main, autostart: false, files: files, scene)
-}
-
-pub const rehearsal = "in out --rehearse 600"
-
-// Each row's id, and the first two of the list's own columns.
-pub fn rows_on(name: Str) -> List<Text> {
-  text = read_file("out/{name}.csv") else return []
-  csv.rows(text, ',')[1..].map(row => "{row[0]} {row[5]} {row[6]}")
-}
-
-pub fn ids_on(name: Str) -> List<Text> { rows_on(name).map(row => row.cut(' ').0) }
-
-pub fn expect_told(arguments: Str, line: Str) {
-  expect run_command(arguments) == CommandResult { stdout: "{line}\n" }
-}
-
-// Every file, and the output's folders.
-pub fn whole_disk() -> (Map<Text, List<u8>>, Set<Text>) {
-  main_host().edit_disk(disk => {
-    (disk.files, Set.of(disk.folders.keys().filter(name => name.starts_with("out"))))
-  })
-}
-
-pub fn expect_refused(arguments: Str, reason: Str) {
-  before = whole_disk()
-  ran = run_command(arguments)
-  expect ran.exit_code == 2 and ran.stdout == "" and ran.stderr.contains(reason)
-  expect whole_disk() == before
-}
+import ./command/rosters { ann, with_housemates }
 
 test "the vans go by the boxes and the room that were told before the run" with scenarios {
-  with_day(["0 #", "0 #", "1 #", "2 #"], scene: () => {
+  with_housemates(["0 #", "0 #", "1 #", "2 #"], scene: () => {
     expect_told("{rehearsal} --boxes 1", "1 box, 1 left")
     expect_told("{rehearsal} --boxes 3", "3 boxes, 3 left")
     expect_told("{rehearsal} --van 1 --room 1", "the 11:00 van has room for 1 box")
@@ -73,7 +24,7 @@ test "the vans go by the boxes and the room that were told before the run" with 
 
 test "after the last van, the total can't go below what's promised, and no box is added"
     with scenarios {
-  with_day(["0 #", "0 #", "0 #"], scene: () => {
+  with_housemates(["0 #", "0 #", "0 #"], scene: () => {
     expect run_command(rehearsal).exit_code == 0
     remove_file("out/deliveries-1.csv")
     expect_refused("{rehearsal} --boxes 1", "already")
@@ -85,7 +36,7 @@ test "after the last van, the total can't go below what's promised, and no box i
 }
 
 test "news that makes no sense is refused, and leaves no folder behind" with scenarios {
-  with_day(["0 #"], scene: () => {
+  with_housemates(["0 #"], scene: () => {
     for (options, reason) in [
       ("--client z --food 1", "no client z"),
       ("--client a --food 10", "--food"),
@@ -117,8 +68,8 @@ test "a held van that has broken down leaves its box for the next" with scenario
     vans: [Van { leaves: "09:22", room: 2 }, Van { leaves: "09:21", room: 2 }],
   }
 
-  rows = sample_day.header + "101,Ann,12 Elm St,202-555-0101,English,,,\n"
-  with_inputs(plan, rows, "phone,speaks,seconds_to_answer,calls\n202-555-0101,en,1,0 #\n", () => {
+  rows = "101,Ann,12 Elm St,202-555-0101,English,,,\n"
+  with_inputs(rows, "202-555-0101,en,1,0 #\n", plan, () => {
     expect_told("in out --rehearse 30 --van 1 --room 0", "the 09:21 van has room for 0 boxes")
     expect run_command("in out --rehearse 30") == CommandResult {
       stdout: "Calls run from 09:00 to 09:02 on 2027-01-08.\n"
@@ -132,19 +83,18 @@ test "a held van that has broken down leaves its box for the next" with scenario
 
 test "two households are told about by hand, before the run and after the last van" with scenarios {
   plan = Plan { ..plans.one_try, boxes: 1 }
-  rows = sample_day.header + `
+  rows = `
     101,Ann,12 Elm St,202-555-0101,English,,,
     102,Rosa,12 Elm St,202-555-0101,Spanish,,,
     103,Bea,4 Mill Ln,202-555-0102,English,,,
     104,Tom,4 Mill Ln,202-555-0102,English,,,
     `
   phones = `
-    phone,speaks,seconds_to_answer,calls
     202-555-0101,en,1,0 #
     202-555-0102,en,1,2 5 #
     `
   usual = "in out --rehearse 10"
-  with_inputs(plan, rows, phones, () => {
+  with_inputs(rows, phones, plan, () => {
     expect_told("{usual} --client 102 --food 1", "Rosa: 2 days short")
     expect_told("{usual} --boxes 2", "2 boxes, 2 left")
     expect run_command(usual) == CommandResult {
@@ -165,7 +115,7 @@ test "two households are told about by hand, before the run and after the last v
 }
 
 test "a typing mistake can be mended or withdrawn, and the list says who confirmed" with scenarios {
-  with_day(["5 #", "voicemail"], scene: () => {
+  with_housemates(["5 #", "voicemail"], scene: () => {
     expect run_command(rehearsal).exit_code == 0
     for (options, line, confirmed) in [
       ("--client a --food 0", "A: 3 days short", ""),
@@ -185,7 +135,7 @@ test "a typing mistake can be mended or withdrawn, and the list says who confirm
 
 test "whatever fails as clients change lists both ways, everyone stays on one" with scenarios {
   set_time_limit(120s)
-  with_day(["5 #", "5 #", "5 #"], scene: () => {
+  with_housemates(["5 #", "5 #", "5 #"], scene: () => {
     expect_told("{rehearsal} --client a --food 5", "A: confirmed")
     (first, second) = simulate(() => {
       first = run_command("{rehearsal} --client b --food 5")
@@ -203,7 +153,7 @@ test "whatever fails as clients change lists both ways, everyone stays on one" w
 }
 
 test "news doesn't move a stopped rehearsal's clock" with scenarios {
-  with_day(["5 #"], scene: () => {
+  with_housemates(["5 #"], scene: () => {
     for _ in 0..5 {
       expect_told("in out --rehearse 3600 --boxes 1", "1 box, 1 left")
     }
@@ -214,7 +164,7 @@ test "news doesn't move a stopped rehearsal's clock" with scenarios {
 
 test "someone who is unknown again after the last van is called, with the lists kept up to date"
     with scenarios {
-  with_day(["voicemail; 0 #", "voicemail"], scene: () => {
+  with_housemates(["voicemail; 0 #", "voicemail"], scene: () => {
     for id in ["a", "b"] {
       expect run_command("in out --client {id} --food 5").exit_code == 0
     }
@@ -232,7 +182,7 @@ test "someone who is unknown again after the last van is called, with the lists 
 }
 
 test "if the calls close first, that person is then listed for a visit" with scenarios {
-  with_day(["voicemail"], scene: () => {
+  with_housemates(["voicemail"], scene: () => {
     expect_told("in out --client a --food 5", "A: confirmed")
     expect run_command("in out").exit_code == 0
     wait(5h + 35m)
@@ -242,14 +192,8 @@ test "if the calls close first, that person is then listed for a visit" with sce
   })
 }
 
-fn expect_told_in_time(options: Str, line: Str) {
-  began = Clock.monotonic()
-  expect_told("in out {options}", line)
-  expect Clock.monotonic() - began < 5s
-}
-
 test "a run takes news of each kind, prints it, and loads the vans by it" with scenarios {
-  with_day(["0 #", "5 #", "voicemail"], plans.held_vans, () => {
+  with_housemates(["0 #", "5 #", "voicemail"], plans.held_vans, () => {
     process = start_command("in out")
     wait(30m)
     expect_told_in_time("--client b --food 1", "B: 2 days short")
@@ -280,7 +224,7 @@ test "a run takes news of each kind, prints it, and loads the vans by it" with s
 }
 
 test "lines that had nobody left to call go back to someone who is unknown again" with scenarios {
-  with_day(["voicemail; 0 #"], plans.held_vans, () => {
+  with_housemates(["voicemail; 0 #"], plans.held_vans, () => {
     process = start_command("in out")
     wait(1m)
     expect_told_in_time("--client a --food 5", "A: confirmed")
@@ -293,7 +237,7 @@ test "lines that had nobody left to call go back to someone who is unknown again
 
 test "a shortage in a call that's under way outweighs a hand answer, even if the run is killed"
     with scenarios {
-  with_day(["0 _ #"], plans.held_vans, () => {
+  with_housemates(["0 _ #"], plans.held_vans, () => {
     process = start_command("in out")
     if each(true, false) {
       wait(1s)
@@ -313,7 +257,7 @@ test "a shortage in a call that's under way outweighs a hand answer, even if the
 
 test "several people give news at once, whether a run is starting, going, ending or not there"
     with scenarios {
-  with_day(["voicemail"; 4], plans.held_vans, () => {
+  with_housemates(["voicemail"; 4], plans.held_vans, () => {
     moment = each("no run", "starting", "going", "ending", "killed")
     run = if moment is "no run" | "starting" { none } else { some(start_command("in out")) }
     wait(1500ms)
@@ -341,13 +285,13 @@ test "several people give news at once, whether a run is starting, going, ending
 }
 
 test "two commands at once both have their news saved" with scenarios {
-  with_day(["5 #", "5 #"], scene: () => {
+  with_housemates(["5 #", "5 #"], scene: () => {
     scenarios.check_concurrent("{rehearsal} --client a --food 1", "{rehearsal} --client b --food 5")
   })
 }
 
 test "a letter whose sender has died never undoes later news" with scenarios {
-  with_day(["voicemail"], plans.held_vans, () => {
+  with_housemates(["voicemail"], plans.held_vans, () => {
     process = start_command("in out")
     wait(1m + 200ms)
     sender = start_command("in out --client a --food 9")
@@ -366,7 +310,7 @@ test "a letter whose sender has died never undoes later news" with scenarios {
 test "whatever fails while news is given to a run, what was accepted decides the vans' lists"
     with scenarios {
   set_time_limit(120s)
-  with_day(["5 #", "0 #", "2 #"], plans.held_vans, () => {
+  with_housemates(["5 #", "0 #", "2 #"], plans.held_vans, () => {
     usual = "in out --rehearse 60"
     (has_answer, has_boxes, has_room) = simulate(() => {
       process = start_command(usual)
@@ -419,7 +363,7 @@ test "a folder from before there was news takes it" with scenarios {
   storm_text = `{"date": "2027-03-01", "calls_start": "09:00", "boxes": 1, "retry_minutes": [], `
     + `"vans": [{"name": "Van", "leaves": "13:00", "room": 5}]}`
   rows = "a,A,Elm St,555-0100,,,,\nb,B,Elm St,,,Jo,555-0101,\nc,C,Elm St,555-0102,,,,\n"
-  with_homes(plans.one_van, rows, "", () => {
+  with_inputs(rows, "", plans.one_van, () => {
     restore_old_day(storm_text, old_progress)
     expect_told("{rehearsal} --boxes 2", "2 boxes, 1 left")
     expect rows_on("confirmed") == ["b 5 backup", "c 4 household"]
@@ -437,25 +381,12 @@ test "a day from before second languages goes on in both, with the tries that we
     with scenarios {
   storm_text = `{"date": "2027-03-01", "calls_start": "09:00", "boxes": 1, `
     + `"vans": [{"name": "Van", "leaves": "13:00", "room": 5}]}`
-  with_homes(
-    plans.one_van,
-    "m,Mei,Elm St,555-0101,zh,Dan,555-0101,en\n",
-    "555-0101,en,1,5 #\n",
-    () => {
-      restore_old_day(storm_text, one_language_progress)
-      expect run_command(rehearsal).stdout.lines()[1] == "09:40 line 1: 5550101, 1 client: finished"
-      expect rows_on("confirmed") == ["m 5 household"]
-    },
-  )
-}
-
-pub fn with_homes(plan: Plan, rows: Str, phones: Str, scene: fn()) {
-  with_inputs(
-    plan,
-    sample_day.header + rows,
-    "phone,speaks,seconds_to_answer,calls\n{phones}",
-    scene,
-  )
+  rows = "m,Mei,Elm St,555-0101,zh,Dan,555-0101,en\n"
+  with_inputs(rows, "555-0101,en,1,5 #\n", plans.one_van, () => {
+    restore_old_day(storm_text, one_language_progress)
+    expect run_command(rehearsal).stdout.lines()[1] == "09:40 line 1: 5550101, 1 client: finished"
+    expect rows_on("confirmed") == ["m 5 household"]
+  })
 }
 
 test "an address makes a home, however it's spaced, and a shared phone doesn't" with scenarios {
@@ -464,24 +395,20 @@ test "an address makes a home, however it's spaced, and a shared phone doesn't" 
     102,Bea,4 Mill Ln,202-555-0101,English,,,
     103,Tom,12  elm ST,202-555-0102,English,,,
     `
-  with_homes(
-    Plan { ..plans.one_try, boxes: 2 },
-    rows,
-    "202-555-0101,en,1,1 1 #\n202-555-0102,en,1,1 #\n",
-    () => {
-      expect run_command("in out --rehearse 10") == CommandResult {
-        stdout: "Calls run from 09:00 to 12:40 on 2027-01-08.\n"
-          + "09:00 line 1: 2025550101, 2 clients: finished\n"
-          + "09:00 line 1: 2025550102, 1 client: finished\n"
-          + "09:00 the 13:00 van takes 2 boxes: see deliveries-1.csv\n"
-          + "3 clients: 0 confirmed, 2 with a delivery, 1 to follow up. 0 boxes left.\n",
-      }
+  plan = Plan { ..plans.one_try, boxes: 2 }
+  with_inputs(rows, "202-555-0101,en,1,1 1 #\n202-555-0102,en,1,1 #\n", plan, () => {
+    expect run_command("in out --rehearse 10") == CommandResult {
+      stdout: "Calls run from 09:00 to 12:40 on 2027-01-08.\n"
+        + "09:00 line 1: 2025550101, 2 clients: finished\n"
+        + "09:00 line 1: 2025550102, 1 client: finished\n"
+        + "09:00 the 13:00 van takes 2 boxes: see deliveries-1.csv\n"
+        + "3 clients: 0 confirmed, 2 with a delivery, 1 to follow up. 0 boxes left.\n",
+    }
 
-      expect ids_on("deliveries-1") == ["101", "103"]
-      expect_refused("in out --rehearse 10 --client 103 --food unknown", "already")
-      expect_told("in out --rehearse 10 --client 102 --food unknown", "Bea: 2 days short")
-    },
-  )
+    expect ids_on("deliveries-1") == ["101", "103"]
+    expect_refused("in out --rehearse 10 --client 103 --food unknown", "already")
+    expect_told("in out --rehearse 10 --client 102 --food unknown", "Bea: 2 days short")
+  })
 }
 
 test "an early van doesn't hold a housemate's box for someone who is being called" with scenarios {
@@ -498,7 +425,7 @@ test "an early van doesn't hold a housemate's box for someone who is being calle
     102,Tom,12 Elm St,202-555-0101,English,,,
     103,Bea,4 Mill Ln,202-555-0102,English,,,
     `
-  with_homes(plan, rows, "202-555-0101,en,1,0 2 #\n202-555-0102,en,1,no answer\n", () => {
+  with_inputs(rows, "202-555-0101,en,1,0 2 #\n202-555-0102,en,1,no answer\n", plan, () => {
     expect run_command("in out --rehearse 30") == CommandResult {
       stdout: "Calls run from 09:00 to 09:02 on 2027-01-08.\n"
         + "09:00 line 1: 2025550101, 2 clients: finished\n"
@@ -520,7 +447,7 @@ test "a housemate who has food gets no box, and a street that's spelled out is a
     103,Bea,4 Mill Ln,202-555-0101,English,,,
     104,Tom,12 Elm Street,202-555-0101,English,,,
     `
-  with_homes(Plan { ..plans.one_try, boxes: 2 }, rows, "202-555-0101,en,1,0 5 2 2 #\n", () => {
+  with_inputs(rows, "202-555-0101,en,1,0 5 2 2 #\n", Plan { ..plans.one_try, boxes: 2 }, () => {
     expect run_command("in out --rehearse 10") == CommandResult {
       stdout: "Calls run from 09:00 to 12:40 on 2027-01-08.\n"
         + "09:00 line 1: 2025550101, 4 clients: finished\n"
@@ -542,7 +469,7 @@ test "a home that doesn't fit sends its neediest, who are listed in the roster's
     103,Tom,12 Elm St,202-555-0101,English,,,
     104,Ann,12 Elm St,202-555-0101,English,,,
     `
-  with_homes(plan, rows, "202-555-0101,en,1,1 2 1 0 #\n", () => {
+  with_inputs(rows, "202-555-0101,en,1,1 2 1 0 #\n", plan, () => {
     expect run_command("in out --rehearse 10") == CommandResult {
       stdout: "Calls run from 09:00 to 12:40 on 2027-01-08.\n"
         + "09:00 line 1: 2025550101, 4 clients: finished\n"
@@ -557,7 +484,8 @@ test "a home that doesn't fit sends its neediest, who are listed in the roster's
 
 test "a housemate's hand answer only gets them on a van whose list isn't saved yet" with scenarios {
   plan = plans.two_vans.with_amounts(boxes: 4, rooms: [9, 9])
-  with_day(["0 #", "voicemail", "5 #", "voicemail; 1 #", "voicemail", "voicemail"], plan, () => {
+  calls: [Str] = ["0 #", "voicemail", "5 #", "voicemail; 1 #", "voicemail", "voicemail"]
+  with_housemates(calls, plan, () => {
     first = start_command("in out")
     wait(30m)
     expect_told_in_time("--client b --food 2", "B: 1 day short")
@@ -578,18 +506,15 @@ test "a housemate's hand answer only gets them on a van whose list isn't saved y
 // Its van leaves at 13:00, so it's too late to load after 12:50.
 const one_try_today = Plan { ..plans.one_try, date: "2027-03-01", boxes: 2 }
 
-const ann = "101,Ann,12 Elm St,202-555-0101,English,,,\n"
-
 fn expect_ann_has_no_van() {
-  expect ids_on("follow-ups") == ["101"] and read_file("out/deliveries-1.csv") is none
-  expect read_file("out/follow-ups.csv") is some(text)
-    and csv.rows(text, ',')[1][5..8] == ["3", "visit", "short of food, and no van could take a box"]
+  expect rows_on("follow-ups") == ["ann 3 visit"] and read_file("out/deliveries-1.csv") is none
+  expect reasons() == ["ann|3|short of food, and no van could take a box"]
 }
 
 test "news doesn't have Ann wait for a van that left without a list" with scenarios {
-  with_homes(one_try_today, ann, "", () => {
+  with_inputs(ann, "", one_try_today, () => {
     wait(4h + 2m)
-    expect_told("in out --client 101 --food 0", "Ann: 3 days short")
+    expect_told("in out --client ann --food 0", "Ann: 3 days short")
     expect_ann_has_no_van()
   })
 }
@@ -600,9 +525,9 @@ test "nor does a rehearsal, whose emptied list is then put right" with scenarios
     vans: [Van { leaves: "09:05", room: 5 }, Van { leaves: "13:00", room: 0 }],
   }
 
-  with_homes(plan, ann, "", () => {
+  with_inputs(ann, "", plan, () => {
     for _ in 0..2 {
-      expect_told("in out --rehearse 10 --client 101 --food 0", "Ann: 3 days short")
+      expect_told("in out --rehearse 10 --client ann --food 0", "Ann: 3 days short")
       expect_ann_has_no_van()
       scenarios.write_file(
         "out/follow-ups.csv",
@@ -613,11 +538,11 @@ test "nor does a rehearsal, whose emptied list is then put right" with scenarios
 }
 
 test "a van that becomes too late during a slow save isn't waited for" with scenarios {
-  with_homes(one_try_today, ann, "", () => {
+  with_inputs(ann, "", one_try_today, () => {
     expect_told("in out --boxes 2", "2 boxes, 2 left")
     wait(3h + 49m + 55s)
     main_host().set_disk_fault(:slow(10s))
-    expect_told("in out --client 101 --food 0", "Ann: 3 days short")
+    expect_told("in out --client ann --food 0", "Ann: 3 days short")
     expect_ann_has_no_van()
   })
 }
