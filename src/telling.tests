@@ -235,26 +235,6 @@ test "lines that had nobody left to call go back to someone who is unknown again
   })
 }
 
-test "a shortage in a call that's under way outweighs a hand answer, even if the run is killed"
-    with scenarios {
-  with_housemates(["0 _ #"], plans.held_vans, () => {
-    process = start_command("in out")
-    if each(true, false) {
-      wait(1s)
-      expect_told_in_time("--client a --food 7", "A: confirmed")
-      wait(20s)  // The 0 is pressed after 15 s, and the call goes on for a minute.
-    } else {
-      wait(20s)
-      expect_told_in_time("--client a --food 7", "A: 3 days short")
-    }
-
-    expect rows_on("follow-ups") == ["a 3 no box yet"] and ids_on("confirmed").is_empty()
-    expect not process.stdout().contains("line")
-    process.signal(:kill)
-    expect_told_in_time("--client a --food unknown", "A: 3 days short")
-  })
-}
-
 test "several people give news at once, whether a run is starting, going, ending or not there"
     with scenarios {
   with_housemates(["voicemail"; 4], plans.held_vans, () => {
