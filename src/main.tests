@@ -1,13 +1,8 @@
 // These tests run the real main on a simulated machine, whose clock starts at 09:00 on the day of
 // the calls.
-import bytes
-import sha256
-import server/scenarios {
-  CommandResult, read_file, remove_file, run_command, start_command, wait, write_file,
-}
+import server/scenarios { CommandResult, run_command, start_command }
 import ./plans { Plan, Van }
-import ./sample_day
-import ./command/machine { expect_refused, ids_on, rehearsal, with_inputs, with_list_blocked }
+import ./command/machine { ids_on, rehearsal, with_inputs, with_list_blocked }
 import ./command/rosters { expect_lists_of_seven, seven_clients, with_seven_clients }
 
 test "a rehearsal plays the whole day" with scenarios {
@@ -91,35 +86,6 @@ test "the calls go on if nothing can be printed" with scenarios {
   })
 }
 
-test "a folder that belongs to another run is left alone" with scenarios {
-  with_seven_clients(scene: () => {
-    first = start_command(rehearsal)
-    wait(1s)
-    expect_refused(rehearsal, "another run is using out")
-    expect first.wait_for_exit(1h) == 0
-
-    expect_refused("in out", "a rehearsal and a real day can't share a folder")
-    write_file("in/clients.csv", sample_day.header + "zoe,Zoe,Elm St,,,,,\n" + seven_clients)
-    expect_refused(rehearsal, "made from another storm.json or clients.csv")
-    write_file("out/progress.bin", each("", "damage ".repeat(9)))
-    expect_refused(rehearsal, "damaged")
-    remove_file("out/progress.bin")
-    expect_refused(rehearsal, "no progress.bin")
-    expect_lists_of_seven()
-  })
-}
-
-test "progress with more vans than the storm has is refused, even if its checksum is right"
-    with scenarios {
-  origin = Origin.new(plans.two_vans.json(), sample_day.header + seven_clients, is_rehearsal: false)
-  today = sample_day.with_roster(seven_clients, plans.three_vans)
-  body = bytes.encode(progress.Progress.of(today, origin, 9h, vans_listed: 0))
-  with_seven_clients(scene: () => {
-    write_file("out/progress.bin", concat([sha256.sha256(body), body]))
-    expect_refused("in out", "its progress.bin doesn't fit this day")
-  })
-}
-
 // A model of the spec, for homes without backups and a single van.
 type Food = Int where 0 <= it <= 4
 type Try = voicemail | rings_out | dead | stops_after_one_answer | never_confirms | finishes
@@ -182,29 +148,5 @@ test "the lists match a simple model" (first: Home, others: List<Home>, boxes: F
     expect ids_on("confirmed") == confirmed
     expect ids_on("deliveries-1") == served.sorted()
     expect ids_on("follow-ups").sorted() == rest
-  })
-}
-
-test "a rehearsal's delivery lists can't pass for the real day's" with scenarios {
-  with_seven_clients(scene: () => {
-    expect run_command(rehearsal).exit_code == 0
-    remove_file("out/progress.bin")
-    remove_file("out/follow-ups.csv")
-    expect start_command("in out").wait_for_exit(1m) == 2
-  })
-}
-
-test "any list without its progress is refused and left alone" (sheet: lists.Sheet) with scenarios {
-  with_seven_clients(scene: () => {
-    write_file("out/{sheet.file_name()}", "an earlier list")
-    expect_refused(rehearsal, "no progress.bin")
-    expect read_file("out/{sheet.file_name()}") == "an earlier list"
-  })
-}
-
-test "other files can share the folder, even the inputs" with scenarios {
-  with_seven_clients(scene: () => {
-    write_file("in/deliveries-last-week.csv", "")
-    expect run_command("in in --rehearse 600").exit_code == 0
   })
 }

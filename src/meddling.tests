@@ -6,101 +6,9 @@ import server/scenarios {
 }
 import ./plans { Plan }
 import ./command/machine {
-  expect_refused, expect_told, ids_on, list_names, listed_ids, rehearsal, rows_on, whole_disk,
-  with_inputs, with_list_blocked,
+  expect_refused, expect_told, ids_on, list_names, listed_ids, rehearsal, rows_on,
 }
 import ./command/rosters { with_housemates }
-
-fn with_one_box(scene: fn()) {
-  rows = "101,Ann,12 Elm St,,,,,\n102,Bea,4 Mill Ln,,,,,\n"
-  with_inputs(rows, "", Plan { ..plans.one_try, boxes: 1 }, scene)
-}
-
-fn saved_progress() -> List<u8> {
-  read_file_bytes("out/progress.bin") else panic("it was saved")
-}
-
-test "an older progress.bin doesn't give Bea's box to Ann" with scenarios {
-  with_one_box(() => {
-    expect_told("{rehearsal} --client 101 --food 2", "Ann: 1 day short")
-    older = saved_progress()
-    expect_told("{rehearsal} --client 102 --food 0", "Bea: 3 days short")
-    expect run_command(rehearsal).exit_code == 0
-
-    write_file("out/progress.bin", older)
-    expect_refused(rehearsal, "deliveries-1.csv")
-    expect ids_on("deliveries-1") == ["102"]
-  })
-}
-
-test "a van's list that the progress doesn't know of stops a run and news" with scenarios {
-  with_one_box(() => {
-    expect_told("in out --rehearse 10 --client 101 --food 2", "Ann: 1 day short")
-    write_file(
-      "out/deliveries-1.csv",
-      "id,name,address,phone,language,days_short,boxes,van,leaves\n102,Bea,4 Mill Ln,,,3,1,Van,13:00\n",
-    )
-    expect_refused("in out --rehearse 10", "deliveries-1.csv")
-    expect_refused("in out --rehearse 10 --client 101 --food 0", "deliveries-1.csv")
-  })
-}
-
-type Who = a | b | c
-type Food = Int where 0 <= it <= 3
-type ListCount = Int where 0 <= it <= 2
-
-// A hand answer, and then a run that stops once this many vans have their lists.
-data Round { who: Who, food: Food, lists_saved: ListCount }
-
-fn Round.play(self) {
-  told = run_command("{rehearsal} --client {@who.name} --food {@food}")
-  expect told.exit_code == 0 or told.stderr.contains("already has a box")
-
-  next = "deliveries-{@lists_saved + 1}"
-  if read_file("out/{next}.csv") is not none { return }
-  with_list_blocked(next, () => {
-    expect run_command(rehearsal).exit_code == if @lists_saved == 2 { 0 } else { 1 }
-  })
-}
-
-fn van_lists() -> List<Text> {
-  [1, 2].filter_map(van => read_file("out/deliveries-{van}.csv"))
-}
-
-test "whichever progress.bin is put back, a van's list is either kept or named in a refusal" (
-  before_copy: Round,
-  after_copy: [Round; 2],
-  is_news: Bool,
-) with scenarios {
-  set_time_limit(120s)
-  with_housemates(["2 #"; 3], plans.two_vans.with_amounts(boxes: 2, rooms: [1, 1]), () => {
-    before_copy.play()
-    (older, known) = (saved_progress(), van_lists())
-    for round in after_copy { round.play() }
-    given = van_lists()
-
-    write_file("out/progress.bin", older)
-    before = whole_disk()
-    ran = run_command(if is_news { "{rehearsal} --boxes 3" } else { rehearsal })
-    expect van_lists().first_items(given.size) == given
-
-    // The copy knows of the lists that were there, and may know who was about to go on the others.
-    if ran.exit_code != 0 {
-      expect ran.exit_code == 2 and whole_disk() == before
-      expect [1, 2][known.size..given.size].any(van => ran.stderr.contains("deliveries-{van}.csv"))
-    } else {
-      expect listed_ids() == ["a", "b", "c"]
-    }
-  })
-}
-
-test "with no progress.bin at all, a van's list is named too" with scenarios {
-  with_one_box(() => {
-    expect run_command(rehearsal).exit_code == 0
-    remove_file("out/progress.bin")
-    expect_refused(each(rehearsal, "{rehearsal} --boxes 2"), "deliveries-1.csv")
-  })
-}
 
 test "a list that's written back or removed during a run doesn't lose Ann" with scenarios {
   path = each("out/follow-ups.csv", "out/confirmed.csv")

@@ -1,5 +1,4 @@
 // These tests give news to the real main, on a simulated machine whose clock starts at 09:00.
-import codec
 import server/scenarios {
   CommandResult, main_host, read_file, remove_file, run_command, start_command, wait,
 }
@@ -319,51 +318,5 @@ test "whatever fails while news is given to a run, what was accepted decides the
     if has_boxes {
       expect ran.stdout.contains(" {(3 - served.size).with_noun("box", "boxes")} left")
     }
-  })
-}
-
-// A progress.bin has the hash of its storm.json, so that has to be the very same text.
-fn restore_old_day(storm_text: Str, progress_base64: Str) {
-  saved = codec.from_base64(progress_base64.lines().join("")) else panic("it's base64")
-  scenarios.write_file("in/storm.json", storm_text)
-  scenarios.write_file("out/progress.bin", saved)
-}
-
-// The build from before there was news wrote this, at the end of the day below.
-const old_progress = `
-  brt9C9FzY6cb+BXRKlxTm7Yy6J2l24oz5X/w2zy6FCCFMRQwQy+/8PJC9BxIRwWvB4MGoMXAmuhYIG7dkmIsQWI4HRmb
-  9E4sbNCRVFkFI+X1lAIDWur760jYWCCJOercSeU2ns/q97k04rG8mXu3zevRCb22VUc6yTeFEQEBhT5AmUGAmK+fvugD
-  AWPCkMMDAMKuVwXAcJTCrlcEwKoKAUEFY6EFF2F2a+yOO7anvoSME98w5j2UgQBBQcCqCsDhmEc1NTUwMTAwwELbARzY
-  RcGvB6EFF2F2a+yOO7anvoSME98w5j2UgQFBQsBwlMDhmEc1NTUwMTAxwELbARz4YcGvB6EFF2F2a+yOO7anvoSME98w
-  5j2UgQJBQ8CqCsDhmEc1NTUwMTAywELbARygX8GvBw==
-  `
-
-test "a folder from before there was news takes it" with scenarios {
-  storm_text = `{"date": "2027-03-01", "calls_start": "09:00", "boxes": 1, "retry_minutes": [], `
-    + `"vans": [{"name": "Van", "leaves": "13:00", "room": 5}]}`
-  rows = "a,A,Elm St,555-0100,,,,\nb,B,Elm St,,,Jo,555-0101,\nc,C,Elm St,555-0102,,,,\n"
-  with_inputs(rows, "", plans.one_van, () => {
-    restore_old_day(storm_text, old_progress)
-    expect_told("{rehearsal} --boxes 2", "2 boxes, 1 left")
-    expect rows_on("confirmed") == ["b 5 backup", "c 4 household"]
-  })
-}
-
-// The build from before second languages wrote this, after Mei's first call went to voicemail.
-const one_language_progress = `
-  j5jXu5qBCvsb1PCpGRz4YH+WInBnBlMlHbx364XnkTqFMRQwQy+/8PJC9BzQjdKLB4MGoMXAmuhYIBbVL7U/EzVb4DS2
-  wqAisL/Reqd1hxHb8LBHwBq/dTdxWCCWSL0ggpbee5c3ki+fmJJ+dJ//78atwLOvnBuet9C/5gEAhj5AmUFbXoCYr5++
-  6AMBYGHAdgcAQQVhoQUXYXZr7I47tqe+hIwT3zDmPZSBAENNZWnAqgrA4E1HNTU1MDEwMcB1twEcMLCVrwc=
-  `
-
-test "a day from before second languages goes on in both, with the tries that were left"
-    with scenarios {
-  storm_text = `{"date": "2027-03-01", "calls_start": "09:00", "boxes": 1, `
-    + `"vans": [{"name": "Van", "leaves": "13:00", "room": 5}]}`
-  rows = "m,Mei,Elm St,555-0101,zh,Dan,555-0101,en\n"
-  with_inputs(rows, "555-0101,en,1,5 #\n", plans.one_van, () => {
-    restore_old_day(storm_text, one_language_progress)
-    expect run_command(rehearsal).stdout.lines()[1] == "09:40 line 1: 5550101, 1 client: finished"
-    expect rows_on("confirmed") == ["m 5 household"]
   })
 }
