@@ -1,5 +1,5 @@
-// These tests run the real main on a simulated machine, whose clock starts at 09:00 on the day of
-// the calls.
+// Whole days through the real main, and what stops a run. The tests in command/ take the rules one
+// subject at a time.
 import server/scenarios { CommandResult, run_command, start_command }
 import ./plans { Plan, Van }
 import ./command/machine { ids_on, rehearsal, with_inputs, with_list_blocked }

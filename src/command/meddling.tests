@@ -1,14 +1,12 @@
-// These tests change the output folder behind the real main's back, on a simulated machine.
+// Rules 2 and 8: the lists are edited, or the whole folder is replaced, behind a command's back.
 import io
 import sim
 import server/scenarios {
   main_host, read_file, read_file_bytes, remove_file, run_command, start_command, wait, write_file,
 }
-import ./plans { Plan }
-import ./command/machine {
-  expect_refused, expect_told, ids_on, list_names, listed_ids, rehearsal, rows_on,
-}
-import ./command/rosters { with_housemates }
+import /src/plans { Plan }
+import ./machine { expect_refused, expect_told, ids_on, list_names, listed_ids, rehearsal, rows_on }
+import ./rosters { with_housemates }
 
 test "a list that's written back or removed during a run doesn't lose Ann" with scenarios {
   path = each("out/follow-ups.csv", "out/confirmed.csv")
