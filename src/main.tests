@@ -1,8 +1,8 @@
 // Whole days through the real main, and what stops a run. The tests in command/ take the rules one
 // subject at a time.
-import server/scenarios { CommandResult, run_command, start_command }
+import server/scenarios { CommandResult, run_command, start_command, write_file }
 import ./plans { Plan, Van }
-import ./command/machine { ids_on, rehearsal, with_inputs, with_list_blocked }
+import ./command/machine { expect_refused, ids_on, rehearsal, with_inputs, with_list_blocked }
 import ./command/rosters { expect_lists_of_seven, seven_clients, with_seven_clients }
 
 test "a rehearsal plays the whole day" with scenarios {
@@ -14,6 +14,12 @@ test "a rehearsal plays the whole day" with scenarios {
       == "7 clients: 2 confirmed, 2 with a delivery, 3 to follow up. 0 boxes left."
     expect ran.stdout.count("5550101") == 1
     expect_lists_of_seven()
+  })
+}
+
+test "of two speeds for a rehearsal, the last counts" with scenarios {
+  with_seven_clients(scene: () => {
+    expect start_command("in out --rehearse 1 --rehearse 600").wait_for_exit(1m) == 0
   })
 }
 
@@ -65,6 +71,14 @@ test "bad input is refused before any call" with scenarios {
 
     expect run_command("nowhere out").exit_code == 2
     expect run_command("in out --rehearse 0").exit_code == 2
+  })
+}
+
+test "an input that can't be read is named" with scenarios {
+  name = each("storm.json", "clients.csv", "stand-ins.csv")
+  with_seven_clients(scene: () => {
+    write_file("in/{name}", "this is\nnonsense\n")
+    expect_refused(rehearsal, "stormcalls: {name}: ")
   })
 }
 

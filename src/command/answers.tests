@@ -2,10 +2,30 @@
 import server/scenarios { CommandResult, read_file, run_command, start_command, wait, write_file }
 import /src/plans { Plan }
 import ./machine {
-  expect_told_in_time, ids_on, reasons, rehearsal, rows_on, stand_ins_header, with_inputs,
-  with_list_blocked,
+  expect_refused, expect_told_in_time, ids_on, reasons, rehearsal, rows_on, stand_ins_header,
+  with_inputs, with_list_blocked,
 }
 import ./rosters { ann, rosa, tom, with_housemates, with_seven_clients }
+
+test "a backup answers for a client whose phone is dead, and for one whose language we lack"
+    with scenarios {
+  rows = `
+    101,Ann,12 Elm St,202-555-0101,English,Jo,202-555-0199,French
+    102,Bea,4 Mill Ln,202-555-0102,Tagalog,Jo,202-555-0199,French
+    `
+  phones = "202-555-0101,en,1,not in service\n202-555-0102,en,1,9 #\n202-555-0199,fr,1,4 1 #\n"
+  with_inputs(rows, phones, plans.one_try, () => {
+    expect run_command("in out --rehearse 10") == CommandResult {
+      stdout: "Calls run from 09:00 to 12:40 on 2027-01-08.\n"
+        + "09:00 line 1: 2025550101, 1 client: not in service\n"
+        + "09:00 line 1: 2025550199, 2 clients: finished\n"
+        + "09:00 the 13:00 van takes 1 box: see deliveries-1.csv\n"
+        + "2 clients: 1 confirmed, 1 with a delivery, 0 to follow up. 3 boxes left.\n",
+    }
+
+    expect rows_on("confirmed") == ["101 4 backup"] and ids_on("deliveries-1") == ["102"]
+  })
+}
 
 test "a backup who doesn't know confirms nobody, and a dead number is said to be dead"
     with scenarios {
@@ -146,6 +166,35 @@ test "Mei, or her backup at the same number, can answer in their own language" w
     }
 
     expect ids_on(if boxes == "1 box" { "deliveries-1" } else { "confirmed" }) == ["mei"]
+  })
+}
+
+test "an answer for Mei ends the skipping in both of her languages" with scenarios {
+  bo = "bo,Bo,12 Elm St,202-555-0101,Chinese,,,\n"
+  with_inputs(li_and_wu + mei + bo, "202-555-0101,zh en,1,_ _ _ _ 5 0 #\n", plans.one_try, () => {
+    expect run_command("in out --rehearse 10") == CommandResult {
+      stdout: "Calls run from 09:00 to 12:40 on 2027-01-08.\n"
+        + "09:00 line 1: 2025550101, 4 clients: finished\n"
+        + "09:00 the 13:00 van takes 1 box: see deliveries-1.csv\n"
+        + "4 clients: 1 confirmed, 1 with a delivery, 2 to follow up. 3 boxes left.\n",
+    }
+
+    expect ids_on("confirmed") == ["mei"] and ids_on("deliveries-1") == ["bo"]
+  })
+}
+
+test "a number corrects Ann's shortage, but not knowing leaves Tom's" with scenarios {
+  rows = "101,Ann,12 Elm St,202-555-0101,,,,\n102,Tom,12 Elm St,202-555-0101,,,,\n"
+  with_inputs(rows, "202-555-0101,en,1,0 0 * 5 * #\n", plans.one_try, () => {
+    expect run_command("in out --rehearse 10") == CommandResult {
+      stdout: "Calls run from 09:00 to 12:40 on 2027-01-08.\n"
+        + "09:00 line 1: 2025550101, 2 clients: finished\n"
+        + "09:00 the 13:00 van takes 1 box: see deliveries-1.csv\n"
+        + "2 clients: 1 confirmed, 1 with a delivery, 0 to follow up. 3 boxes left.\n",
+    }
+
+    expect ids_on("confirmed") == ["101"] and ids_on("deliveries-1") == ["102"]
+    expect_refused("in out --rehearse 10 --van 1 --room 9", "already")
   })
 }
 

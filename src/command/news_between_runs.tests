@@ -110,6 +110,29 @@ test "two households are told about by hand, before the run and after the last v
   })
 }
 
+test "someone whose number can't be dialed is confirmed by hand" with scenarios {
+  rows = `
+    101,Ann,12 Elm St,(202) 555-0101,,,,
+    102,Tom,12 Elm St,+1 202.555.0101,,,,
+    103,Bea,4 Mill Ln,202-555-0102,,,,
+    104,Cy,9 Oak Rd,202-555-0103 x4,,,,
+    `
+  phones = "202-555-0101,en,1,voicemail\n202-555-0102,en,1,busy\n202-555-0103,en,1,9 #\n"
+  with_inputs(rows, phones, plans.one_try, () => {
+    expect run_command("in out --rehearse 10") == CommandResult {
+      stdout: "Calls run from 09:00 to 12:40 on 2027-01-08.\n"
+        + "09:00 line 1: 2025550101, 2 clients: voicemail\n"
+        + "09:00 line 1: 2025550102, 1 client: busy\n"
+        + "09:00 the 13:00 van takes 0 boxes: see deliveries-1.csv\n"
+        + "4 clients: 0 confirmed, 0 with a delivery, 4 to follow up. 4 boxes left.\n",
+    }
+
+    expect_told("in out --rehearse 10 --client 104 --food 3", "Cy: confirmed")
+    expect rows_on("confirmed") == ["104 3 coordinator"]
+    expect_refused("in out", "rehearsal")
+  })
+}
+
 test "a typing mistake can be mended or withdrawn, and the list says who confirmed" with scenarios {
   with_housemates(["5 #", "voicemail"], scene: () => {
     expect run_command(rehearsal).exit_code == 0

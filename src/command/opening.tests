@@ -14,7 +14,7 @@ import ./machine {
   expect_refused, expect_told, ids_on, listed_ids, rehearsal, rows_on, whole_disk, with_inputs,
   with_list_blocked,
 }
-import ./rosters { expect_lists_of_seven, seven_clients, with_housemates, with_seven_clients }
+import ./rosters { ann, expect_lists_of_seven, seven_clients, with_housemates, with_seven_clients }
 
 test "other files can share the folder, even the inputs" with scenarios {
   with_seven_clients(scene: () => {
@@ -38,6 +38,14 @@ test "a folder that belongs to another run is left alone" with scenarios {
     remove_file("out/progress.bin")
     expect_refused(rehearsal, "no progress.bin")
     expect_lists_of_seven()
+  })
+}
+
+test "a folder is refused once storm.json has changed" with scenarios {
+  with_inputs(ann, "", plans.one_try, () => {
+    expect run_command(rehearsal).exit_code == 0
+    write_file("in/storm.json", Plan { ..plans.one_try, boxes: 9 }.json())
+    expect_refused(rehearsal, "storm.json")
   })
 }
 
@@ -163,8 +171,8 @@ test "with no progress.bin at all, a van's list is named too" with scenarios {
 // A progress.bin has the hash of its storm.json, so that has to be the very same text.
 fn restore_old_day(storm_text: Str, progress_base64: Str) {
   saved = codec.from_base64(progress_base64.lines().join("")) else panic("it's base64")
-  scenarios.write_file("in/storm.json", storm_text)
-  scenarios.write_file("out/progress.bin", saved)
+  write_file("in/storm.json", storm_text)
+  write_file("out/progress.bin", saved)
 }
 
 // The build from before there was news wrote this, at the end of the day below.

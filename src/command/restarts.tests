@@ -32,6 +32,18 @@ test "a restart doesn't announce an old van as new" with scenarios {
   })
 }
 
+test "a van is announced as soon as its list is saved, even if the next can't be" with scenarios {
+  with_housemates(["0 #"], scene: () => {
+    with_list_blocked("deliveries-2", () => {
+      for verb in ["takes", "was already given"] {
+        ran = run_command(rehearsal)
+        expect ran.exit_code == 1 and ran.stdout.count(" van ") == 1
+        expect ran.stdout.contains("the 11:00 van {verb} 1 box")
+      }
+    })
+  })
+}
+
 test "a list that was saved in time is the same after a restart that's too late to make it"
     with scenarios {
   with_seven_clients(scene: () => {
