@@ -9,6 +9,7 @@ import zone
 import ./call { Phone }
 import ./day { Day }
 import ./day_clock { DayClock, Speed }
+import ./day_folder { DayFolder }
 import ./held_folder { HeldFolder, Moved }
 import ./inbox { Inbox, Letter }
 import ./lists
@@ -17,7 +18,7 @@ import ./progress { Origin }
 import ./roster
 import ./stand_in { Households }
 import ./storm { DayTime, Days }
-import ./worker { Outbox }
+import ./worker
 import ./ledger
 
 // Phones every client before a storm closure, and lists who needs a box or a visit.
@@ -122,13 +123,13 @@ fn accepted_line(reply: Reply) -> Text {
 }
 
 fn give_between_runs(take today: Day, take folder: HeldFolder, origin: Origin, told: News) -> Text {
-  claim if succeeds { Outbox.save_between_runs returned _ }
+  claim if succeeds { DayFolder.save returned _ }
 
   saved_at = resume(edit today, folder, origin)
   clock = if origin.is_rehearsal { DayClock.stopped(saved_at) } else { live_clock(today) }
   line = accepted_line(news.tell(edit today, told))
-  outbox = Outbox { folder, origin, vans_listed: today.ledger.vans_loaded }
-  outbox.save_between_runs(today, clock)
+  var opened = DayFolder { held: folder, origin, vans_listed: today.ledger.vans_loaded }
+  opened.save(today, clock, on_van_listed: (_, _) => {})
   line
 }
 
@@ -167,11 +168,11 @@ fn run(options: Options) {
 
   saved_at = resume(edit today, folder, origin)
   clock = speed.map(times => DayClock.rehearsing(saved_at, times)) else live_clock(today)
-  outbox = Outbox { folder, origin, vans_listed: today.ledger.vans_loaded }
+  opened = DayFolder { held: folder, origin, vans_listed: today.ledger.vans_loaded }
   mail = Inbox.open(output)
   with Households = script {
     with Phone = stand_in.Lines { clock } {
-      ended = worker.run(today, clock, mail, outbox, opening_line(today, clock))
+      ended = worker.run(today, clock, mail, opened, opening_line(today, clock))
       as_cleanup(() => io.write_stdout(closing_lines(ended)))
     }
   }

@@ -6,6 +6,7 @@ import system { FakeDisk, FakeStdout }
 import ./call { Phone }
 import ./day { Day }
 import ./day_clock { DayClock }
+import ./day_folder { DayFolder }
 import ./held_folder { HeldFolder }
 import ./inbox { Inbox }
 import ./language { Language }
@@ -17,7 +18,7 @@ import ./plans { Plan }
 import ./sample_day
 import ./storm { DayTime }
 import ./van_model
-import ./worker { Outbox }
+import ./worker
 
 type Food = Int where 0 <= it <= 4
 type Few = Int where 0 <= it <= 4
@@ -196,10 +197,10 @@ with Stdout = FakeStdout.new(), Fs, Disk, FileInfo, FileControl = FakeDisk.new()
 fn expect_as_modeled(world: World) {
   clock = DayClock.rehearsing(9h, 60)
   with Phone = Town { world, clock } {
-    folder = HeldFolder.try_lock(".") else panic("nobody else has it")
-    outbox = Outbox { folder, origin: Origin.new("", "", true), vans_listed: 0 }
+    held = HeldFolder.try_lock(".") else panic("nobody else has it")
+    folder = DayFolder { held, origin: Origin.new("", "", true), vans_listed: 0 }
     mail = Inbox.open(".")
-    expect worker.run(world.day(), clock, mail, outbox, "").ledger.standings == world.outcome()
+    expect worker.run(world.day(), clock, mail, folder, "").ledger.standings == world.outcome()
     expect clock.now() < 14h + 41m
 
     for phone in 0..4 {

@@ -5,11 +5,10 @@ import tasks
 import ./call { Answer, Call, Report }
 import ./day { Day }
 import ./day_clock { DayClock }
-import ./held_folder { HeldFolder }
+import ./day_folder { DayFolder }
 import ./inbox { Inbox, Letter }
 import ./lists { Sheet }
 import ./news { News, Reply }
-import ./progress { Origin, Progress }
 import ./schedule { Step }
 import ./storm { DayTime, Storm }
 
@@ -148,86 +147,42 @@ fn make_calls(lines: Int, plan: Storm, clock: DayClock) {
   )
 }
 
-// The output folder, how many vans' lists are on record there, and how many this run has announced.
-pub data Outbox { folder: HeldFolder, origin: Origin, vans_listed: Size, vans_announced: Size = 0 }
-
-// Anyone may have changed the file since we wrote it, so only its bytes can show that it's right.
-fn Outbox.write(self, sheet: Sheet, text: Str) {
-  if @folder.read(sheet.file_name()) is some(found) and found == text.bytes { return }
-  @folder.save(sheet.file_name(), text)
+fn van_line(today: Day, van: Size, is_new: Bool) -> Text {
+  leaves = storm.clock_text(today.storm.vans[van].departure())
+  verb = if is_new { "takes" } else { "was already given" }
+  boxes = today.ledger.standings.count(each => each.is_on_van(van)).with_noun("box", "boxes")
+  "the {leaves} van {verb} {boxes}: see {Sheet.van(van).file_name()}"
 }
 
-// Someone who is no longer confirmed stays on that list until they're on the follow-up list, so
-// that everyone is listed even after a crash.
-fn Outbox.put(self, sheet: Sheet, today: Day, clock: DayClock) {
-  text = lists.text(sheet, today, clock.now())  // A van may have been missed during this save.
-  if sheet is :confirmed
-      and @folder.read(sheet.file_name()) is some(earlier)
-      and lists.with_leavers(text, earlier.utf8_lossy()) is some(both) {
-    @write(:confirmed, both)
-    @write(:follow_ups, lists.text(:follow_ups, today, clock.now()))
-  }
-
-  @write(sheet, text)
-}
-
-// Saves news that was given while no run was going. That loads no van.
-pub fn Outbox.save_between_runs(self, today: Day, clock: DayClock) {
-  Progress.of(today, @origin, clock.now(), @vans_listed).save(@folder)
-  for sheet in lists.sheets(today.ledger) { @put(sheet, today, clock) }
-}
-
-// A run doesn't start if a van that isn't loaded has a list, so one that's there now isn't ours.
-fn Outbox.remove_stray_lists(self, today: Day) {
-  for van in today.ledger.vans_loaded..today.storm.vans.size {
-    name = Sheet.van(van).file_name()
-    if @folder.has_file(name) { @folder.remove(name) }
-  }
-}
-
-// The progress goes first, so that a restart never contradicts a list that someone may have read.
-fn Outbox.save(edit self, clock: DayClock) {
+// Saves the day if it has changed, and announces each van that gets its list. A run's first save
+// also announces the vans that earlier runs listed.
+fn save_changes(edit folder: DayFolder, clock: DayClock, is_first: Bool = false) {
   today = Board.take_unsaved() else return
-  now = clock.now()
-  Progress.of(today, @origin, now, @vans_listed).save(@folder)
-  for sheet in lists.sheets(today.ledger) {
-    @put(sheet, today, clock)
-    if sheet is :van(van) and van == @vans_announced {
-      // Once this is recorded, the van keeps its boxes even if its list is taken away.
-      is_new = van == @vans_listed
-      if is_new {
-        @vans_listed += 1
-        Progress.of(today, @origin, now, @vans_listed).save(@folder)
-      }
+  began = clock.now()
+  folder.save(today, clock, on_van_listed: (van, is_new) => {
+    if is_new or is_first { Board.announce(began, van_line(today, van, is_new)) }
+  })
 
-      boxes = today.ledger.standings.count(each => each.is_on_van(van)).with_noun("box", "boxes")
-      leaves = storm.clock_text(today.storm.vans[van].departure())
-      verb = if is_new { "takes" } else { "was already given" }
-      Board.announce(now, "the {leaves} van {verb} {boxes}: see {sheet.file_name()}")
-      @vans_announced += 1
-    }
-  }
-
-  @remove_stray_lists(today)
+  folder.remove_stray_lists(today)
 }
 
-fn reply_to(letter: Letter, outbox: Outbox) -> Reply {
-  outbox.origin.check_same(letter.origin) catch e {
-    return :refused("can't use {outbox.folder.path.display()}: {e}")
+fn reply_to(letter: Letter, folder: DayFolder) -> Reply {
+  folder.origin.check_same(letter.origin) catch e {
+    return :refused("can't use {folder.held.path.display()}: {e}")
   }
 
   Board.tell(letter.news)
 }
 
 // This runs between the vans' saves, so news is never refused for a box that a crash could undo.
-fn take_news(mail: Inbox, edit outbox: Outbox, clock: DayClock) {
+fn take_news(mail: Inbox, edit folder: DayFolder, clock: DayClock) {
   // Nobody hears back until their news is saved.
-  claim before Inbox.reply(_, _, _) { Outbox.save returned _ }
-  claim before Board.tell(_) { Outbox.save never called }
+  claim before Inbox.reply(_, _, _) { save_changes returned _ }
+  claim before Board.tell(_) { save_changes never called }
 
-  replies = mail.take_letters().map(((name, letter)) => (name, reply_to(letter, outbox)))
+  replies = mail.take_letters().map(((name, letter)) => (name, reply_to(letter, folder)))
   if replies.is_empty() { return }
-  outbox.save(clock)
+  save_changes(edit folder, clock)
   for (name, reply) in replies {
     if reply is :accepted(line) { Board.announce(clock.now(), "told: {line}") }
     mail.reply(name, reply)
@@ -235,14 +190,14 @@ fn take_news(mail: Inbox, edit outbox: Outbox, clock: DayClock) {
 }
 
 // Returns when the last van's list is saved and the calls are over, or when the task is canceled.
-fn keep_lists(mail: Inbox, edit outbox: Outbox, plan: Storm, clock: DayClock) {
+fn keep_lists(mail: Inbox, edit folder: DayFolder, plan: Storm, clock: DayClock) {
   while not tasks.is_canceled() {
-    outbox.folder.check_in_place()  // The letters in another folder aren't ours to take.
-    take_news(mail, edit outbox, clock)
+    folder.held.check_in_place()  // The letters in another folder aren't ours to take.
+    take_news(mail, edit folder, clock)
     loaded = Board.load_due_vans(clock.now())
     is_over = Board.finish_if_over(clock.now())
     has_changed = Board.has_unsaved()
-    outbox.save(clock)
+    save_changes(edit folder, clock)
     if is_over { return }
 
     due = plan.vans.get(loaded).map(van => plan.loading_time(van)) else plan.calls_close()
@@ -266,7 +221,7 @@ pub fn run(
   take today: Day,
   clock: DayClock,
   take mail: Inbox,
-  take outbox: Outbox,
+  take folder: DayFolder,
   take opening: Text,
 ) -> Day {
   plan = copy today.storm
@@ -274,17 +229,18 @@ pub fn run(
   with Board = Desk { today, output: opening } {
     (ended, _) = tasks.all(
       () => {
-        outbox.save(clock)  // Nobody is phoned unless the lists can be saved.
+        // Nobody is phoned unless the lists can be saved.
+        save_changes(edit folder, clock, is_first: true)
         tasks.cancel_when(
-          () => keep_lists(mail, edit outbox, plan, clock),
+          () => keep_lists(mail, edit folder, plan, clock),
           () => {
             make_calls(lines, plan, clock)
             _ = tasks.sleep(forever)  // The last van is loaded after the calls close.
           },
         )
-        outbox.save(clock)
+        save_changes(edit folder, clock)
         mail.close()
-        outbox.folder.unlock()  // News mustn't wait for someone to read our output.
+        folder.held.unlock()  // News mustn't wait for someone to read our output.
         Board.close()
       },
       () => print_output(),

@@ -1,6 +1,8 @@
 import sim
 import system { FakeDisk, FakeStdout }
 import ./call { Phone }
+import ./held_folder { HeldFolder }
+import ./progress { Origin }
 import ./prompts { Phrase }
 import ./sample_day
 
@@ -34,9 +36,9 @@ with Phone = Exchange {},
   Fs, Disk, FileInfo, FileControl = FakeDisk.new()
 
 fn run_day() -> Day {
-  folder = HeldFolder.try_lock(".") else panic("nobody else has it")
-  outbox = Outbox { folder, origin: Origin.new("", "", true), vans_listed: 0 }
-  run(sample_day.of_size(4), DayClock.rehearsing(9h, 600), Inbox.open("."), outbox, "")
+  held = HeldFolder.try_lock(".") else panic("nobody else has it")
+  folder = DayFolder { held, origin: Origin.new("", "", true), vans_listed: 0 }
+  run(sample_day.of_size(4), DayClock.rehearsing(9h, 600), Inbox.open("."), folder, "")
 }
 
 test "the lines work at the same time, on different numbers" {
@@ -47,7 +49,7 @@ test "the lines work at the same time, on different numbers" {
 test "when lines lose requests and replies, only a finished call confirms" {
   set_time_limit(120s)
 
-  // These faults reach the disk too, and a failed save ends the run, which main.tests covers.
+  // These faults reach the disk too, and a failed save ends the run. See command/restarts.tests.
   ended = simulate(only: [:lost_request, :lost_reply], run_day) catch io.Error { .. } { return }
   expect not ended.has_van_to_load()
   for client, standing in ended.ledger.standings {
