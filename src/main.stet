@@ -12,14 +12,15 @@ import ./day_clock { DayClock, Speed }
 import ./day_folder { DayFolder }
 import ./held_folder { HeldFolder, Moved }
 import ./inbox { Inbox, Letter }
+import ./ledger
 import ./lists
 import ./news { News, Reply }
+import ./phone_lines
 import ./progress { Origin }
 import ./roster
 import ./stand_in { Households }
 import ./storm { DayTime, Days }
 import ./worker
-import ./ledger
 
 // Phones every client before a storm closure, and lists who needs a box or a visit.
 data Options {
@@ -48,8 +49,8 @@ Options is cli.Cli {
 // report, and only the day changes the ledger, apart from taking back a van that has no list.
 // `forecast` only loads vans on a copy, for the follow-up list.
 claim never uses Phone except [call.make]
-claim never uses call.make except [worker.work_line]
-claim never uses Day.end_call except [worker.work_line]
+claim never uses call.make except [phone_lines.work_line]
+claim never uses Day.end_call except [phone_lines.work_line]
 claim never uses ledger.Ledger.load_next_van except [Day.load_van_if_due, Day.forecast]
 claim never uses ledger.Ledger.unload_last_van except [progress.load]
 

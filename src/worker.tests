@@ -1,3 +1,4 @@
+import io
 import sim
 import system { FakeDisk, FakeStdout }
 import ./call { Phone }
