@@ -1,14 +1,84 @@
-// A day's output folder, and the order in which its files are saved.
+// A day's output folder: how a command locks it and goes on from what's there, and the order in
+// which its files are saved.
+import error
+import io
 import ./day { Day }
 import ./day_clock { DayClock }
-import ./held_folder { HeldFolder }
+import ./held_folder { HeldFolder, lock_patience, pause_before }
+import ./inbox
 import ./lists { Sheet }
 import ./progress { Origin, Progress }
+import ./storm { DayTime }
 
-pub data DayFolder {
-  held: HeldFolder,
-  origin: Origin,
-  vans_listed: Size,  // how many vans' lists are known to have been saved
+// Only `open` makes one, so nothing is saved in a folder that hasn't been checked.
+pub type DayFolder {
+  pub readonly held: HeldFolder,
+  pub readonly origin: Origin,
+  pub readonly resumed_at: DayTime,  // an earlier command's last save, or else when the calls start
+  vans_listed: Size,                 // how many vans' lists are known to have been saved
+}
+
+// Locks the output folder, making it if need be. Returns none if a run has it.
+pub fn lock(output: Path) -> HeldFolder? {
+  io.make_folders(output)
+  deadline = Clock.monotonic() + lock_patience
+  loop {
+    if HeldFolder.try_lock(output) is some(held) { return held }
+    if inbox.is_run_going(output) or not pause_before(deadline) { return none }
+  }
+}
+
+// Brings a fresh `today` up to what's saved in the folder, and fails if the folder can't be used.
+// It changes no file.
+pub fn open(take held: HeldFolder, origin: Origin, edit today: Day) -> DayFolder {
+  var saved = progress.read(held) else {
+    check_has_no_lists(held)
+    return DayFolder { held, origin, resumed_at: today.storm.calls_open(), vans_listed: 0 }
+  }
+
+  saved.origin.check_same(origin)
+  take_back_unlisted_vans(held, edit saved)
+  if not today.resume(saved.ledger, saved.leads) {
+    fail error.other("its progress.bin doesn't fit this day")
+  }
+
+  check_van_lists(held, today, saved.vans_listed, saved.saved_at)
+  DayFolder { held, origin, resumed_at: saved.saved_at, vans_listed: today.ledger.vans_loaded }
+}
+
+fn check_has_no_lists(held: HeldFolder) {
+  names = held.file_names().filter(name => lists.is_file_name(name))
+  if not names.is_empty() {
+    fail error.other("it has lists, but no progress.bin: {names.join(", ")}")
+  }
+}
+
+// If the run stopped before a van's list was saved, no driver knows of those boxes, and the van may
+// have left by now.
+fn take_back_unlisted_vans(held: HeldFolder, edit saved: Progress) {
+  while saved.ledger.vans_loaded > saved.vans_listed
+      and not held.has_file(Sheet.van(saved.ledger.vans_loaded - 1).file_name()) {
+    saved.ledger.unload_last_van()
+  }
+}
+
+// Fails if a van has a list that didn't come from the progress that `today` goes on from, since a
+// driver may have been given those boxes.
+fn check_van_lists(held: HeldFolder, today: Day, vans_listed: Size, saved_at: DayTime) {
+  var unknown = List<Text>()
+  for van in vans_listed..today.storm.vans.size {
+    sheet = Sheet.van(van)
+    if not held.has_file(sheet.file_name()) { continue }
+
+    // A crash can come after a list is saved, and before that's recorded.
+    is_known = van < today.ledger.vans_loaded
+      and held.read(sheet.file_name()) == lists.text(sheet, today, saved_at).into_bytes()
+    if not is_known { unknown.push(sheet.file_name()) }
+  }
+
+  if not unknown.is_empty() {
+    fail error.other("its progress.bin doesn't know of {unknown.join(", ")}")
+  }
 }
 
 // Saves the progress and every list. The progress goes first, so that a restart never contradicts a
@@ -56,3 +126,5 @@ pub fn DayFolder.remove_stray_lists(self, today: Day) {
     if @held.has_file(name) { @held.remove(name) }
   }
 }
+
+pub fn DayFolder.unlock(edit self) { @held.unlock() }

@@ -1,6 +1,12 @@
 // The output folder, for the command that has its lock. Files are reached through the open folder
 // and not by its path, which may come to lead to a copy that another command has locked.
 import io
+import tasks
+
+const retry_interval = 20ms
+
+// How long to wait for commands that are saving their news, or for a run that's starting.
+pub const lock_patience = 30s
 
 pub type HeldFolder { pub readonly path: Path, folder: io.Folder, lock: io.Lock? }
 
@@ -12,6 +18,11 @@ pub fn HeldFolder.try_lock(path: Path) -> HeldFolder? {
   folder = io.Folder.open_to_edit(path)
   lock = folder.lock(0s) catch io.Error { reason: :busy, .. } { return none }
   HeldFolder { path, folder, lock }
+}
+
+// Waits between two tries at the lock. Returns false if it's time to give up.
+pub fn pause_before(deadline: MonotonicTime) -> Bool {
+  Clock.monotonic() < deadline and tasks.sleep(retry_interval) is :woke
 }
 
 pub fn HeldFolder.unlock(edit self) { @lock = none }

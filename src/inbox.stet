@@ -3,15 +3,9 @@
 import codec
 import io
 import json { Json }
-import tasks
-import ./held_folder { HeldFolder }
+import ./held_folder { HeldFolder, lock_patience, pause_before }
 import ./news { News, Reply }
 import ./progress { Origin }
-
-const retry_interval = 20ms
-
-// How long to wait for commands that are saving their news, or for a run that's starting.
-const lock_patience = 30s
 
 // A command has five seconds in all.
 const reply_patience = 4.5s
@@ -57,7 +51,7 @@ pub fn Inbox.reply(self, name: Str, reply: Reply) {
   as_cleanup(() => io.save("{@folder}/{name}.reply", json.encode(reply), durable: false)) catch _ {}
 }
 
-fn is_run_going(output: Path) -> Bool {
+pub fn is_run_going(output: Path) -> Bool {
   _probe = io.lock("{inbox_in(output)}/", 0s, shared: true) catch e {
     if e.reason is not (:busy | :missing) { fail e }
     return e.reason is :busy
@@ -66,27 +60,10 @@ fn is_run_going(output: Path) -> Bool {
   false
 }
 
-// Returns false if it's time to give up.
-fn pause_before(deadline: MonotonicTime) -> Bool {
-  Clock.monotonic() < deadline and tasks.sleep(retry_interval) is :woke
-}
-
-// Locks the output folder, making it if need be. Returns none if a run has it.
-pub fn lock_folder(output: Path) -> HeldFolder? {
-  io.make_folders(output)
-  deadline = Clock.monotonic() + lock_patience
-  loop {
-    if HeldFolder.try_lock(output) is some(held) { return held }
-    if is_run_going(output) or not pause_before(deadline) { return none }
-  }
-}
-
 pub type Outcome = replied(Reply) | no_run(HeldFolder) | no_reply
 
-// Hands the letter to the run that's going. If there's none, or it ends first, returns the folder.
+// Hands the letter to the run that's going. If that run ends first, returns the folder.
 pub fn send(output: Path, letter: Letter) -> Outcome {
-  if lock_folder(output) is some(held) { return :no_run(held) }
-
   name = "{Clock.now().micros().zero_pad(20)}-{codec.hex(Random.bytes(8))}"
   letter_file: Path = "{inbox_in(output)}/{name}.letter"
   reply_file: Path = "{inbox_in(output)}/{name}.reply"

@@ -1,7 +1,6 @@
 // stormcalls INPUT OUTPUT [--rehearse SPEED] [NEWS]
 // NEWS is one of --client ID --food DAYS, --boxes N, or --van N --room R.
 import cli
-import error
 import io
 import sockets
 import system
@@ -18,7 +17,7 @@ import ./news { News, Reply }
 import ./phone_lines
 import ./progress { Origin }
 import ./roster
-import ./stand_in { Households }
+import ./stand_in { Households, Script }
 import ./storm { DayTime, Days }
 import ./worker
 
@@ -52,7 +51,7 @@ claim never uses Phone except [call.make]
 claim never uses call.make except [phone_lines.work_line]
 claim never uses Day.end_call except [phone_lines.work_line]
 claim never uses ledger.Ledger.load_next_van except [Day.load_van_if_due, Day.forecast]
-claim never uses ledger.Ledger.unload_last_van except [progress.load]
+claim never uses ledger.Ledger.unload_last_van except [day_folder.take_back_unlisted_vans]
 
 // Only letters and replies are saved by path. All else goes in the folder whose lock we have.
 claim never uses io.save except [inbox.send, Inbox.reply]
@@ -67,6 +66,10 @@ fn parse_food(text: Str) -> Days? {
   if text.to_int() is some(number) and Days.of(number) is some(days) { return days }
   fail Refusal { message: "--food has to be a number from 0 to 9, or unknown" }
 }
+
+// `rehearse` is a list so that it can be repeated, with the last one counting. The parser refuses
+// any other option that's given twice.
+fn Options.speed(self) -> Speed? { @rehearse.last() }
 
 fn Options.news(self) -> News? {
   match (@client, @food, @boxes, @van, @room) {
@@ -84,9 +87,41 @@ fn read_input(folder: Path, name: Str) -> Text {
   io.read_text("{folder}/{name}") catch e { fail Refusal { message: "{e.unquoted()}" } }
 }
 
-fn live_clock(today: Day) -> DayClock {
+// `today` is a fresh day, before any call or news.
+data Inputs { today: Day, origin: Origin, script: Script }
+
+fn read_inputs(folder: Path, is_rehearsal: Bool) -> Inputs {
+  storm_text = read_input(folder, "storm.json")
+  roster_text = read_input(folder, "clients.csv")
+  script_text = read_input(folder, "stand-ins.csv")
+  plan = storm.parse(storm_text) catch e { fail Refusal { message: "storm.json: {e}" } }
+  clients = roster.parse(roster_text) catch e { fail Refusal { message: "clients.csv: {e}" } }
+  script = stand_in.parse(script_text) catch e { fail Refusal { message: "stand-ins.csv: {e}" } }
+
+  origin = Origin.new(storm_text, roster_text, is_rehearsal)
+  Inputs { today: Day.new(plan, clients), origin, script }
+}
+
+// What both a run and news need to open their day. A real day has no speed.
+data Command { output: Path, origin: Origin, speed: Speed?, is_news: Bool }
+
+fn Command.clock(self, today: Day, resumed_at: DayTime) -> DayClock {
+  if @speed is some(speed) {
+    // A rehearsal's time only passes during a run.
+    return if @is_news { :stopped(resumed_at) } else { DayClock.rehearsing(resumed_at, speed) }
+  }
+
   local = zone.local(system.time_zone()) catch e { fail Refusal { message: "{e}" } }
   DayClock.on_date(today.storm.date, local)
+}
+
+fn Command.open_day(self, take held: HeldFolder, edit today: Day) -> (DayFolder, DayClock) {
+  folder = day_folder.open(held, @origin, edit today) catch e {
+    fail Refusal { message: "can't use {@output.display()}: {e}" }
+  }
+
+  clock = @clock(today, folder.resumed_at)
+  (folder, clock)
 }
 
 fn opening_line(today: Day, clock: DayClock) -> Text {
@@ -101,21 +136,6 @@ fn closing_lines(ended: Day) -> Text {
   "Stopped before the last van was loaded. Run the same command to go on.\n{summary}"
 }
 
-// Goes on from what's saved in the folder, and returns the time at which that was saved.
-fn resume(edit today: Day, folder: HeldFolder, origin: Origin) -> DayTime {
-  {
-    saved = progress.load(folder, origin) else return today.storm.calls_open()
-    if not today.resume(saved.ledger, saved.leads) {
-      fail error.other("its progress.bin doesn't fit this day")
-    }
-
-    progress.check_van_lists(folder, today, saved.vans_listed, saved.saved_at)
-    saved.saved_at
-  } catch e {
-    fail Refusal { message: "can't use {folder.path.display()}: {e}" }
-  }
-}
-
 fn accepted_line(reply: Reply) -> Text {
   match reply {
     :accepted(line) => line
@@ -123,59 +143,56 @@ fn accepted_line(reply: Reply) -> Text {
   }
 }
 
-fn give_between_runs(take today: Day, take folder: HeldFolder, origin: Origin, told: News) -> Text {
+fn give_between_runs(command: Command, take today: Day, take held: HeldFolder, told: News) -> Text {
   claim if succeeds { DayFolder.save returned _ }
 
-  saved_at = resume(edit today, folder, origin)
-  clock = if origin.is_rehearsal { DayClock.stopped(saved_at) } else { live_clock(today) }
+  var (folder, clock) = command.open_day(held, edit today)
   line = accepted_line(news.tell(edit today, told))
-  var opened = DayFolder { held: folder, origin, vans_listed: today.ledger.vans_loaded }
-  opened.save(today, clock, on_van_listed: (_, _) => {})
+  folder.save(today, clock, on_van_listed: (_, _) => {})
   line
 }
 
 // Returns the line to print, once the news is saved.
-fn give(take today: Day, output: Path, origin: Origin, told: News) -> Text {
+fn give(command: Command, take today: Day, told: News) -> Text {
   // News that even a fresh day refuses mustn't leave a new folder behind.
   var trial = copy today
   _ = accepted_line(news.tell(edit trial, told))
 
-  outcome = inbox.send(output, Letter { origin, news: told })
+  if day_folder.lock(command.output) is some(held) {
+    return give_between_runs(command, today, held, told)
+  }
+
+  outcome = inbox.send(command.output, Letter { origin: command.origin, news: told })
   match take outcome {
     :replied(reply) => accepted_line(reply)
-    :no_run(folder) => give_between_runs(today, folder, origin, told)
+    :no_run(held) => give_between_runs(command, today, held, told)
     :no_reply => fail NoReply {}
   }
 }
 
-fn run(options: Options) {
-  (given, speed) = (options.news(), options.rehearse.last())
-  (input, output) = (options.input.path(), options.output.path())
-  storm_text = read_input(input, "storm.json")
-  roster_text = read_input(input, "clients.csv")
-  script_text = read_input(input, "stand-ins.csv")
-  plan = storm.parse(storm_text) catch e { fail Refusal { message: "storm.json: {e}" } }
-  clients = roster.parse(roster_text) catch e { fail Refusal { message: "clients.csv: {e}" } }
-  script = stand_in.parse(script_text) catch e { fail Refusal { message: "stand-ins.csv: {e}" } }
+fn run_day(command: Command, take today: Day, take script: Script) {
+  held = day_folder.lock(command.output)
+    else fail Refusal { message: "another run is using {command.output.display()}" }
 
-  origin = Origin.new(storm_text, roster_text, is_rehearsal: speed is not none)
-  var today = Day.new(plan, clients)
-  if given is some(told) {
-    return io.write_stdout("{give(today, output, origin, told)}\n")
-  }
-
-  folder = inbox.lock_folder(output)
-    else fail Refusal { message: "another run is using {output.display()}" }
-
-  saved_at = resume(edit today, folder, origin)
-  clock = speed.map(times => DayClock.rehearsing(saved_at, times)) else live_clock(today)
-  opened = DayFolder { held: folder, origin, vans_listed: today.ledger.vans_loaded }
-  mail = Inbox.open(output)
+  (folder, clock) = command.open_day(held, edit today)
+  mail = Inbox.open(command.output)
   with Households = script {
     with Phone = stand_in.Lines { clock } {
-      ended = worker.run(today, clock, mail, opened, opening_line(today, clock))
+      ended = worker.run(today, clock, mail, folder, opening_line(today, clock))
       as_cleanup(() => io.write_stdout(closing_lines(ended)))
     }
+  }
+}
+
+fn run(options: Options) {
+  (given, speed) = (options.news(), options.speed())
+  Inputs { today, origin, script } =
+    read_inputs(options.input.path(), is_rehearsal: speed is not none)
+  command = Command { output: options.output.path(), origin, speed, is_news: given is not none }
+  if given is some(told) {
+    io.write_stdout("{give(command, today, told)}\n")
+  } else {
+    run_day(command, today, script)
   }
 }
 

@@ -5,7 +5,6 @@ import sha256
 import ./day { Day }
 import ./held_folder { HeldFolder }
 import ./ledger { Ledger }
-import ./lists { Sheet }
 import ./schedule { Lead }
 import ./storm { DayTime }
 
@@ -65,42 +64,8 @@ fn decode(saved: [u8]) -> Progress? {
   bytes.try_decode<Progress>(body)
 }
 
-// Returns none if no run has used the folder.
-pub fn load(folder: HeldFolder, origin: Origin) -> Progress? {
-  saved = folder.read(file_name) else {
-    names = folder.file_names().filter(name => lists.is_file_name(name))
-    if names.is_empty() { return none }
-    fail error.other("it has lists, but no progress.bin: {names.join(", ")}")
-  }
-
-  var found = decode(saved) else fail error.other("its progress.bin is damaged")
-  found.origin.check_same(origin)
-
-  // If the run stopped before a van's list was saved, no driver knows of those boxes, and the van
-  // may have left by now.
-  while found.ledger.vans_loaded > found.vans_listed
-      and not folder.has_file(Sheet.van(found.ledger.vans_loaded - 1).file_name()) {
-    found.ledger.unload_last_van()
-  }
-
-  found
-}
-
-// Fails if a van has a list that didn't come from the progress that `today` goes on from, since a
-// driver may have been given those boxes.
-pub fn check_van_lists(folder: HeldFolder, today: Day, vans_listed: Size, saved_at: DayTime) {
-  var unknown = List<Text>()
-  for van in vans_listed..today.storm.vans.size {
-    sheet = Sheet.van(van)
-    if not folder.has_file(sheet.file_name()) { continue }
-
-    // A crash can come after a list is saved, and before that's recorded.
-    is_known = van < today.ledger.vans_loaded
-      and folder.read(sheet.file_name()) == lists.text(sheet, today, saved_at).into_bytes()
-    if not is_known { unknown.push(sheet.file_name()) }
-  }
-
-  if not unknown.is_empty() {
-    fail error.other("its progress.bin doesn't know of {unknown.join(", ")}")
-  }
+// Returns none if the folder has no such file.
+pub fn read(folder: HeldFolder) -> Progress? {
+  saved = try folder.read(file_name)
+  some(decode(saved) else fail error.other("its progress.bin is damaged"))
 }

@@ -6,7 +6,7 @@ import system { FakeDisk, FakeStdout }
 import ./call { Phone }
 import ./day { Day }
 import ./day_clock { DayClock }
-import ./day_folder { DayFolder }
+import ./day_folder
 import ./held_folder { HeldFolder }
 import ./inbox { Inbox }
 import ./language { Language }
@@ -198,9 +198,10 @@ fn expect_as_modeled(world: World) {
   clock = DayClock.rehearsing(9h, 60)
   with Phone = Town { world, clock } {
     held = HeldFolder.try_lock(".") else panic("nobody else has it")
-    folder = DayFolder { held, origin: Origin.new("", "", true), vans_listed: 0 }
+    var today = world.day()
+    folder = day_folder.open(held, Origin.new("", "", true), edit today)
     mail = Inbox.open(".")
-    expect worker.run(world.day(), clock, mail, folder, "").ledger.standings == world.outcome()
+    expect worker.run(today, clock, mail, folder, "").ledger.standings == world.outcome()
     expect clock.now() < 14h + 41m
 
     for phone in 0..4 {

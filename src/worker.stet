@@ -105,7 +105,7 @@ pub fn run(
         )
         save_changes(edit folder, clock)
         mail.close()
-        folder.held.unlock()  // News mustn't wait for someone to read our output.
+        folder.unlock()  // News mustn't wait for someone to read our output.
         Printer.close()
         Board.day()
       },

@@ -38,8 +38,9 @@ with Phone = Exchange {},
 
 fn run_day() -> Day {
   held = HeldFolder.try_lock(".") else panic("nobody else has it")
-  folder = DayFolder { held, origin: Origin.new("", "", true), vans_listed: 0 }
-  run(sample_day.of_size(4), DayClock.rehearsing(9h, 600), Inbox.open("."), folder, "")
+  var today = sample_day.of_size(4)
+  folder = day_folder.open(held, Origin.new("", "", true), edit today)
+  run(today, DayClock.rehearsing(9h, 600), Inbox.open("."), folder, "")
 }
 
 test "the lines work at the same time, on different numbers" {
