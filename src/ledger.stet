@@ -227,10 +227,12 @@ pub fn Ledger.set_hand_answer(edit self, client: Size, days: Days?, pressed: Day
   true
 }
 
+pub fn Ledger.boxes_promised(self) -> Size { @standings.count(each => each is :delivery(_, _)) }
+
 pub fn Ledger.boxes_left(self) -> Size {
   claim result + @standings.count(each => each is :delivery(_, _)) == @stock
 
-  @stock - @standings.count(each => each is :delivery(_, _))
+  @stock - @boxes_promised()
 }
 
 // Returns false if more boxes than this are already promised.
@@ -238,7 +240,7 @@ pub fn Ledger.set_stock(edit self, total: Size) -> Bool {
   claim result == (total >= (old @standings).count(each => each is :delivery(_, _)))
   claim identical(self, if result { Ledger { ..old self, stock: total } } else { old self })
 
-  if total < @stock - @boxes_left() { return false }
+  if total < @boxes_promised() { return false }
   @stock = total
   true
 }

@@ -187,7 +187,7 @@ pub fn with_leavers(later: Str, earlier: Str) -> Text? {
 pub fn summary(book: Ledger) -> Text {
   confirmed = clients_on(:confirmed, book).size
   follow_ups = clients_on(:follow_ups, book).size
-  deliveries = book.stock - book.boxes_left()
+  deliveries = book.boxes_promised()
   "{book.standings.size.with_noun("client", "clients")}: {confirmed.with_commas()} confirmed, "
     + "{deliveries.with_commas()} with a delivery, {follow_ups.with_commas()} to follow up. "
     + "{book.boxes_left().with_noun("box", "boxes")} left."

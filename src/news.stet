@@ -62,7 +62,7 @@ fn tell_food(edit today: Day, id: Str, days: Days?) -> Reply {
 
 fn tell_boxes(edit today: Day, total: Size) -> Reply {
   if not today.set_stock(total) {
-    promised = today.ledger.stock - today.ledger.boxes_left()
+    promised = today.ledger.boxes_promised()
     return :refused("we have already promised {promised.with_noun("box", "boxes")}")
   }
 
