@@ -1,7 +1,7 @@
 // The whole state of a storm day. Nothing here waits, or reads a clock.
 import ./call { Answer, Call, Report }
 import ./ledger { Ledger, Standing }
-import ./roster { Client }
+import ./roster { Client, Home }
 import ./schedule { Lead, Schedule, Step }
 import ./storm { DayTime, Days, Storm }
 
@@ -229,6 +229,18 @@ spec fn Day.is_in_time_to_load(self, at: Int, now: DayTime) -> Bool {
     and (van.departure() - now.round_down(1s)) * 2 >= @storm.loading_minutes * 1m
 }
 
+fn Day.homes(self) -> List<Home> { @clients.map(client => client.home) }
+
+// Decides the next van's load, both for its real list and for the forecast, so that they agree.
+fn load_van(edit book: Ledger, plan: Storm, homes: [Home], calling_now: Size, now: DayTime) {
+  van = plan.vans[book.vans_loaded]
+  if plan.is_too_late_to_load(van, now) { return book.leave_next_van_empty() }
+
+  // A van that leaves last is only loaded once the calls are over.
+  still_calling = if plan.loading_time(van) < plan.calls_close() { calling_now } else { 0 }
+  book.load_next_van(homes, book.boxes_to_spare(still_calling))
+}
+
 // Fixes the next van's list if it's time to, and returns whether it did.
 pub fn Day.load_van_if_due(edit self, now: DayTime) -> Bool {
   // A van that has left, or has less than half of its loading time to go, is given no boxes.
@@ -284,9 +296,7 @@ pub fn Day.load_van_if_due(edit self, now: DayTime) -> Bool {
   }
 
   if not @has_van_to_load() or not @is_next_van_due(now) { return false }
-  is_late = @storm.is_too_late_to_load(@storm.vans[@ledger.vans_loaded], now)
-  spare = if is_late { 0 } else { @ledger.boxes_to_spare(@still_calling(now)) }
-  @ledger.load_next_van(@clients.map(client => client.home), spare)
+  load_van(edit @ledger, @storm, @homes(), @still_calling(now), now)
   true
 }
 
@@ -298,13 +308,10 @@ pub fn Day.forecast(self, now: DayTime) -> Ledger {
     @is_in_time_to_load(van, now) or every each in result.standings { not each.is_on_van(van) }
   }
 
-  homes = @clients.map(client => client.home)
-  calling_now = @still_calling(now)
+  (homes, calling_now) = (@homes(), @still_calling(now))
   var book = copy @ledger
-  for van in @storm.vans[@ledger.vans_loaded..] {
-    still_calling = if @storm.loading_time(van) < @storm.calls_close() { calling_now } else { 0 }
-    is_late = @storm.is_too_late_to_load(van, now)
-    book.load_next_van(homes, if is_late { 0 } else { book.boxes_to_spare(still_calling) })
+  for _ in @ledger.vans_loaded..@storm.vans.size {
+    load_van(edit book, @storm, homes, calling_now, now)
   }
 
   book

@@ -428,6 +428,13 @@ pub fn Ledger.load_next_van(edit self, homes: [Home], spare: Size) {
   }
 }
 
+// The next van gets a list with nobody on it.
+pub fn Ledger.leave_next_van_empty(edit self) {
+  require @vans_loaded < @rooms.size
+
+  @vans_loaded += 1
+}
+
 // Takes back the boxes on the van that was loaded last, as if it had never been loaded.
 pub fn Ledger.unload_last_van(edit self) {
   require @vans_loaded > 0

@@ -50,7 +50,9 @@ Options is cli.Cli {
 claim never uses Phone except [call.make]
 claim never uses call.make except [phone_lines.work_line]
 claim never uses Day.end_call except [phone_lines.work_line]
-claim never uses ledger.Ledger.load_next_van except [Day.load_van_if_due, Day.forecast]
+claim never uses day.load_van except [Day.load_van_if_due, Day.forecast]
+claim never uses ledger.Ledger.load_next_van except [day.load_van]
+claim never uses ledger.Ledger.leave_next_van_empty except [day.load_van]
 claim never uses ledger.Ledger.unload_last_van except [day_folder.take_back_unlisted_vans]
 
 // Only letters and replies are saved by path. All else goes in the folder whose lock we have.
