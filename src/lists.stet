@@ -74,17 +74,9 @@ table Need    | words: Str {
   not_reached | "not reached yet"
 }
 
-// Who will still get a box, unless someone else turns out to be worse off or a van is missed.
-data Outlook { standings: List<Standing> = [], uses_every_box: Bool = false }
-
-fn Outlook.of(today: Day, now: DayTime) -> Outlook {
-  book = today.forecast(now)
-  Outlook { uses_every_box: book.boxes_left() == 0, standings: book.standings }
-}
-
-fn need(today: Day, outlook: Outlook, client: Size, now: DayTime) -> Need {
+fn need(today: Day, forecast: Ledger, client: Size, now: DayTime) -> Need {
   if today.is_calling(client, now) { return :not_reached }
-  if outlook.standings[client] is :delivery(_, _) { :no_box_yet } else { :visit }
+  if forecast.standings[client] is :delivery(_, _) { :no_box_yet } else { :visit }
 }
 
 // What came of trying the client's own phone, or their backup's.
@@ -106,13 +98,13 @@ fn history(today: Day, index: Size, role: Role) -> Text {
   if client.contact(role) is none { "needs an interpreter for {language}" } else { "same number" }
 }
 
-fn follow_up_reason(today: Day, outlook: Outlook, client: Size, its_need: Need) -> Text {
+fn follow_up_reason(today: Day, client: Size, its_need: Need, will_run_out: Bool) -> Text {
   if today.ledger.standings[client] is :unheard {
     return "client: {history(today, client, :own)}; backup: {history(today, client, :backup)}"
   }
 
   if its_need is :no_box_yet { return "short of food, and waiting for a van" }
-  if outlook.uses_every_box { return "short of food, and no box is left" }
+  if will_run_out { return "short of food, and no box is left" }
   "short of food, and no van could take a box"
 }
 
@@ -122,52 +114,66 @@ table said_by(source: Source) -> Str {
   :coordinator => "coordinator"
 }
 
-fn own_columns(sheet: Sheet) -> List<Text> {
-  match sheet {
-    :confirmed => ["days_of_food", "said_by"]
-    :van(_) => ["days_short", "boxes", "van", "leaves"]
-    :follow_ups => ["days_short", "needs", "reason", "backup_name", "backup_phone"]
+// Every sheet begins with the same columns from the roster, and then has its own.
+fn to_csv(
+  today: Day,
+  clients: [Size],
+  own_columns: [Text],
+  own_cells: fn(Size) -> List<Text>,
+) -> Text {
+  var out = csv.Writer.for_people(',', [:words])
+  columns: List<Text> = ["id", "name", "address", "phone", "language"]
+  out.write_row(columns + own_columns)
+  for index in clients {
+    client = today.clients[index]
+    cells: List<Text> = [client.id, client.name, client.address, client.phone, client.language]
+    out.write_row(cells + own_cells(index))
   }
+
+  "\u{feff}{out.take_text()}"
 }
 
-fn own_cells(today: Day, outlook: Outlook, index: Size, now: DayTime) -> List<Text> {
-  client = today.clients[index]
-  match today.ledger.standings[index] {
-    :confirmed(days, source) => ["{days}", said_by(source)]
-    :delivery(days, number) => {
-      van = today.storm.vans[number]
-      ["{days}", "1", van.name, storm.clock_text(van.departure())]
-    }
-    :unheard | :short(_) => {
-      days = if today.ledger.standings[index] is :short(known) { "{known}" } else { "unknown" }
-      its_need = need(today, outlook, index, now)
-      reason = follow_up_reason(today, outlook, index, its_need)
-      [days, its_need.words, reason, client.backup_name, client.backup_phone]
-    }
-  }
+fn confirmed_text(today: Day) -> Text {
+  to_csv(today, clients_on(:confirmed, today.ledger), ["days_of_food", "said_by"], index => {
+    :confirmed(days, source) = today.ledger.standings[index] else panic("they're on this sheet")
+    ["{days}", said_by(source)]
+  })
+}
+
+fn van_text(today: Day, at: Size) -> Text {
+  van = today.storm.vans[at]
+  clients = clients_on(:van(at), today.ledger)
+  to_csv(today, clients, ["days_short", "boxes", "van", "leaves"], index => {
+    days = today.ledger.standings[index].days_short()
+    ["{days}", "1", van.name, storm.clock_text(van.departure())]
+  })
+}
+
+fn follow_ups_text(today: Day, now: DayTime) -> Text {
+  forecast = today.forecast(now)
+  will_run_out = forecast.boxes_left() == 0
+  standings = today.ledger.standings
+  var clients = clients_on(:follow_ups, today.ledger)
+  clients.sort_by(index => (-standings[index].days_short(), Int(need(today, forecast, index, now))))
+
+  columns: List<Text> = ["days_short", "needs", "reason", "backup_name", "backup_phone"]
+  to_csv(today, clients, columns, index => {
+    client = today.clients[index]
+    days = if standings[index] is :short(known) { "{known}" } else { "unknown" }
+    its_need = need(today, forecast, index, now)
+    reason = follow_up_reason(today, index, its_need, will_run_out)
+    [days, its_need.words, reason, client.backup_name, client.backup_phone]
+  })
 }
 
 // The sheet as CSV. Follow-ups have the most urgent first, and other sheets keep the roster's
 // order.
 pub fn text(sheet: Sheet, today: Day, now: DayTime) -> Text {
-  outlook = if sheet is :follow_ups { Outlook.of(today, now) } else { Outlook {} }
-  var clients = clients_on(sheet, today.ledger)
-  if sheet is :follow_ups {
-    clients.sort_by(
-      index => (-today.ledger.standings[index].days_short(), Int(need(today, outlook, index, now)))
-    )
+  match sheet {
+    :confirmed => confirmed_text(today)
+    :van(at) => van_text(today, at)
+    :follow_ups => follow_ups_text(today, now)
   }
-
-  var out = csv.Writer.for_people(',', [:words])
-  columns: List<Text> = ["id", "name", "address", "phone", "language"]
-  out.write_row(columns + own_columns(sheet))
-  for index in clients {
-    client = today.clients[index]
-    cells: List<Text> = [client.id, client.name, client.address, client.phone, client.language]
-    out.write_row(cells + own_cells(today, outlook, index, now))
-  }
-
-  "\u{feff}{out.take_text()}"
 }
 
 // The `later` text of a sheet, followed by the rows of those whom only the `earlier` one has.
