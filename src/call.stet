@@ -87,18 +87,19 @@ fn Replies.answer(self, is_finished: Bool) -> Answer? {
 }
 
 // How many people running have gone unanswered in each language, in one pass.
-data Unanswered { counts: Map<Language, Size> = Map() }
+data Streaks { by_language: Map<Language, Size> = Map() }
 
-fn Unanswered.running_in(self, language: Language) -> Size { @counts.get(language) else 0 }
+fn Streaks.length_in(self, language: Language) -> Size { @by_language.get(language) else 0 }
 
-// Someone with two languages is only skipped if both are.
-fn Unanswered.running_for(self, person: Person) -> Size {
-  min(@running_in(person.language), @running_in(person.second_language else person.language))
+// The shortest counts, so that someone is only skipped if all of their languages are.
+fn Streaks.shortest_for(self, person: Person) -> Size {
+  lengths = person.languages().map(language => @length_in(language))
+  lengths.min() else panic("everyone has a language")
 }
 
-fn Unanswered.add_turn(edit self, person: Person, key: Key?) {
+fn Streaks.add_turn(edit self, person: Person, key: Key?) {
   for language in person.languages() {
-    @counts[language] = if key is none { @running_in(language) + 1 } else { 0 }
+    @by_language[language] = if key is none { @length_in(language) + 1 } else { 0 }
   }
 }
 
@@ -109,7 +110,7 @@ const line_grace = 30s
 const max_passes = 3
 
 // After this many people running in one language, it's likely that nobody there understands it.
-const max_unanswered = 2
+const max_streak = 2
 
 pub spec fn has_nobody_twice(people: [Person]) -> Bool {
   every later in 0..people.size {
@@ -259,8 +260,8 @@ fn interview(line: Int, storm: Storm, edit replies: List<Replies>, on_shortage: 
   }
 
   // Nobody is skipped unless each of their languages has met with silence.
-  claim before ask_about(_, person, unanswered_running, _, _) {
-    unanswered_running == 0 or every language: Language {
+  claim before ask_about(_, person, streak, _, _) {
+    streak == 0 or every language: Language {
       if person.is_asked_in(language) { was_unanswered_in(language) }
     }
   }
@@ -275,14 +276,14 @@ fn interview(line: Int, storm: Storm, edit replies: List<Replies>, on_shortage: 
   for _ in 0..max_passes {
     invariant is_faithful(replies, people, storm.closure_days)
 
-    var unanswered = Unanswered {}
+    var streaks = Streaks {}
     for edit each in replies {
       invariant every language: Language {
-        unanswered.running_in(language) == 0 or was_unanswered_in(language)
+        streaks.length_in(language) == 0 or was_unanswered_in(language)
       }
 
-      key = ask_about(line, each.person, unanswered.running_for(each.person), greeting, patience)
-      unanswered.add_turn(each.person, key)
+      key = ask_about(line, each.person, streaks.shortest_for(each.person), greeting, patience)
+      streaks.add_turn(each.person, key)
       each.add(key, storm.closure_days)
       greeting.clear()
       if each.shortage is some(days_of_food) {
@@ -298,12 +299,16 @@ fn interview(line: Int, storm: Storm, edit replies: List<Replies>, on_shortage: 
   fail Ending.half_finished
 }
 
-// One person's turn. Returns a digit, star for "I don't know", or none if they're unanswered.
-// `unanswered_running` counts those just before them in this pass who have their language.
+// One person's turn, which asks about them in each of their languages. Returns a digit, star for "I
+// don't know", or none if they're unanswered. In each of those languages, at least `streak` people
+// running have just gone unanswered.
+//
+// Someone who is skipped has a turn too, in which nothing is said. Its none replaces their answer
+// from an earlier pass, and the claims of `make` go by each person's last call of this function.
 fn ask_about(
   line: Int,
   person: Person,
-  unanswered_running: Int,
+  streak: Int,
   greeting: [Phrase],
   patience: Duration,
 ) -> Key? {
@@ -323,7 +328,7 @@ fn ask_about(
 
   // They're only skipped after two running, and otherwise get two chances.
   claim if succeeds and result is none {
-    Phone.ask.calls.size == if unanswered_running >= 2 { 0 } else { 2 }
+    Phone.ask.calls.size == if streak >= 2 { 0 } else { 2 }
   }
 
   // No digit is thrown away.
@@ -331,7 +336,7 @@ fn ask_about(
     if reply is :pressed(:digit(days)) { succeeds and result == some(:digit(days)) }
   }
 
-  if unanswered_running >= max_unanswered { return none }
+  if streak >= max_streak { return none }
   prompt = greeting + person.languages().map(language => prompts.question(language, person.name))
   ask(line, prompt, patience, unwanted: key => key is :pound)
 }
