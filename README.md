@@ -45,6 +45,8 @@ After the first run or news, an output folder only works with exactly the same s
 A run exits with 0 when the last van has its list and the calls are over. It exits with 1 if something couldn't be saved or printed, or if its output folder was moved or replaced, and with 2 if it refused to start.
 
 ## What it reads
+The input folder has three files, as demo/ does.
+
 ### clients.csv
 This has a row for each client. It needs all of these columns, but only the first three have to be filled in.
 
@@ -76,7 +78,7 @@ This describes the day. A setting with no default has to be given.
 
 **We recommend `"hold_vans": true`.** Without it, the vans get their lists as soon as the calls are over, and miss any news that comes later.
 
-A van whose list is made with less than half of `loading_minutes` to go, as after a late restart, takes no boxes. Its clients wait for a later van, or are listed for a visit. By default, a list that's made at 10:50:00 is in time for an 11:00 van, and one at 10:50:01 isn't. A list that was already saved never changes.
+A van whose list is made with less than half of `loading_minutes` to go, as after a late restart, takes no boxes. Its clients wait for a later van, or are listed for a visit. By default, a list that's made at 10:50:00 is in time for an 11:00 van, and one at 10:50:01 isn't.
 
 ### stand-ins.csv
 This says what happens at the other end of each phone. A phone that isn't listed doesn't answer.
@@ -100,7 +102,7 @@ Having enough food only counts once it's confirmed with `#`. A shortage counts e
 If a backup is at the client's own number and has another of our languages, that call speaks about the client in both, and only skips them if it's skipping both. The answer counts as the household's.
 
 ## What it writes
-The lists are kept up to date all day. Each save puts back any list that was changed or removed, and a van's as it was saved.
+The lists are kept up to date all day. Each save puts back any list that was changed or removed, and a van's as it was saved. Whenever news or a run exits with 0, every list is there and right.
 
 | File | Who's on it |
 |-|-|
@@ -108,9 +110,9 @@ The lists are kept up to date all day. Each save puts back any list that was cha
 | confirmed.csv | Those who have enough food, and whether the household, a backup or the coordinator said so |
 | follow-ups.csv | Everyone else, with the reason, and the most days short first. `needs` is `visit`, or during the day `no box yet` or `not reached yet` |
 
-`no box yet` means that a van will take their box, going by who is short and who is still being called now, so it can change as calls end and news comes in. It counts no van that had less than half of its loading time left when the follow-up list was made. Anyone else who is short is listed for a visit straight away.
+`no box yet` means that a van will take their box if everyone stands as they do now. That goes by who is short and who is still being called, so it can change as calls end and news comes in. It counts no van that had less than half of its loading time left when the follow-up list was made. Anyone else who is short is listed for a visit straight away.
 
-progress.bin is where the program saves its day, and news reaches a run through the folder .news-inbox.
+progress.bin is the program's own file, where it saves its day. News reaches a run through the folder .news-inbox.
 
 ## Giving it news
 Add one of these to the day's usual command, before, during or after a run. It saves the news, prints one line and exits, and makes no call and loads no van. Nothing else can be changed during the day.
@@ -136,51 +138,6 @@ A van picks those who are most days short, and then goes by the order of clients
 - **A housemate never gets a box while someone more days short is left behind,** even if that home then gets two stops. If Ann has no food, Tom lives with her and is one day short, and Bea, elsewhere, is two days short, then two boxes go to Ann and Bea.
 - A home that doesn't fit in the van or the boxes left is split, and never passed over. Whoever is left waits like anyone else.
 - An early van holds one box back for each client who is still being called, as far as later vans have room, but never from someone with no food at all. It only holds a housemate's if it holds one from someone more days short. A housemate's box counts among those that it can spare, and once they're used up it begins no other home.
-
-## What it reads
-The input folder has three files, as demo/ does.
-
-**clients.csv** has a row for each client, who needs an id, a name and an address. The other cells may be blank. Calls are in English, Spanish, French or Chinese (or en, es, fr, zh), and a blank language means English.
-
-**storm.json** has these settings.
-
-| Setting | Meaning | Default |
-|-|-|-|
-| `date`, `calls_start` | When the calls begin, as in `"2027-01-08"` and `"09:00"` | |
-| `boxes` | How many boxes there are. One feeds one person for the whole closure, however short they are | |
-| `vans` | Each van's `name`, when it `leaves`, and its `room` in boxes | |
-| `closure_days` | 1 to 9 | 3 |
-| `lines` | How many calls run at once | 3 |
-| `loading_minutes` | How long before a van leaves its list is fixed. Calls close when the last van's is | 20 |
-| `hold_vans` | If true, no van gets its list before its loading time, and the run waits for that | false |
-| `retry_minutes` | How long before calls close each retry is due | [180, 90, 30] |
-| `ring_seconds` | How long to let a phone ring | 60 |
-| `answer_seconds` | How long to wait for a key. A question is then asked again, with twice as long | 45 |
-
-**We recommend `"hold_vans": true`.** Without it, the vans get their lists as soon as the calls are over, and miss any news that comes later.
-
-A van whose list is made with less than half of `loading_minutes` to go, as after a late restart, takes no boxes. Its clients wait for a later van, or are listed for a visit. By default, a list that's made at 10:50:00 is in time for an 11:00 van, and one at 10:50:01 isn't. A list that was already saved never changes.
-
-**stand-ins.csv** says, for each phone, which languages are understood there, how long each answer takes, and what happens on each call. Calls are separated by `;`, and the last repeats. Each is `no answer`, `busy`, `voicemail`, `not in service`, `hang up`, or the keys that are pressed before hanging up. A phone that isn't listed doesn't answer.
-
-A call asks for each person's days of food, in the order of clients.csv: a digit, or `*` for "I don't know". After two silences or wrong keys it goes on to the next person, and after two such people running in one language it skips the rest in that language. If anyone was answered for, it then reads the answers back, and `#` confirms them, or `*` starts again. Whoever went unanswered is tried again later.
-
-If a backup is at the client's own number and has another of our languages, that call speaks about the client in both, and only skips them if it's skipping both. The answer counts as the household's.
-
-In a script, `_` is silence. So `voicemail; 0 _ 4 #` is a couple who answer the second call, one with no food and one, after a pause, with four days'. A stand-in that's too slow for a wait, or doesn't understand a question, keeps its next key or `_` for the next prompt. It understands a question if it speaks any language that it's put in, and the closing question is put in all of the call's.
-
-## What it writes
-The lists are kept up to date all day. Whenever news or a run exits with 0, every list is there and right, and a van's is as it was saved.
-
-| File | Who's on it |
-|-|-|
-| deliveries-1.csv, deliveries-2.csv … | Those who get a box, for each van in leaving order. A van's list doesn't change once it appears |
-| confirmed.csv | Those who have enough food, and whether the household, a backup or the coordinator said so |
-| follow-ups.csv | Everyone else, with the reason, and the most days short first. `needs` is `visit`, or during the day `no box yet` or `not reached yet` |
-
-`no box yet` means that a van will take their box if everyone stands as they do now, so it can change as calls end and news comes in. It counts no van that had less than half of its loading time left when the list was made.
-
-progress.bin is the program's own record, and news reaches a run through the folder .news-inbox.
 
 ## Limits
 - **Edits to the lists are overwritten,** so keep your own notes in a copy with another name.
