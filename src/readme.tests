@@ -1,5 +1,10 @@
 // README.md, as a new coordinator reads it.
+import server/scenarios { read_file, run_command, write_file }
+import ./command/machine { expect_told }
+import ./main as program
+
 const readme: Str = embed "../README.md"
+const demo = embed "../demo/"
 
 test "README.md says once what the program reads, and once what it writes" {
   expect readme.count(each("## What it reads\n", "## What it writes\n")) == 1
@@ -50,3 +55,31 @@ expect repeats("| A |\n|-|\n| 1 |\n\n| A |\n|-|\n| 2 |\n| 1 |") == ["| 1 |"]
 expect repeats("1. Call. Then wait.\n\n- **Then wait.** Load.\n\n1. Leave.") == ["Then wait"]
 
 test "README.md has no heading, table row or sentence twice" { expect repeats(readme) == [] }
+
+// The lines of each indented block.
+fn examples(page: Str) -> List<List<Text>> {
+  blocks = page.split_text("\n\n").filter(block => block.starts_with("    "))
+  blocks.map(block => block.lines().map(line => "{line.trim()}"))
+}
+
+fn lines_of_list(name: Str) -> List<Text> {
+  text = read_file("tmp/lists/{name}") else panic("the run saves every list")
+  text.trim_prefix("\u{feff}").lines().map(line => "{line}")
+}
+
+test "README.md's example runs as shown" with scenarios {
+  [[_build, run], [last_line], deliveries, follow_ups, [news], ..] =
+    examples(readme) else panic("the blocks under Try it have changed")
+
+  scenarios.run(program.main, autostart: false, scene: () => {
+    for (name, contents) in demo { write_file("demo/{name}", contents) }
+    ran = run_command(run.trim_prefix("tmp/main "))
+    expect ran.exit_code == 0 and ran.stdout.lines().last() == last_line
+    expect lines_of_list("deliveries-2.csv") == deliveries
+    expect lines_of_list("follow-ups.csv").first_items(follow_ups.size) == follow_ups
+
+    reply = "Lito Reyes: 2 days short"
+    expect readme.contains("prints `{reply}`")
+    expect_told(news.trim_prefix("tmp/main "), reply)
+  })
+}
